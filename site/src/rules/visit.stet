@@ -1,0 +1,41 @@
+// One van's stay at one stop, and the three rules for when it's over.
+import ./queue { Queue }
+
+pub const largest_quota = 40
+
+pub type Quota = Int where 1 <= it <= largest_quota
+pub type Rule = until_empty | those_present | fixed(Quota)
+
+// `first_latecomer` is the ticket of the first person to come after the van did. The rule isn't
+// kept here, so that a stop's new rule applies at once to a van that's already there.
+pub data Visit { first_latecomer: Int, sold: Int = 0 }
+
+pub fn Visit.new(line: Queue) -> Visit {
+  claim result.sold == 0 and result.first_latecomer == line.next_ticket()
+  claim every customer in line.waiting { customer.ticket < result.first_latecomer }
+
+  Visit { first_latecomer: line.next_ticket() }
+}
+
+// The rules as the spec words them. A van never waits at an empty stop to make up a number.
+pub spec fn must_stay(visit: Visit, rule: Rule, line: Queue) -> Bool {
+  match rule {
+    :until_empty => not line.waiting.is_empty()
+    :those_present => any customer in line.waiting { customer.ticket < visit.first_latecomer }
+    :fixed(quota) => visit.sold < quota and not line.waiting.is_empty()
+  }
+}
+
+// How many of the people who are in the line now have a cone coming on this visit.
+pub fn Visit.cones_owed(self, rule: Rule, line: Queue) -> Int {
+  claim 0 <= result <= line.waiting.size
+  claim (result > 0) == must_stay(self, rule, line)
+
+  allowed = match rule {
+    :until_empty => line.waiting.size
+    :those_present => @first_latecomer - line.served
+    :fixed(quota) => quota - @sold
+  }
+
+  allowed.clamp(0, line.waiting.size)
+}
