@@ -1,0 +1,70 @@
+// Which stop a van goes to next. A lap begins and ends at the dairy, and `visited` has the stops
+// that the van has finished with on this one. An answer of none sends it home.
+import ./point { Point }
+import ./stop { Stop, StopId }
+
+pub spec fn has_people_waiting(id: StopId, stops: Map<StopId, Stop>) -> Bool {
+  stops.get(id) is some(stop) and stop.line.waiting.size > 0
+}
+
+// A driver who follows the round as it was drawn calls at every stop, even an empty one. A stop
+// that has been closed is passed over.
+pub fn next_as_drawn(round: [StopId], visited: [StopId], stops: Map<StopId, Stop>) -> StopId? {
+  round.first_where(id => stops.has(id) and not visited.has(id))
+}
+
+// A stop that could be next, the waiting that has piled up there, and how long it takes to drive
+// there. Both are in seconds.
+data Choice { id: StopId, waiting: Int, travel: Int } where travel > 0
+
+// Compares waiting per minute of travel, multiplied out so that nothing is rounded.
+spec fn is_as_urgent(choice: Choice, other: Choice) -> Bool {
+  choice.waiting * other.travel >= other.waiting * choice.travel
+}
+
+fn most_urgent(choices: [Choice]) -> Choice? {
+  claim (result is none) == choices.is_empty()
+  claim if result is some(best) {
+    choices.has(best) and every other in choices { is_as_urgent(best, other) }
+  }
+
+  var best = try choices.first()
+  for at, choice in choices {
+    invariant choices.has(best) and every other in choices[..at] { is_as_urgent(best, other) }
+
+    if choice.waiting * best.travel > best.waiting * choice.travel { best = choice }
+  }
+
+  best
+}
+
+// The automatic driver goes where the most waiting has piled up per minute of travel. It passes
+// over empty stops, but looks at them again each time that it sets off. A tie goes to the stop
+// that was drawn first.
+pub fn next_by_waiting(
+  round: [StopId],
+  visited: [StopId],
+  stops: Map<StopId, Stop>,
+  from: Point,
+  now: Int,
+) -> StopId? {
+  // It goes home exactly when nobody is waiting at a stop that it hasn't been to.
+  claim (result is none)
+    == (every id in round { visited.has(id) or not has_people_waiting(id, stops) })
+  claim if result is some(chosen) {
+    round.has(chosen) and not visited.has(chosen) and has_people_waiting(chosen, stops)
+  }
+
+  var choices = List<Choice>()
+  for id in round {
+    stop = stops.get(id) else continue
+    if visited.has(id) or stop.line.waiting.is_empty() { continue }
+    choices.push(Choice {
+      id,
+      waiting: stop.line.total_wait(now),
+      travel: from.seconds_to(stop.at),
+    })
+  }
+
+  most_urgent(choices)?.id
+}
