@@ -1,0 +1,202 @@
+// A van, one second at a time. It loads at the dairy, drives, and serves.
+import ./driver { has_people_waiting }
+import ./freezer { Freezer }
+import ./point { Point }
+import ./queue { Customer }
+import ./stop { Stop, StopId }
+import ./visit { Visit, must_stay }
+
+pub const seconds_per_cone = 15
+const seconds_to_load = 60
+
+// A van can't leave a stop for more cones without breaking its rule, so the dairy sends them by
+// balloon, early enough that the van never runs out.
+pub const balloon_seconds = 600
+const low_stock = 45
+
+// A trip with no stop is the drive home.
+pub data Trip { from: Point, to: Point, stop: StopId? }
+pub data Call { stop: StopId, visit: Visit, since: Int }
+pub type Activity = loading | driving(Trip) | serving(Call)
+
+pub data Sale { stop: StopId, customer: Customer }
+
+// `at` is where it last pulled up, `busy_for` counts down to its next decision, and `balloon_in`
+// counts down to a delivery.
+pub type Van {
+  pub round: List<StopId> = [],
+  pub is_automatic: Bool = false,
+  pub readonly activity: Activity = :loading,
+  pub readonly at: Point = point.dairy,
+  pub readonly busy_for: Int = 0,
+  pub readonly visited: List<StopId> = [],
+  pub readonly cones: Freezer,
+  pub readonly balloon_in: Int? = none,
+}
+  claim @busy_for >= 0
+  // The cones aboard always last until more come.
+  claim match @balloon_in {
+    none => @cones.aboard > low_stock
+    some(seconds) => 0 < seconds <= @cones.aboard * seconds_per_cone + @busy_for
+  }
+
+pub fn Van.new() -> Van {
+  var cones = Freezer()
+  cones.fill()
+  Van { cones }
+}
+
+// The stop that it's serving.
+pub fn Van.stop(self) -> StopId? {
+  if @activity is :serving(call) { call.stop } else { none }
+}
+
+pub fn Van.is_going_home(self) -> Bool { @activity is :driving(trip) and trip.stop is none }
+
+// Whether it's at a stop whose rule says that there's someone still to serve.
+pub spec fn is_held(van: Van, stops: Map<StopId, Stop>) -> Bool {
+  van.activity is :serving(call)
+    and stops.get(call.stop) is some(here)
+    and must_stay(call.visit, here.rule, here.line)
+}
+
+pub fn Van.step(edit self, edit stops: Map<StopId, Stop>, now: Int) -> Sale? {
+  spec is_free = old @busy_for <= 1
+  spec was_held = is_held(old self, old stops)
+
+  // It sells a cone exactly when its hands are free and the rule says to stay.
+  claim (result is not none) == (is_free and was_held)
+  claim @cones.sold == old @cones.sold + (if result is none { 0 } else { 1 })
+  claim if not is_free { @busy_for == old @busy_for - 1 }
+  claim if result is not none { @busy_for == seconds_per_cone }
+
+  // It neither leaves early nor lingers, and it keeps a true count of the visit.
+  claim if old @activity is :serving(call) {
+    if is_free and not was_held {
+      @activity is :driving(_) and @visited == old @visited + [call.stop]
+    } else {
+      @activity is :serving(same)
+        and same.stop == call.stop
+        and same.visit.first_latecomer == call.visit.first_latecomer
+        and same.visit.sold == call.visit.sold + (if result is none { 0 } else { 1 })
+    }
+  }
+
+  // The cone goes to the first person in that stop's line, and no line changes in any other way.
+  claim every id, before in old stops {
+    stops.get(id) is some(after)
+      and after.rule == before.rule
+      and (if result is some(sale) and sale.stop == id {
+        old @stop() == id
+          and sale.customer == before.line.waiting[0]
+          and after.line.waiting == before.line.waiting[1..]
+      } else {
+        after.line == before.line
+      })
+  }
+
+  // A drive to an open stop ends in a visit, which knows who was there at that moment.
+  claim if is_free and old @activity is :driving(trip) and trip.stop is some(id) {
+    if stops.get(id) is some(here) {
+      @activity is :serving(call)
+        and call.stop == id
+        and call.visit.sold == 0
+        and call.visit.first_latecomer == here.line.next_ticket()
+    }
+  }
+
+  // Only serving a stop ticks it off, and each lap begins with none ticked off.
+  claim if old @activity is not :serving(_) {
+    @visited == (if is_free and old @is_going_home() { [] } else { old @visited })
+  }
+
+  // It never turns for home while someone waits at a stop that it hasn't served on this lap.
+  claim if @is_going_home() and not old @is_going_home() {
+    every id in @round { @visited.has(id) or not has_people_waiting(id, stops) }
+  }
+
+  @count_down()
+  if @busy_for > 0 { return none }
+  match @activity {
+    :loading => if @next_stop(stops, now) is not none { @set_off(stops, now) }
+    :driving(trip) => @arrive(trip, stops, now)
+    :serving(call) => return @serve_or_leave(call, edit stops, now)
+  }
+
+  none
+}
+
+fn Van.count_down(edit self) {
+  @busy_for = max(@busy_for - 1, 0)
+  seconds = @balloon_in else return
+  if seconds > 1 {
+    @balloon_in = seconds - 1
+  } else {
+    @cones.fill()
+    @balloon_in = none
+  }
+}
+
+fn Van.next_stop(self, stops: Map<StopId, Stop>, now: Int) -> StopId? {
+  if @is_automatic {
+    driver.next_by_waiting(@round, @visited, stops, @at, now)
+  } else {
+    driver.next_as_drawn(@round, @visited, stops)
+  }
+}
+
+fn Van.set_off(edit self, stops: Map<StopId, Stop>, now: Int) {
+  next = @next_stop(stops, now)
+  to = if next is some(id) and stops.get(id) is some(there) { there.at } else { point.dairy }
+  @activity = :driving(Trip { from: @at, to, stop: next })
+  @busy_for += @at.seconds_to(to)
+}
+
+fn Van.arrive(edit self, trip: Trip, stops: Map<StopId, Stop>, now: Int) {
+  @at = trip.to
+  id = trip.stop else return @begin_lap()
+
+  // The stop may have been closed while the van was on its way.
+  here = stops.get(id) else return @set_off(stops, now)
+  @activity = :serving(Call { stop: id, visit: Visit(here.line), since: now })
+}
+
+fn Van.begin_lap(edit self) {
+  @cones.fill()
+  @visited.clear()
+  @activity = :loading
+  @busy_for += seconds_to_load
+}
+
+// One more cone, or go?
+fn Van.serve_or_leave(
+  edit self,
+  take call: Call,
+  edit stops: Map<StopId, Stop>,
+  now: Int,
+) -> Sale? {
+  proved require @busy_for == 0
+
+  if edit stops.get(call.stop) is some(here) {
+    if call.visit.cones_owed(here.rule, here.line) > 0 {
+      call.visit.sold += 1
+      @activity = :serving(call)
+      @scoop()
+      return Sale { stop: call.stop, customer: here.serve(now) }
+    }
+
+    here.close_ring(now)
+  }
+
+  @visited.push(call.stop)
+  @set_off(stops, now)
+  none
+}
+
+fn Van.scoop(edit self) {
+  proved require @busy_for == 0
+
+  @cones.sell()
+  @busy_for = seconds_per_cone
+  if @cones.aboard <= low_stock and @balloon_in is none { @balloon_in = balloon_seconds }
+}
