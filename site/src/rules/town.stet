@@ -1,0 +1,112 @@
+// All of the stops and vans, and the changes that a person can make to them.
+import ./island
+import ./point { Point }
+import ./stop { Stop, StopId }
+import ./van { Sale, Van }
+import ./visit { Rule }
+
+// There's one van of each flavor.
+pub table Flavor | title: Str {
+  strawberry     | "Strawberry"
+  blueberry      | "Blueberry"
+  mango          | "Mango"
+  mint           | "Mint"
+}
+
+pub type Refusal = off_the_grass | too_close
+
+// `now` is in seconds since the town began.
+pub type Town {
+  pub readonly now: Int = 0,
+  pub readonly stops: Map<StopId, Stop> = Map(),
+  pub readonly vans: List<Van>,
+  served_at_closed_stops: Int = 0,
+  next_id: StopId = 0,
+} where vans.size == Flavor.all.size
+  // Every cone that has left a van went to someone who queued for it.
+  claim @vans.sum(van => van.cones.sold)
+    == @stops.values().sum(park => park.line.served) + @served_at_closed_stops
+  claim every id, _ in @stops { id < @next_id }
+
+pub fn Town.new() -> Town { Town { vans: [Van(), Van(), Van(), Van()] } }
+
+pub fn Town.van(self, flavor: Flavor) -> read Van { @vans[Int(flavor)] }
+
+pub data Cones { loaded: Int, sold: Int, aboard: Int }
+
+pub fn Town.cones(self) -> Cones {
+  claim result.loaded == result.sold + result.aboard
+
+  var total = Cones { loaded: 0, sold: 0, aboard: 0 }
+  for van in @vans {
+    total.loaded += van.cones.loaded
+    total.sold += van.cones.sold
+    total.aboard += van.cones.aboard
+  }
+
+  total
+}
+
+// Lets a second pass, and returns the cones that were sold in it.
+pub fn Town.tick(edit self) -> List<Sale> {
+  @now += 1
+  var sales = List<Sale>()
+  for edit van in @vans {
+    if van.step(edit @stops, @now) is some(sale) { sales.push(sale) }
+  }
+
+  sales
+}
+
+pub fn Town.admit(edit self, id: StopId) {
+  if edit @stops.get(id) is some(park) { park.admit(@now) }
+}
+
+// ## Changing the stops
+
+pub fn Town.refusal_at(self, at: Point) -> Refusal? {
+  if not island.can_hold_park(at) { return :off_the_grass }
+  if @stops.any((_, park) => park.at.distance_to(at) < 2 * island.park_radius) { return :too_close }
+  none
+}
+
+pub fn Town.place_stop(edit self, at: Point) -> StopId {
+  if @refusal_at(at) is some(refusal) { fail refusal }
+  name = island.park_names.first_where(name => not @stops.any((_, park) => park.name == name))
+    else panic("the island has more parks than names")
+  @stops[@next_id] = Stop { name, at, last_left_at: @now }
+  @next_id += 1
+  @next_id - 1
+}
+
+// Anyone who's still waiting there goes home.
+pub fn Town.close_stop(edit self, id: StopId) {
+  closed = @stops.swap_remove(id) else return
+  @served_at_closed_stops += closed.line.served
+  for edit van in @vans { van.round.retain(other => other != id) }
+}
+
+pub fn Town.set_rule(edit self, id: StopId, rule: Rule) {
+  if edit @stops.get(id) is some(park) { park.rule = rule }
+}
+
+pub fn Town.set_popularity(edit self, id: StopId, people_an_hour: Int) {
+  if edit @stops.get(id) is some(park) { park.popularity = people_an_hour }
+}
+
+// ## Changing the rounds
+
+// A round has each stop once, so repeats are dropped. The van first finishes the drive or the visit
+// that it's on.
+pub fn Town.set_round(edit self, flavor: Flavor, ids: [StopId]) {
+  var round = List<StopId>()
+  for id in ids {
+    if @stops.has(id) and not round.has(id) { round.push(id) }
+  }
+
+  @vans[Int(flavor)].round = round
+}
+
+pub fn Town.set_automatic(edit self, flavor: Flavor, is_automatic: Bool) {
+  @vans[Int(flavor)].is_automatic = is_automatic
+}

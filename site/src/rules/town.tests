@@ -1,0 +1,95 @@
+const east = Point { x: 400, y: 0 }
+const west = Point { x: -400, y: 0 }
+
+test "a stop needs room on the grass" {
+  var town = Town()
+  _ = town.place_stop(east)
+  expect town.place_stop(Point { x: 400, y: 235 }) fails Refusal.too_close
+  expect town.place_stop(Point { x: 800, y: 0 }) fails Refusal.off_the_grass
+  expect town.place_stop(Point { x: 0, y: 150 }) fails Refusal.off_the_grass
+  expect town.place_stop(Point { x: 400, y: 236 }) == 1
+}
+
+test "an island that's packed with parks has a name for each" {
+  var town = Town()
+  for y in -400..400 by 4 {
+    for x in -800..800 by 4 {
+      _ = town.place_stop(Point { x, y }) catch _ { continue }
+    }
+  }
+
+  expect town.stops.size > 12
+  expect Set.of(town.stops.values().map(park => park.name)).size == town.stops.size
+}
+
+test "a round has each open stop once, and loses one that closes" {
+  var town = Town()
+  (first, second) = (town.place_stop(east), town.place_stop(west))
+  town.set_round(:mint, [second, 99, first, second])
+  expect town.van(:mint).round == [second, first]
+
+  town.close_stop(second)
+  expect town.van(:mint).round == [first]
+}
+
+test "several vans at one stop share its line, in order" {
+  var town = Town(), tickets = List<Int>()
+  id = town.place_stop(east)
+  for flavor in Flavor.all { town.set_round(flavor, [id]) }
+  for _ in 0..10 { town.admit(id) }
+  for _ in 0..300 {
+    for sale in town.tick() { tickets.push(sale.customer.ticket) }
+  }
+
+  expect tickets == [0, 1, 2, 3, 4, 5, 6, 7, 8, 9]
+  expect town.vans.map(van => van.cones.sold) == [3, 3, 2, 2]
+  expect town.cones() == Cones { loaded: 960, sold: 10, aboard: 950 }
+}
+
+type Slot = Int where 0 <= it < 4
+
+type Change =
+  | run(u8)
+  | crowd(Slot, u8)
+  | rule(Slot, Rule)
+  | round(Flavor, List<Slot>)
+  | automatic(Flavor, Bool)
+  | close(Slot)
+
+// Checks each sale against a plain list of when each stop's people came.
+fn run_against(edit town: Town, edit came: List<List<Int>>, seconds: Int) {
+  for _ in 0..seconds {
+    for sale in town.tick() { expect sale.customer.came_at == came[sale.stop].remove(0) }
+  }
+}
+
+test "whatever is changed, everyone on a round is served in the end, in order" (changes: [Change]) {
+  var town = Town(), came = List.filled(4, List<Int>())
+  for at in [east, west, Point { x: 0, y: 300 }, Point { x: 0, y: -300 }] {
+    _ = town.place_stop(at)
+  }
+
+  town.set_round(:strawberry, [0, 1, 2, 3])
+  for change in changes {
+    match change {
+      :run(seconds) => run_against(edit town, edit came, Int(seconds) * 3)
+      :crowd(id, people) => for _ in 0..people {
+        if came[id].size < 100 { came[id].push(town.now) }
+        town.admit(id)
+      }
+      :rule(id, rule) => town.set_rule(id, rule)
+      :round(flavor, ids) => town.set_round(flavor, ids.map(id => Int(id)))
+      :automatic(flavor, is_automatic) => town.set_automatic(flavor, is_automatic)
+      :close(id) => town.close_stop(id)
+    }
+  }
+
+  // A lap sells at least one cone at each stop where anyone waits, so a hundred laps are enough.
+  town.set_round(:strawberry, [0, 1, 2, 3])
+  for _ in 0..2000 {
+    if town.stops.all((id, _) => came[id].is_empty()) { break }
+    run_against(edit town, edit came, 100)
+  }
+
+  expect town.stops.all((id, park) => came[id].is_empty() and park.line.waiting.is_empty())
+}
