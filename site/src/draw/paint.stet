@@ -1,0 +1,52 @@
+// What every shader paints with. A shape is a function that gives the distance to its edge, which
+// is negative inside it, and an Ink lays such shapes one over another.
+import shading { Rgb, Rgba, Vec2, saturate, srgb, transparent, vec2 }
+import ../rules/point { Point }
+
+pub const cream = srgb(0xfffaf0)
+pub const cocoa = srgb(0x5a3d52)
+pub const wafer = srgb(0xeab676)
+
+// `pixel` is the width of one of the screen's pixels, in meters. `time` is in real seconds, for
+// what moves whether or not the town does, and `now` is the town's time with its fraction of a
+// second.
+pub data View { pixel: F32, time: F32 }
+
+pub fn place_of(point: Point) -> Vec2 { vec2(F32(point.x), F32(point.y)) }
+
+// The color is premultiplied. Edges fade over `softness`, which is usually one pixel.
+pub data Ink { softness: F32, color: Rgba = transparent }
+
+pub fn Ink.lay(edit self, distance: F32, color: Rgb, opacity: F32 = 1) {
+  @color = @color.mix(color.opaque(), saturate(0.5 - distance / @softness) * opacity)
+}
+
+// Lays a shape with a thin, darker line around it.
+pub fn Ink.lay_outlined(edit self, distance: F32, color: Rgb, width: F32 = 0.8) {
+  @lay(distance - width, color.mix(cocoa, 0.8))
+  @lay(distance, color)
+}
+
+pub fn Ink.lay_shadow(edit self, distance: F32) { @lay(distance, cocoa, 0.22) }
+
+pub fn circle(at: Vec2, radius: F32) -> F32 { at.length() - radius }
+
+// This is only close to the true distance, which is enough for a smooth edge.
+pub fn oval(at: Vec2, half_width: F32, half_height: F32) -> F32 {
+  ((at / vec2(half_width, half_height)).length() - 1) * min(half_width, half_height)
+}
+
+pub fn box(at: Vec2, half_width: F32, half_height: F32, rounding: F32) -> F32 {
+  beyond = at.abs() - vec2(half_width - rounding, half_height - rounding)
+  beyond.max(Vec2.zero()).length() + min(max(beyond.x, beyond.y), 0) - rounding
+}
+
+pub fn line(at: Vec2, from: Vec2, to: Vec2) -> F32 {
+  along = saturate((at - from).dot(to - from) / max((to - from).length_squared(), 0.0001))
+  (at - from.mix(to, along)).length()
+}
+
+// A triangle whose base is centered on the origin, and whose tip is `height` above it.
+pub fn peak(at: Vec2, half_width: F32, height: F32) -> F32 {
+  max(at.y, vec2(at.x.abs() - half_width, at.y).dot(vec2(height, -half_width).normalize_or_zero()))
+}

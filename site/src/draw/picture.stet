@@ -1,0 +1,16 @@
+// Draws one frame of the world, from the ground up.
+import browser
+import graphics { Frame }
+import shading { Camera2d, black }
+import ../world { World }
+import ./ground
+import ./paint { View }
+
+pub fn draw(canvas: HTMLCanvasElement, world: World, camera: Camera2d) {
+  frame = Frame(canvas)
+  view = View { pixel: camera.size.y / F32(frame.height), time: F32(world.time) }
+  frame.render_to_screen(black, (edit pass) => {
+    pass.camera = camera
+    pass.fill(pixel => ground.color_at(pixel.position_2d(), view))
+  })
+}

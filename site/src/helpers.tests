@@ -1,0 +1,31 @@
+// What the page's tests share.
+import shading { Vec2, vec2 }
+import test_tabs { BrowserTab, TestColor, css, open_blank_tab, wait }
+
+// In a window of this size, a meter is two thirds of a pixel.
+const window = vec2(1200, 800)
+
+// Drawing is slow without a real GPU, so it's off except in `look`.
+pub fn open_island() -> BrowserTab {
+  tab = open_blank_tab()
+  tab.add_gpu()
+  tab.resize(1200, 800)
+  tab.set_frame_rate(10)
+  tab.set_gpu_drawing(false)
+  tab.visit("/")
+  wait(200ms)
+  tab
+}
+
+// Draws a frame for `color_at` to read.
+pub fn look(tab: BrowserTab) {
+  tab.set_gpu_drawing(true)
+  wait(100ms)
+}
+
+pub fn pixel_of(place: Vec2) -> Vec2 { place / 1.5 + window / 2 }
+
+// The color at a place on the island, in meters from the dairy.
+pub fn color_at(tab: BrowserTab, place: Vec2) -> TestColor {
+  tab.color_at(css("canvas"), F64(pixel_of(place).x), F64(pixel_of(place).y))
+}
