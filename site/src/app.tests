@@ -4,6 +4,9 @@ import ./helpers { color_at, look, open_island }
 
 with test_tabs
 
+const duck_pond = vec2(-480, -230)
+const old_fort = vec2(650, 130)
+
 test "the island is green, and the sea around it is blue" {
   tab = open_island()
   look(tab)
@@ -16,4 +19,12 @@ test "a browser with no GPU is told so" {
   tab = open_tab("/")
   wait(1s)
   expect tab.texts(role(:alert)) == ["This page needs a browser with WebGPU."]
+}
+
+test "a park has a pale lawn, and a dark ring for the afternoon that it waited" {
+  tab = open_island()
+  look(tab)
+  (lawn, ring) = (color_at(tab, old_fort + vec2(0, 80)), color_at(tab, duck_pond + vec2(0, 104)))
+  expect lawn.g > 230 and lawn.r > 210
+  expect ring.b > ring.r > ring.g and ring.g < 100
 }

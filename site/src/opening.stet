@@ -10,14 +10,14 @@ pub const start_time = day.length + 9 * day.hour / 4
 
 // The Lido draws 270 people an hour, and a van can serve only 240.
 table Park      | x: Int | y: Int | popularity: Int | rule: Rule     | flavor: Flavor {
-  lido          | -640   | 70     | 270             | :until_empty   | :strawberry
-  bandstand     | -370   | 280    | 40              | :until_empty   | :strawberry
-  duck_pond     | -420   | -190   | 30              | :until_empty   | :strawberry
-  kite_hill     | -130   | -330   | 75              | :fixed(20)     | :blueberry
-  rose_walk     | 210    | -320   | 85              | :those_present | :blueberry
-  paddling_pool | 560    | -200   | 65              | :those_present | :mango
-  old_fort      | 640    | 130    | 35              | :those_present | :mango
-  bowling_green | 310    | 290    | 70              | :those_present | :mango
+  lido          | -660   | 80     | 270             | :until_empty   | :strawberry
+  bandstand     | -400   | 290    | 40              | :until_empty   | :strawberry
+  duck_pond     | -480   | -230   | 30              | :until_empty   | :strawberry
+  kite_hill     | -150   | -320   | 75              | :fixed(20)     | :blueberry
+  rose_walk     | 200    | -320   | 85              | :those_present | :blueberry
+  paddling_pool | 560    | -210   | 65              | :those_present | :mango
+  old_fort      | 650    | 130    | 35              | :those_present | :mango
+  bowling_green | 350    | 300    | 70              | :those_present | :mango
 }
 
 // The mint van is left at the dairy, for the visitor to draw its round.

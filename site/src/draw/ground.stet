@@ -47,7 +47,8 @@ fn paint_coast(edit ink: Ink, at: Vec2, time: F32) {
 }
 
 fn paint_grass(edit ink: Ink, at: Vec2, inland: F32) {
-  meadow = noise(at * 0.006) * 0.75 + noise(at * 0.019) * 0.25
+  meadow =
+    noise(at.rotate(vec2(0.005, 0.003))) * 0.75 + noise(at.rotate(vec2(0.009, -0.014))) * 0.25
   ink.lay(inland - 4, verge)
   ink.lay(inland, grass)
   ink.lay(max((0.52 - meadow) * 250, inland + 10), sunny_grass, 0.8)

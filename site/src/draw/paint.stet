@@ -2,14 +2,21 @@
 // is negative inside it, and an Ink lays such shapes one over another.
 import shading { Rgb, Rgba, Vec2, saturate, srgb, transparent, vec2 }
 import ../rules/point { Point }
+import ../rules/town { Flavor }
 
 pub const cream = srgb(0xfffaf0)
 pub const cocoa = srgb(0x5a3d52)
 pub const wafer = srgb(0xeab676)
 
+pub table color_of(flavor: Flavor) -> Rgb {
+  :strawberry => srgb(0xff8fab)
+  :blueberry  => srgb(0x8fa2f5)
+  :mango      => srgb(0xffb552)
+  :mint       => srgb(0x45cdb4)
+}
+
 // `pixel` is the width of one of the screen's pixels, in meters. `time` is in real seconds, for
-// what moves whether or not the town does, and `now` is the town's time with its fraction of a
-// second.
+// what moves whether or not the town does.
 pub data View { pixel: F32, time: F32 }
 
 pub fn place_of(point: Point) -> Vec2 { vec2(F32(point.x), F32(point.y)) }

@@ -5,6 +5,7 @@ import shading { Camera2d, black }
 import ../world { World }
 import ./ground
 import ./paint { View }
+import ./rings
 
 pub fn draw(canvas: HTMLCanvasElement, world: World, camera: Camera2d) {
   frame = Frame(canvas)
@@ -12,5 +13,6 @@ pub fn draw(canvas: HTMLCanvasElement, world: World, camera: Camera2d) {
   frame.render_to_screen(black, (edit pass) => {
     pass.camera = camera
     pass.fill(pixel => ground.color_at(pixel.position_2d(), view))
+    rings.draw(edit pass, world.town, view)
   })
 }

@@ -6,7 +6,7 @@ import ./point { Point }
 pub const half_width = 850
 pub const half_height = 490
 
-pub const park_radius = 118
+pub const park_radius = 140
 pub const dairy_radius = 80
 
 // Whether a whole park fits here without touching the beach or the dairy.

@@ -4,10 +4,10 @@ const west = Point { x: -400, y: 0 }
 test "a stop needs room on the grass" {
   var town = Town()
   _ = town.place_stop(east)
-  expect town.place_stop(Point { x: 400, y: 235 }) fails Refusal.too_close
+  expect town.place_stop(Point { x: 400, y: 279 }) fails Refusal.too_close
   expect town.place_stop(Point { x: 800, y: 0 }) fails Refusal.off_the_grass
   expect town.place_stop(Point { x: 0, y: 150 }) fails Refusal.off_the_grass
-  expect town.place_stop(Point { x: 400, y: 236 }) == 1
+  expect town.place_stop(Point { x: 400, y: 280 }) == 1
 }
 
 test "an island that's packed with parks has a name for each" {
@@ -18,7 +18,7 @@ test "an island that's packed with parks has a name for each" {
     }
   }
 
-  expect town.stops.size > 12
+  expect town.stops.size > 8
   expect Set.of(town.stops.values().map(park => park.name)).size == town.stops.size
 }
 
