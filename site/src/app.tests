@@ -1,8 +1,11 @@
 import shading { vec2 }
 import test_tabs { open_tab, role, wait }
-import ./helpers { color_at, look, open_island }
+import ./helpers { color_at, is_between, look, open_island }
 
 with test_tabs
+
+const strawberry = 0xff8fab
+const blueberry = 0x8fa2f5
 
 const duck_pond = vec2(-480, -230)
 const old_fort = vec2(650, 130)
@@ -27,4 +30,12 @@ test "a park has a pale lawn, and a dark ring for the afternoon that it waited" 
   (lawn, ring) = (color_at(tab, old_fort + vec2(0, 80)), color_at(tab, duck_pond + vec2(0, 104)))
   expect lawn.g > 230 and lawn.r > 210
   expect ring.b > ring.r > ring.g and ring.g < 100
+}
+
+test "each round is a road in its van's color" {
+  tab = open_island()
+  look(tab)
+  expect is_between(tab, strawberry, vec2(-260, 130), vec2(-190, 230))
+  expect is_between(tab, blueberry, vec2(20, -390), vec2(40, -310))
+  expect not is_between(tab, strawberry, vec2(20, -390), vec2(40, -310))
 }

@@ -1,5 +1,6 @@
 // The town as it runs in real time.
 import ./crowds { Crowds }
+import ./layout { Layout }
 import ./opening
 import ./rules/town { Town }
 
@@ -11,6 +12,7 @@ pub const usual_pace = 80.0
 pub type World {
   pub town: Town,
   pub crowds: Crowds,
+  pub readonly layout: Layout = Layout(),
   pub readonly time: F64 = 0.0,
   pub readonly unspent: F64 = 0.0,
 }
@@ -30,4 +32,6 @@ pub fn World.advance(edit self, seconds: F64, speed: Int) {
     @crowds.arrive(edit @town)
     _ = @town.tick()
   }
+
+  @layout.follow(@town)
 }

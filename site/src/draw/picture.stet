@@ -6,6 +6,8 @@ import ../world { World }
 import ./ground
 import ./paint { View }
 import ./rings
+import ./roads
+import ./strokes
 
 pub fn draw(canvas: HTMLCanvasElement, world: World, camera: Camera2d) {
   frame = Frame(canvas)
@@ -13,6 +15,7 @@ pub fn draw(canvas: HTMLCanvasElement, world: World, camera: Camera2d) {
   frame.render_to_screen(black, (edit pass) => {
     pass.camera = camera
     pass.fill(pixel => ground.color_at(pixel.position_2d(), view))
+    strokes.draw(edit pass, roads.strokes_of(world), view)
     rings.draw(edit pass, world.town, view)
   })
 }

@@ -2,7 +2,7 @@
 // and darker ring.
 import gpu
 import graphics { RenderPass }
-import shading { Quad, Rgb, Rgba, Vec2, black, fract, noise, saturate, smoothstep, srgb, vec2 }
+import shading { Quad, Rgb, Rgba, Vec2, fract, noise, saturate, smoothstep, srgb, vec2 }
 import ../rules/island
 import ../rules/stop { Ring, Stop, rings_kept }
 import ../rules/town { Town }
@@ -17,13 +17,14 @@ const paving = srgb(0xfdf1d8)
 const ring_line = srgb(0xe8c2bd)
 
 // The color of a ring for a mean wait of this many minutes. style.css has the same in its legend.
-const scale: [(F32, Rgb); 6] = [
-  (0, srgb(0xfff6c2)),
-  (10, srgb(0xffdd85)),
-  (20, srgb(0xffac85)),
-  (40, srgb(0xf5749b)),
-  (80, srgb(0xb455a8)),
-  (160, srgb(0x5f3f96)),
+const scale: [(F32, Rgb); _] = [
+  (0, srgb(0xd2fff0)),
+  (10, srgb(0xfff3b4)),
+  (20, srgb(0xffc59c)),
+  (30, srgb(0xff9cb0)),
+  (60, srgb(0xde6bb0)),
+  (120, srgb(0x9c5cc0)),
+  (240, srgb(0x5f4aa0)),
 ]
 
 fn wait_color(minutes: F32) -> Rgb {
@@ -46,7 +47,7 @@ fn park_of(stop: Stop, now: Int) -> Park {
   // After a van leaves, the next ring swells from nothing while the oldest one shrinks away.
   settled = smoothstep(0, 120, F32(now - stop.last_left_at))
   unused = rings_kept - stop.rings.size
-  var bands = [Band { edge: 0, color: black }; rings_kept + 1], edge: F32 = 0
+  var bands = [Band { edge: 0, color: cream }; rings_kept + 1], edge: F32 = 0
   for k, ring in stop.rings + [stop.ring_so_far(now)] {
     minutes = F32(ring.mean_wait()) / 60
     share: F32 = if k == stop.rings.size {

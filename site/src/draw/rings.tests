@@ -19,7 +19,7 @@ test "however long the waits, the rings stay inside the park" {
 }
 
 test "a longer wait makes a darker ring" {
-  for minutes in 0..160 {
+  for minutes in 0..240 {
     expect wait_color(F32(minutes + 1)).g < wait_color(F32(minutes)).g
   }
 }

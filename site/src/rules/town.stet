@@ -32,6 +32,11 @@ pub fn Town.new() -> Town { Town { vans: [Van(), Van(), Van(), Van()] } }
 
 pub fn Town.van(self, flavor: Flavor) -> read Van { @vans[Int(flavor)] }
 
+// Where these stops are, leaving out any that have closed.
+pub fn Town.places_on(self, ids: [StopId]) -> List<Point> {
+  ids.filter_map(id => @stops.get(id)?.at)
+}
+
 pub data Cones { loaded: Int, sold: Int, aboard: Int }
 
 pub fn Town.cones(self) -> Cones {

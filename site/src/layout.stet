@@ -1,0 +1,54 @@
+// What only changes when the town is edited: its roads. Working them out is too slow to do for each
+// frame.
+import ./road { Road }
+import ./rules/point { Point }
+import ./rules/town { Flavor, Town }
+
+// All that the layout depends on.
+data Plan { parks: List<Point> = [], rounds: List<(List<Point>, Bool)> = [] }
+
+pub data Leg { flavor: Flavor, from: Point, to: Point, road: Road }
+
+pub type Layout { plan: Plan = Plan {}, pub readonly legs: List<Leg> = [] }
+
+pub fn Layout.new() -> Layout { Layout {} }
+
+pub fn Layout.follow(edit self, town: Town) {
+  plan = plan_of(town)
+  if plan == @plan { return }
+  @plan = plan
+  @legs = Flavor.all.flat_map(flavor => legs_of(town, flavor))
+}
+
+// The road for a van's drive, even if that's no longer part of its round.
+pub fn Layout.road(self, town: Town, flavor: Flavor, from: Point, to: Point) -> Road {
+  leg = @legs.first_where(leg => leg.flavor == flavor and leg.from == from and leg.to == to)
+  leg?.road else Road(town, flavor, from, to)
+}
+
+fn plan_of(town: Town) -> Plan {
+  var plan = Plan {}
+  for _, stop in town.stops { plan.parks.push(stop.at) }
+  for van in town.vans {
+    plan.rounds.push((town.places_on(van.round), van.is_automatic))
+  }
+
+  plan
+}
+
+// The automatic driver may go from any place on its round to any other.
+fn legs_of(town: Town, flavor: Flavor) -> List<Leg> {
+  van = town.van(flavor)
+  places = [point.dairy] + town.places_on(van.round)
+  var legs = List<Leg>()
+  for i, from in places {
+    for j, to in places {
+      is_driven = van.is_automatic or j == (i + 1) % places.size
+      if is_driven and i != j {
+        legs.push(Leg { flavor, from, to, road: Road(town, flavor, from, to) })
+      }
+    }
+  }
+
+  legs
+}
