@@ -1,12 +1,15 @@
 import shading { vec2 }
 import test_tabs { open_tab, role, wait }
-import ./helpers { color_at, is_between, look, open_island }
+import ./helpers { color_at, is_between, is_near, look, open_island }
 
 with test_tabs
 
 const strawberry = 0xff8fab
 const blueberry = 0x8fa2f5
 
+const mint = 0x45cdb4
+
+const lido = vec2(-660, 80)
 const duck_pond = vec2(-480, -230)
 const old_fort = vec2(650, 130)
 
@@ -38,4 +41,13 @@ test "each round is a road in its van's color" {
   expect is_between(tab, strawberry, vec2(-260, 130), vec2(-190, 230))
   expect is_between(tab, blueberry, vec2(20, -390), vec2(40, -310))
   expect not is_between(tab, strawberry, vec2(20, -390), vec2(40, -310))
+}
+
+test "one van is parked at the Lido, and another at the dairy" {
+  tab = open_island()
+  wait(1s)
+  look(tab)
+  expect is_near(color_at(tab, lido + vec2(0, -1)), strawberry)
+  expect is_near(color_at(tab, vec2(34, 47)), mint)
+  expect is_near(color_at(tab, vec2(4, -108)), 0xffb3c7)
 }

@@ -2,7 +2,8 @@
 import ./crowds { Crowds }
 import ./layout { Layout }
 import ./opening
-import ./rules/town { Town }
+import ./pose { Pose }
+import ./rules/town { Flavor, Town }
 
 // At the usual pace, this many of the town's seconds pass in a real one.
 pub const usual_pace = 80.0
@@ -13,6 +14,7 @@ pub type World {
   pub town: Town,
   pub crowds: Crowds,
   pub readonly layout: Layout = Layout(),
+  pub readonly poses: List<Pose>,
   pub readonly time: F64 = 0.0,
   pub readonly unspent: F64 = 0.0,
 }
@@ -20,13 +22,14 @@ pub type World {
 pub fn World.new() -> World {
   var crowds = Crowds(1)
   town = opening.town(edit crowds)
-  World { town, crowds }
+  World { town, crowds, poses: Flavor.all.map(_ => Pose {}) }
 }
 
 // Lets some real seconds pass. A speed of 0 holds the town still.
 pub fn World.advance(edit self, seconds: F64, speed: Int) {
   @time += seconds
-  @unspent += seconds * usual_pace * F64(speed)
+  elapsed = seconds * usual_pace * F64(speed)
+  @unspent += elapsed
   while @unspent >= 1.0 {
     @unspent -= 1.0
     @crowds.arrive(edit @town)
@@ -34,4 +37,7 @@ pub fn World.advance(edit self, seconds: F64, speed: Int) {
   }
 
   @layout.follow(@town)
+  for flavor in Flavor.all {
+    @poses[Int(flavor)].follow(@town, @layout, flavor, F32(@unspent), F32(elapsed))
+  }
 }

@@ -1,12 +1,13 @@
 // What every shader paints with. A shape is a function that gives the distance to its edge, which
 // is negative inside it, and an Ink lays such shapes one over another.
-import shading { Rgb, Rgba, Vec2, saturate, srgb, transparent, vec2 }
+import shading { Rgb, Rgba, Vec2, abs, cos, fract, saturate, srgb, transparent, vec2 }
 import ../rules/point { Point }
 import ../rules/town { Flavor }
 
 pub const cream = srgb(0xfffaf0)
 pub const cocoa = srgb(0x5a3d52)
-pub const wafer = srgb(0xeab676)
+const wafer = srgb(0xeab676)
+const cherry = srgb(0xe8455f)
 
 pub table color_of(flavor: Flavor) -> Rgb {
   :strawberry => srgb(0xff8fab)
@@ -56,4 +57,19 @@ pub fn line(at: Vec2, from: Vec2, to: Vec2) -> F32 {
 // A triangle whose base is centered on the origin, and whose tip is `height` above it.
 pub fn peak(at: Vec2, half_width: F32, height: F32) -> F32 {
   max(at.y, vec2(at.x.abs() - half_width, at.y).dot(vec2(height, -half_width).normalize_or_zero()))
+}
+
+// An ice cream that stands on its tip at the origin, and is about 13 times `size` tall.
+pub fn paint_cone(edit ink: Ink, place: Vec2, size: F32, flavor: Rgb) {
+  (at, outline) = (place / size, size.sqrt() * 0.55)
+  cone = peak(vec2(at.x, -7 - at.y), 2.8, 7.5) * size
+  weave = (vec2(at.x + at.y, at.x - at.y) * 0.55).map(x => abs(fract(x) - 0.5))
+  ink.lay_outlined(cone, wafer, outline)
+  ink.lay(max(cone, (min(weave.x, weave.y) - 0.07) * size), cocoa, 0.25)
+
+  dome = max(circle(at - vec2(0, -9), 3.2), at.y + 7)
+  drips = oval(at - vec2(0, -7.2 + cos(at.x * 3.3) * 0.3), 3.7, 1.2)
+  ink.lay_outlined(min(dome, drips) * size, flavor, outline)
+  ink.lay(oval(at - vec2(-1.2, -10.3), 0.9, 0.7) * size, cream, 0.7)
+  ink.lay_outlined(circle(at - vec2(0.3, -12.5), 0.9) * size, cherry, outline * 0.7)
 }

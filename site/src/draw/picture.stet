@@ -3,11 +3,14 @@ import browser
 import graphics { Frame }
 import shading { Camera2d, black }
 import ../world { World }
+import ./dairy
+import ./figures
 import ./ground
 import ./paint { View }
 import ./rings
 import ./roads
 import ./strokes
+import ./vans
 
 pub fn draw(canvas: HTMLCanvasElement, world: World, camera: Camera2d) {
   frame = Frame(canvas)
@@ -15,7 +18,8 @@ pub fn draw(canvas: HTMLCanvasElement, world: World, camera: Camera2d) {
   frame.render_to_screen(black, (edit pass) => {
     pass.camera = camera
     pass.fill(pixel => ground.color_at(pixel.position_2d(), view))
-    strokes.draw(edit pass, roads.strokes_of(world), view)
+    strokes.draw(edit pass, roads.strokes_of(world) + dairy.forecourt(), view)
     rings.draw(edit pass, world.town, view)
+    figures.draw(edit pass, vans.figures_of(world) + [dairy.figure], view)
   })
 }

@@ -1,0 +1,61 @@
+// Where each van is shown. The rules only say what a van is doing and for how much longer, and this
+// turns that into a smooth drive.
+import shading { Vec2, exp, mix, sign, smoothstep, vec2 }
+import ./draw/paint { place_of }
+import ./layout { Layout }
+import ./rules/town { Flavor, Town }
+
+// `bay` moves the van aside from its road, to park. `facing` is 1 for east and -1 for west, and
+// passes through 0 as it turns. `tilt` is in radians, and `motion` runs from 0 to 1.
+pub data Pose {
+  on_road: Vec2 = Vec2.zero(),
+  bay: Vec2 = Vec2.zero(),
+  facing: F32 = 1,
+  tilt: F32 = 0,
+  motion: F32 = 0,
+}
+
+pub fn Pose.at(self) -> Vec2 { @on_road + @bay }
+
+// `fraction` is the part of a second that has passed since the town ticked, and `elapsed` is how
+// many of the town's seconds have passed since the last call.
+pub fn Pose.follow(
+  edit self,
+  town: Town,
+  layout: Layout,
+  flavor: Flavor,
+  fraction: F32,
+  elapsed: F32,
+) {
+  van = town.van(flavor)
+  var goal = Pose {
+    on_road: place_of(van.at),
+    bay: bay_for(town, flavor),
+    facing: sign(@facing + 0.001),
+  }
+
+  if van.activity is :driving(trip) {
+    road = layout.road(town, flavor, trip.from, trip.to)
+    progress = 1 - (F32(van.busy_for) - fraction) / F32(trip.from.seconds_to(trip.to))
+    along = mix(progress, smoothstep(0, 1, progress), 0.6)
+    heading = road.heading(along)
+    facing = sign(heading.x + goal.facing * 0.1)
+    goal = Pose { on_road: road.at(along), facing, tilt: heading.y * facing * 0.4, motion: 1 }
+  }
+
+  ease = 1 - exp(elapsed / -9)
+  @on_road = goal.on_road
+  @bay = @bay.mix(goal.bay, ease)
+  @facing = mix(@facing, goal.facing, ease)
+  @tilt = mix(@tilt, goal.tilt, ease)
+  @motion = mix(@motion, goal.motion, ease)
+}
+
+// Each van has its own bay at the dairy. Vans that share a stop park one behind another.
+fn bay_for(town: Town, flavor: Flavor) -> Vec2 {
+  id = town.van(flavor).stop()
+    else return vec2(F32(Int(flavor) % 2) * 68 - 34, F32(Int(flavor) / 2) * 26 + 22)
+  here = Flavor.all.filter(other => town.van(other).stop() == id)
+  rank = F32(here.count(other => Int(other) < Int(flavor))) - F32(here.size - 1) / 2
+  vec2(14, 16) * rank
+}
