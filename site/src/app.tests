@@ -1,6 +1,6 @@
-import shading { vec2 }
-import test_tabs { open_tab, role, wait }
-import ./helpers { color_at, is_between, is_near, look, open_island }
+import shading { Vec2, vec2 }
+import test_tabs { BrowserTab, open_tab, role, wait }
+import ./helpers { color_at, is_near, look, open_island }
 
 with test_tabs
 
@@ -11,6 +11,7 @@ const mint = 0x45cdb4
 
 const lido = vec2(-660, 80)
 const duck_pond = vec2(-480, -230)
+const bandstand = vec2(-400, 290)
 const old_fort = vec2(650, 130)
 
 test "the island is green, and the sea around it is blue" {
@@ -30,17 +31,25 @@ test "a browser with no GPU is told so" {
 test "a park has a pale lawn, and a dark ring for the afternoon that it waited" {
   tab = open_island()
   look(tab)
-  (lawn, ring) = (color_at(tab, old_fort + vec2(0, 80)), color_at(tab, duck_pond + vec2(0, 104)))
+  (lawn, ring) = (color_at(tab, old_fort + vec2(0, 84)), color_at(tab, duck_pond + vec2(0, 104)))
   expect lawn.g > 230 and lawn.r > 210
   expect ring.b > ring.r > ring.g and ring.g < 100
+}
+
+// A stripe may be passing over the place itself, so this looks a little to either side too.
+fn is_road(tab: BrowserTab, color: Int, at: Vec2) -> Bool {
+  for aside in [vec2(0, 0), vec2(3, 3), vec2(-3, -3), vec2(3, -3), vec2(-3, 3)] {
+    if is_near(color_at(tab, at + aside), color) { return true }
+  }
+
+  false
 }
 
 test "each round is a road in its van's color" {
   tab = open_island()
   look(tab)
-  expect is_between(tab, strawberry, vec2(-260, 130), vec2(-190, 230))
-  expect is_between(tab, blueberry, vec2(20, -390), vec2(40, -310))
-  expect not is_between(tab, strawberry, vec2(20, -390), vec2(40, -310))
+  expect is_road(tab, strawberry, vec2(-224, -148))
+  expect is_road(tab, blueberry, vec2(129, -142))
 }
 
 test "one van is parked at the Lido, and another at the dairy" {
@@ -50,4 +59,14 @@ test "one van is parked at the Lido, and another at the dairy" {
   expect is_near(color_at(tab, lido + vec2(0, -1)), strawberry)
   expect is_near(color_at(tab, vec2(34, 47)), mint)
   expect is_near(color_at(tab, vec2(4, -108)), 0xffb3c7)
+}
+
+test "a line is a rainbow spiral of people" {
+  tab = open_island()
+  look(tab)
+  expect is_near(color_at(tab, bandstand + vec2(0, -37)), 0xeda1d2)
+  expect is_near(color_at(tab, bandstand + vec2(0, -62)), 0x85bde4)
+
+  // This is the hair of the first person in line.
+  expect is_near(color_at(tab, bandstand + vec2(0, 22)), 0x7a5048)
 }

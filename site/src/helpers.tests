@@ -35,13 +35,3 @@ pub fn is_near(color: TestColor, hex: Int) -> Bool {
   differences = [color.r - hex / 0x10000, color.g - hex / 0x100 % 0x100, color.b - hex % 0x100]
   differences.all(difference => difference.abs() <= 14)
 }
-
-// Whether this color is anywhere on the straight line between two places.
-pub fn is_between(tab: BrowserTab, hex: Int, from: Vec2, to: Vec2) -> Bool {
-  steps = ((to - from).length() / 3).to_int_clamped(1, 1000)
-  for k in 0..=steps {
-    if is_near(color_at(tab, from.mix(to, F32(k) / F32(steps))), hex) { return true }
-  }
-
-  false
-}

@@ -3,10 +3,18 @@ import ./crowds { Crowds }
 import ./layout { Layout }
 import ./opening
 import ./pose { Pose }
+import ./rules/point { Point }
+import ./rules/queue { Customer }
+import ./rules/stop { StopId }
 import ./rules/town { Flavor, Town }
 
 // At the usual pace, this many of the town's seconds pass in a real one.
 pub const usual_pace = 80.0
+
+// Someone who has been served stays in sight for this many of the town's seconds.
+pub const stroll_seconds = 280
+
+pub data Stroller { stop: StopId, from: Point, customer: Customer, served_at: Int }
 
 // `time` is in real seconds. `unspent` is the part of one of the town's seconds that has passed
 // since it last ticked.
@@ -15,6 +23,7 @@ pub type World {
   pub crowds: Crowds,
   pub readonly layout: Layout = Layout(),
   pub readonly poses: List<Pose>,
+  pub readonly strollers: List<Stroller> = [],
   pub readonly time: F64 = 0.0,
   pub readonly unspent: F64 = 0.0,
 }
@@ -32,12 +41,29 @@ pub fn World.advance(edit self, seconds: F64, speed: Int) {
   @unspent += elapsed
   while @unspent >= 1.0 {
     @unspent -= 1.0
-    @crowds.arrive(edit @town)
-    _ = @town.tick()
+    @tick()
   }
 
+  now = @town.now
+  @strollers.retain(stroller => now - stroller.served_at < stroll_seconds)
   @layout.follow(@town)
   for flavor in Flavor.all {
     @poses[Int(flavor)].follow(@town, @layout, flavor, F32(@unspent), F32(elapsed))
   }
 }
+
+fn World.tick(edit self) {
+  @crowds.arrive(edit @town)
+  for sale in @town.tick() {
+    from = @town.stops.get(sale.stop)?.at else panic("a cone was sold at a closed stop")
+    @strollers.push(Stroller {
+      stop: sale.stop,
+      from,
+      customer: sale.customer,
+      served_at: @town.now,
+    })
+  }
+}
+
+// How many of the town's seconds have passed since this one, with their fraction.
+pub fn World.since(self, second: Int) -> F32 { F32(@town.now - second) + F32(@unspent) }

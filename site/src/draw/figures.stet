@@ -5,10 +5,13 @@ import graphics { RenderPass }
 import shading { Quad, Rgb, Rgba, Vec2, direction, vec2 }
 import ./dairy
 import ./paint { Ink, View, cream }
+import ./people
 import ./vans
 
 // How far each kind reaches to either side of its feet, and above them.
 pub table Kind | half_width: F32 | height: F32 {
+  customer     | 8               | 15
+  stroller     | 11              | 18
   van          | 36              | 62
   dairy        | 62              | 136
 }
@@ -48,6 +51,8 @@ fn Figure.color_at(self, uv: Vec2, view: View) -> Rgba {
   at = @kind.middle() + (uv * 2 - 1) * @kind.half_size()
   var ink = Ink { softness: view.pixel / max(@size, 0.01) }
   match @kind {
+    :customer => people.paint_customer(edit ink, at, self)
+    :stroller => people.paint_stroller(edit ink, at, self)
     :van => vans.paint_van(edit ink, at, self, view.time)
     :dairy => dairy.paint(edit ink, at, view.time)
   }

@@ -7,6 +7,7 @@ import ./dairy
 import ./figures
 import ./ground
 import ./paint { View }
+import ./queues
 import ./rings
 import ./roads
 import ./strokes
@@ -20,6 +21,11 @@ pub fn draw(canvas: HTMLCanvasElement, world: World, camera: Camera2d) {
     pass.fill(pixel => ground.color_at(pixel.position_2d(), view))
     strokes.draw(edit pass, roads.strokes_of(world) + dairy.forecourt(), view)
     rings.draw(edit pass, world.town, view)
-    figures.draw(edit pass, vans.figures_of(world) + [dairy.figure], view)
+    strokes.draw(edit pass, queues.ribbons(world), view)
+    figures.draw(
+      edit pass,
+      queues.figures_of(world) + vans.figures_of(world) + [dairy.figure],
+      view,
+    )
   })
 }

@@ -96,7 +96,7 @@ fn Park.paint_rings(self, edit ink: Ink, place: Vec2, view: View) {
   ink.lay(max(depth - growing.edge, (turn - 0.17) * 14), cream, 0.28)
   for k in reverse 0..rings_kept {
     band = @bands[k]
-    ink.lay(depth - band.edge, band.color * ring_line)
+    ink.lay(depth - band.edge, band.color * ring_line, saturate(band.edge))
     ink.lay(depth - band.edge + 0.9, band.color)
   }
 }
