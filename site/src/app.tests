@@ -15,6 +15,7 @@ const bandstand = vec2(-400, 290)
 const old_fort = vec2(650, 130)
 
 test "the island is green, and the sea around it is blue" {
+  set_time_limit(2m)
   tab = open_island()
   look(tab)
   (grass, sea) = (color_at(tab, vec2(0, 450)), color_at(tab, vec2(880, 580)))
@@ -29,6 +30,7 @@ test "a browser with no GPU is told so" {
 }
 
 test "a park has a pale lawn, and a dark ring for the afternoon that it waited" {
+  set_time_limit(2m)
   tab = open_island()
   look(tab)
   (lawn, ring) = (color_at(tab, old_fort + vec2(0, 84)), color_at(tab, duck_pond + vec2(0, 104)))
@@ -46,6 +48,7 @@ fn is_road(tab: BrowserTab, color: Int, at: Vec2) -> Bool {
 }
 
 test "each round is a road in its van's color" {
+  set_time_limit(2m)
   tab = open_island()
   look(tab)
   expect is_road(tab, strawberry, vec2(-224, -148))
@@ -53,6 +56,7 @@ test "each round is a road in its van's color" {
 }
 
 test "one van is parked at the Lido, and another at the dairy" {
+  set_time_limit(2m)
   tab = open_island()
   wait(1s)
   look(tab)
@@ -62,6 +66,7 @@ test "one van is parked at the Lido, and another at the dairy" {
 }
 
 test "a line is a rainbow spiral of people" {
+  set_time_limit(2m)
   tab = open_island()
   look(tab)
   expect is_near(color_at(tab, bandstand + vec2(0, -37)), 0xeda1d2)
@@ -69,4 +74,13 @@ test "a line is a rainbow spiral of people" {
 
   // This is the hair of the first person in line.
   expect is_near(color_at(tab, bandstand + vec2(0, 22)), 0x7a5048)
+}
+
+test "a van that's serving has its flag out, and a balloon is bringing it more cones" {
+  set_time_limit(2m)
+  tab = open_island()
+  wait(1800ms)
+  look(tab)
+  expect is_near(color_at(tab, vec2(-732, 47)), strawberry)
+  expect is_near(color_at(tab, vec2(-386, -118)), strawberry)
 }

@@ -9,7 +9,7 @@ import ./rules/visit { Rule }
 pub const start_time = day.length + 9 * day.hour / 4
 
 // The Lido draws 270 people an hour, and a van can serve only 240.
-table Park      | x: Int | y: Int | popularity: Int | rule: Rule     | flavor: Flavor {
+pub table Park  | x: Int | y: Int | popularity: Int | rule: Rule     | flavor: Flavor {
   lido          | -660   | 80     | 270             | :until_empty   | :strawberry
   bandstand     | -400   | 290    | 40              | :until_empty   | :strawberry
   duck_pond     | -480   | -230   | 30              | :until_empty   | :strawberry

@@ -3,7 +3,9 @@
 import gpu
 import graphics { RenderPass }
 import shading { Quad, Rgb, Rgba, Vec2, direction, vec2 }
+import ./balloons
 import ./dairy
+import ./flags
 import ./paint { Ink, View, cream }
 import ./people
 import ./vans
@@ -12,6 +14,8 @@ import ./vans
 pub table Kind | half_width: F32 | height: F32 {
   customer     | 8               | 15
   stroller     | 11              | 18
+  flag         | 28              | 48
+  balloon      | 26              | 80
   van          | 36              | 62
   dairy        | 62              | 136
 }
@@ -53,6 +57,8 @@ fn Figure.color_at(self, uv: Vec2, view: View) -> Rgba {
   match @kind {
     :customer => people.paint_customer(edit ink, at, self)
     :stroller => people.paint_stroller(edit ink, at, self)
+    :flag => flags.paint(edit ink, at, self, view.time)
+    :balloon => balloons.paint(edit ink, at, self)
     :van => vans.paint_van(edit ink, at, self, view.time)
     :dairy => dairy.paint(edit ink, at, view.time)
   }

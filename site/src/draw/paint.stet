@@ -1,6 +1,6 @@
 // What every shader paints with. A shape is a function that gives the distance to its edge, which
 // is negative inside it, and an Ink lays such shapes one over another.
-import shading { Rgb, Rgba, Vec2, abs, cos, fract, saturate, srgb, transparent, vec2 }
+import shading { Rgb, Rgba, Vec2, abs, fract, saturate, srgb, transparent, vec2 }
 import ../rules/point { Point }
 import ../rules/town { Flavor }
 
@@ -68,7 +68,7 @@ pub fn paint_cone(edit ink: Ink, place: Vec2, size: F32, flavor: Rgb) {
   ink.lay(max(cone, (min(weave.x, weave.y) - 0.07) * size), cocoa, 0.25)
 
   dome = max(circle(at - vec2(0, -9), 3.2), at.y + 7)
-  drips = oval(at - vec2(0, -7.2 + cos(at.x * 3.3) * 0.3), 3.7, 1.2)
+  drips = circle(vec2(abs(abs(at.x) - 1.7) - 0.85, at.y + 7.1), 1.1)
   ink.lay_outlined(min(dome, drips) * size, flavor, outline)
   ink.lay(oval(at - vec2(-1.2, -10.3), 0.9, 0.7) * size, cream, 0.7)
   ink.lay_outlined(circle(at - vec2(0.3, -12.5), 0.9) * size, cherry, outline * 0.7)

@@ -3,8 +3,10 @@ import browser
 import graphics { Frame }
 import shading { Camera2d, black }
 import ../world { World }
+import ./balloons
 import ./dairy
-import ./figures
+import ./figures { Figure }
+import ./flags
 import ./ground
 import ./paint { View }
 import ./queues
@@ -22,10 +24,11 @@ pub fn draw(canvas: HTMLCanvasElement, world: World, camera: Camera2d) {
     strokes.draw(edit pass, roads.strokes_of(world) + dairy.forecourt(), view)
     rings.draw(edit pass, world.town, view)
     strokes.draw(edit pass, queues.ribbons(world), view)
-    figures.draw(
-      edit pass,
-      queues.figures_of(world) + vans.figures_of(world) + [dairy.figure],
-      view,
-    )
+    figures.draw(edit pass, standing_figures(world), view)
+    figures.draw(edit pass, balloons.figures_of(world), view)
   })
+}
+
+fn standing_figures(world: World) -> List<Figure> {
+  queues.figures_of(world) + flags.figures_of(world) + vans.figures_of(world) + [dairy.figure]
 }

@@ -1,0 +1,42 @@
+// A van that's serving plants its flag behind the last person that its rule allows. Under "until
+// it's empty", the flag keeps moving back.
+import shading { Vec2, sin, vec2 }
+import ../rules/town { Flavor }
+import ../world { World }
+import ./figures { Figure }
+import ./paint { Ink, circle, cocoa, color_of, cream, line, oval, peak }
+import ./spiral { Spiral }
+
+pub fn figures_of(world: World) -> List<Figure> {
+  Flavor.all.filter_map(flavor => flag_of(world, flavor))
+}
+
+fn flag_of(world: World, flavor: Flavor) -> Figure? {
+  :serving(call) = world.town.van(flavor).activity else return none
+  stop = try world.town.stops.get(call.stop)
+  owed = call.visit.cones_owed(stop.rule, stop.line)
+  if owed == 0 { return none }
+
+  // Someone who's still walking up counts only in part, so that the flag moves smoothly.
+  var places: F32 = 0
+  for customer in stop.line.waiting[..owed] { places += spiral.arrival(world, customer) }
+
+  at = Spiral(world, call.stop, stop).at(max(places - 0.4, 0)) + vec2(0, 8)
+  Figure {
+    kind: :flag,
+    at,
+    color: color_of(flavor),
+    size: shading.smoothstep(0, 20, world.since(call.since)),
+  }
+}
+
+pub fn paint(edit ink: Ink, at: Vec2, flag: Figure, time: F32) {
+  ink.lay_shadow(oval(at, 5, 1.8))
+  flutter = sin(at.x * 0.3 - time * 7) * at.x * 0.08
+  pennant = peak(vec2(at.y + 33 + flutter, -at.x), 8, 23)
+  ink.lay(pennant - 2.4, cocoa, 0.8)
+  ink.lay(pennant - 1.6, cream)
+  ink.lay(pennant, flag.color)
+  ink.lay(line(at, Vec2.zero(), vec2(0, -42)) - 1.2, cocoa)
+  ink.lay_outlined(circle(at - vec2(0, -44), 2), cream)
+}
