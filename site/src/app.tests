@@ -84,3 +84,12 @@ test "a van that's serving has its flag out, and a balloon is bringing it more c
   expect is_near(color_at(tab, vec2(-732, 47)), strawberry)
   expect is_near(color_at(tab, vec2(-386, -118)), strawberry)
 }
+
+test "there's a wood east of the dairy, and a hamlet in the north" {
+  set_time_limit(2m)
+  tab = open_island()
+  look(tab)
+  tree = color_at(tab, vec2(254, -20))
+  expect tree.r < 160 and tree.g > tree.r + 30
+  expect is_near(color_at(tab, vec2(-449, -464)), 0xff9ebb)
+}

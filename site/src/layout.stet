@@ -1,23 +1,33 @@
-// What only changes when the town is edited: its roads. Working them out is too slow to do for each
-// frame.
+// What only changes when the town is edited: its roads, and which of the scenery has room. Working
+// those out is too slow to do for each frame.
 import ./road { Road }
 import ./rules/point { Point }
 import ./rules/town { Flavor, Town }
+import ./scenery { Prop }
 
 // All that the layout depends on.
 data Plan { parks: List<Point> = [], rounds: List<(List<Point>, Bool)> = [] }
 
 pub data Leg { flavor: Flavor, from: Point, to: Point, road: Road }
 
-pub type Layout { plan: Plan = Plan {}, pub readonly legs: List<Leg> = [] }
+pub type Layout { plan: Plan = Plan {}, pub readonly legs: List<Leg> = [], pub props: List<Prop> }
 
-pub fn Layout.new() -> Layout { Layout {} }
+pub fn Layout.new(town: Town) -> Layout {
+  var layout = Layout { props: scenery.scatter() }
+  layout.follow(town)
+  for edit prop in layout.props {
+    prop.growth = if prop.has_room { 1 } else { 0 }
+  }
+
+  layout
+}
 
 pub fn Layout.follow(edit self, town: Town) {
   plan = plan_of(town)
   if plan == @plan { return }
   @plan = plan
   @legs = Flavor.all.flat_map(flavor => legs_of(town, flavor))
+  scenery.make_room(edit @props, road.obstacles(town), @legs.map(leg => leg.road))
 }
 
 // The road for a van's drive, even if that's no longer part of its round.

@@ -7,6 +7,7 @@ import ./rules/point { Point }
 import ./rules/queue { Customer }
 import ./rules/stop { StopId }
 import ./rules/town { Flavor, Town }
+import ./scenery
 
 // At the usual pace, this many of the town's seconds pass in a real one.
 pub const usual_pace = 80.0
@@ -21,7 +22,7 @@ pub data Stroller { stop: StopId, from: Point, customer: Customer, served_at: In
 pub type World {
   pub town: Town,
   pub crowds: Crowds,
-  pub readonly layout: Layout = Layout(),
+  pub readonly layout: Layout,
   pub readonly poses: List<Pose>,
   pub readonly strollers: List<Stroller> = [],
   pub readonly time: F64 = 0.0,
@@ -31,7 +32,7 @@ pub type World {
 pub fn World.new() -> World {
   var crowds = Crowds(1)
   town = opening.town(edit crowds)
-  World { town, crowds, poses: Flavor.all.map(_ => Pose {}) }
+  World { town, crowds, layout: Layout(town), poses: Flavor.all.map(_ => Pose {}) }
 }
 
 // Lets some real seconds pass. A speed of 0 holds the town still.
@@ -47,6 +48,7 @@ pub fn World.advance(edit self, seconds: F64, speed: Int) {
   now = @town.now
   @strollers.retain(stroller => now - stroller.served_at < stroll_seconds)
   @layout.follow(@town)
+  scenery.grow(edit @layout.props, F32(seconds))
   for flavor in Flavor.all {
     @poses[Int(flavor)].follow(@town, @layout, flavor, F32(@unspent), F32(elapsed))
   }

@@ -8,6 +8,7 @@ import ./dairy
 import ./flags
 import ./paint { Ink, View, cream }
 import ./people
+import ./props
 import ./vans
 
 // How far each kind reaches to either side of its feet, and above them.
@@ -17,6 +18,11 @@ pub table Kind | half_width: F32 | height: F32 {
   flag         | 28              | 48
   balloon      | 26              | 80
   van          | 36              | 62
+  tree         | 22              | 43
+  cottage      | 22              | 36
+  flowers      | 11              | 15
+  parasol      | 18              | 26
+  boat         | 28              | 45
   dairy        | 62              | 136
 }
 
@@ -61,6 +67,11 @@ fn Figure.color_at(self, uv: Vec2, view: View) -> Rgba {
     :balloon => balloons.paint(edit ink, at, self)
     :van => vans.paint_van(edit ink, at, self, view.time)
     :dairy => dairy.paint(edit ink, at, view.time)
+    :tree => props.paint_tree(edit ink, at, self, view.time)
+    :cottage => props.paint_cottage(edit ink, at, self)
+    :flowers => props.paint_flowers(edit ink, at, self)
+    :parasol => props.paint_parasol(edit ink, at, self)
+    :boat => props.paint_boat(edit ink, at, self)
   }
 
   ink.color * @opacity

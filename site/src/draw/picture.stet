@@ -9,6 +9,7 @@ import ./figures { Figure }
 import ./flags
 import ./ground
 import ./paint { View }
+import ./props
 import ./queues
 import ./rings
 import ./roads
@@ -30,5 +31,9 @@ pub fn draw(canvas: HTMLCanvasElement, world: World, camera: Camera2d) {
 }
 
 fn standing_figures(world: World) -> List<Figure> {
-  queues.figures_of(world) + flags.figures_of(world) + vans.figures_of(world) + [dairy.figure]
+  props.figures_of(world)
+    + queues.figures_of(world)
+    + flags.figures_of(world)
+    + vans.figures_of(world)
+    + [dairy.figure]
 }
