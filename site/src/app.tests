@@ -93,3 +93,20 @@ test "there's a wood east of the dairy, and a hamlet in the north" {
   expect tree.r < 160 and tree.g > tree.r + 30
   expect is_near(color_at(tab, vec2(-449, -464)), 0xff9ebb)
 }
+
+test "at night the grass is dark and the parks are lit, and then it's day again" {
+  set_time_limit(2m)
+  tab = open_island()
+  tab.set_frame_rate(4)
+  wait(255s)
+  look(tab)
+  (grass, lawn) = (color_at(tab, vec2(0, 450)), color_at(tab, old_fort + vec2(0, 80)))
+  expect grass.b > grass.g and grass.g < 110
+  expect lawn.r > 190 and lawn.g > 190
+
+  tab.set_gpu_drawing(false)
+  tab.set_frame_rate(4)
+  wait(65s)
+  look(tab)
+  expect color_at(tab, vec2(0, 450)).g > 200
+}

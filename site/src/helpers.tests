@@ -19,6 +19,7 @@ pub fn open_island() -> BrowserTab {
 
 // Draws a frame for `color_at` to read.
 pub fn look(tab: BrowserTab) {
+  tab.set_frame_rate(10)
   tab.set_gpu_drawing(true)
   wait(100ms)
 }

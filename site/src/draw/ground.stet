@@ -5,6 +5,9 @@ import ./paint { Ink, View, cream }
 
 const deep_sea = srgb(0x86cfdd)
 const shallows = srgb(0xbdeee4)
+const peach_sea = srgb(0xffd9b8)
+const rose_sea = srgb(0xffa6b8)
+const lilac_sea = srgb(0xc0a8ee)
 const sand = srgb(0xfbe9c3)
 const wet_sand = srgb(0xf1d7ab)
 const grass = srgb(0xb9dfa5)
@@ -26,14 +29,16 @@ pub fn beyond_beach(at: Vec2) -> F32 {
 pub fn color_at(at: Vec2, view: View) -> Rgb {
   var ink = Ink { softness: view.pixel }
   inland = beyond_grass(at)
-  if inland > -view.pixel { paint_coast(edit ink, at, view.time) }
+  if inland > -view.pixel { paint_coast(edit ink, at, view) }
   if inland < 6 { paint_grass(edit ink, at, inland) }
   ink.color.rgb()
 }
 
-fn paint_coast(edit ink: Ink, at: Vec2, time: F32) {
-  offshore = beyond_beach(at)
-  ink.color = shallows.mix(deep_sea, smoothstep(0, 170, offshore)).opaque()
+fn paint_coast(edit ink: Ink, at: Vec2, view: View) {
+  (offshore, time) = (beyond_beach(at), view.time)
+  depth = smoothstep(0, 170, offshore)
+  evening = peach_sea.mix(rose_sea, depth).mix(lilac_sea, smoothstep(-700, 1100, at.x + at.y))
+  ink.color = shallows.mix(deep_sea, depth).mix(evening, view.sunset).opaque()
 
   // Lines of foam roll in, and are broken into dashes.
   roll = (fract(offshore / 34 + time * 0.11) - 0.5).abs() * 34

@@ -17,10 +17,21 @@ pub table color_of(flavor: Flavor) -> Rgb {
 }
 
 // `pixel` is the width of one of the screen's pixels, in meters. `time` is in real seconds, for
-// what moves whether or not the town does.
-pub data View { pixel: F32, time: F32 }
+// what moves whether or not the town does. `sunset` runs from 0 to 1.
+pub data View { pixel: F32, time: F32, sunset: F32 }
 
 pub fn place_of(point: Point) -> Vec2 { vec2(F32(point.x), F32(point.y)) }
+
+// Blends between colors that are each given for one value. The values are in rising order.
+pub fn ramp(colors: [(F32, Rgb)], value: F32) -> Rgb {
+  var color = colors[0].1
+  for k in 1..colors.size {
+    (from, to) = (colors[k - 1].0, colors[k].0)
+    color = color.mix(colors[k].1, saturate((value - from) / (to - from)))
+  }
+
+  color
+}
 
 // The color is premultiplied. Edges fade over `softness`, which is usually one pixel.
 pub data Ink { softness: F32, color: Rgba = transparent }

@@ -8,6 +8,7 @@ import ./dairy
 import ./figures { Figure }
 import ./flags
 import ./ground
+import ./light
 import ./paint { View }
 import ./props
 import ./queues
@@ -17,16 +18,24 @@ import ./strokes
 import ./vans
 
 pub fn draw(canvas: HTMLCanvasElement, world: World, camera: Camera2d) {
-  frame = Frame(canvas)
-  view = View { pixel: camera.size.y / F32(frame.height), time: F32(world.time) }
+  var frame = Frame(canvas)
+  view = View {
+    pixel: camera.size.y / F32(frame.height),
+    time: F32(world.time),
+    sunset: light.sunset(world),
+  }
+
+  paving = roads.strokes_of(world)
+  lighting = light.render(edit frame, world, paving, camera, view)
   frame.render_to_screen(black, (edit pass) => {
     pass.camera = camera
     pass.fill(pixel => ground.color_at(pixel.position_2d(), view))
-    strokes.draw(edit pass, roads.strokes_of(world) + dairy.forecourt(), view)
+    strokes.draw(edit pass, paving + dairy.forecourt(), view)
     rings.draw(edit pass, world.town, view)
     strokes.draw(edit pass, queues.ribbons(world), view)
     figures.draw(edit pass, standing_figures(world), view)
     figures.draw(edit pass, balloons.figures_of(world), view)
+    light.shine(edit pass, lighting, world)
   })
 }
 

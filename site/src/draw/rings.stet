@@ -27,15 +27,7 @@ const scale: [(F32, Rgb); _] = [
   (240, srgb(0x5f4aa0)),
 ]
 
-fn wait_color(minutes: F32) -> Rgb {
-  var color = scale[0].1
-  for k in 1..scale.size {
-    (from, to) = (scale[k - 1].0, scale[k].0)
-    color = color.mix(scale[k].1, saturate((minutes - from) / (to - from)))
-  }
-
-  color
-}
+fn wait_color(minutes: F32) -> Rgb { paint.ramp(scale, minutes) }
 
 // `edge` is how far a ring reaches beyond the lawn.
 data Band { edge: F32, color: Rgb }
