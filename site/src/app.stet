@@ -3,14 +3,13 @@ import browser
 import gpu
 import graphics
 import shading { vec2 }
-import ./camera { Camera }
+import widgets/tooltips { Tooltips }
 import ./draw/picture
-import ./world { World }
+import ./ui/map { IslandMap }
+import ./ui/panels
+import ./ui/session
 
-var screen: HTMLCanvasElement? = none
 var has_gpu: Bool? = none
-var world = World()
-var camera = Camera {}
 
 // A browser may take its GPU away, as after a long sleep, and then have none for a while.
 task find_gpu {
@@ -26,28 +25,31 @@ task find_gpu {
 }
 
 task play {
-  run while @has_gpu == true and @screen is some(canvas)
+  run while @has_gpu == true and map.screen is some(canvas)
 
   var last_frame = await Window.next_frame()
   loop {
     now = await Window.next_frame()
+    graphics.resize_to_display(canvas)
 
     // A hidden tab gets no frames, so the gap is limited.
-    @world.advance(min(now - last_frame, 250.0) / 1000.0, 1)
+    size = vec2(F32(max(canvas.client_width, 1)), F32(max(canvas.client_height, 1)))
+    session.advance(min(now - last_frame, 250.0) / 1000.0, size)
     last_frame = now
-    graphics.resize_to_display(canvas)
-    @camera.window = vec2(F32(max(canvas.client_width, 1)), F32(max(canvas.client_height, 1)))
-    picture.draw(canvas, @world, @camera.shown())
+    picture.draw(canvas, session.world, session.camera.shown())
   }
 }
 
 view Page() {
-  <main>
-    <canvas
-      role="img"
-      aria-label="An island of parks, where ice cream vans drive between spiral queues."
-      on.mount={@screen = element}
-    ></canvas>
-    if @has_gpu == false { <p role="alert">"This page needs a browser with WebGPU."</p> }
+  <main class="light">
+    if @has_gpu == false {
+      <p class="panel no-gpu" role="alert">"This page needs a browser with WebGPU."</p>
+    } else {
+      <IslandMap/>
+      <panels.Title/>
+      <panels.Legend/>
+      <panels.Speeds/>
+    }
+    <Tooltips/>
   </main>
 }

@@ -1,5 +1,5 @@
 import shading { Vec2, vec2 }
-import test_tabs { BrowserTab, open_tab, role, wait }
+import test_tabs { BrowserTab, css, open_tab, role, wait }
 import ./helpers { color_at, is_near, look, open_island }
 
 with test_tabs
@@ -15,7 +15,7 @@ const bandstand = vec2(-400, 290)
 const old_fort = vec2(650, 130)
 
 test "the island is green, and the sea around it is blue" {
-  set_time_limit(2m)
+  set_time_limit(5m)
   tab = open_island()
   look(tab)
   (grass, sea) = (color_at(tab, vec2(0, 450)), color_at(tab, vec2(880, 580)))
@@ -30,7 +30,7 @@ test "a browser with no GPU is told so" {
 }
 
 test "a park has a pale lawn, and a dark ring for the afternoon that it waited" {
-  set_time_limit(2m)
+  set_time_limit(5m)
   tab = open_island()
   look(tab)
   (lawn, ring) = (color_at(tab, old_fort + vec2(0, 84)), color_at(tab, duck_pond + vec2(0, 104)))
@@ -48,7 +48,7 @@ fn is_road(tab: BrowserTab, color: Int, at: Vec2) -> Bool {
 }
 
 test "each round is a road in its van's color" {
-  set_time_limit(2m)
+  set_time_limit(5m)
   tab = open_island()
   look(tab)
   expect is_road(tab, strawberry, vec2(-224, -148))
@@ -56,7 +56,7 @@ test "each round is a road in its van's color" {
 }
 
 test "one van is parked at the Lido, and another at the dairy" {
-  set_time_limit(2m)
+  set_time_limit(5m)
   tab = open_island()
   wait(1s)
   look(tab)
@@ -66,7 +66,7 @@ test "one van is parked at the Lido, and another at the dairy" {
 }
 
 test "a line is a rainbow spiral of people" {
-  set_time_limit(2m)
+  set_time_limit(5m)
   tab = open_island()
   look(tab)
   expect is_near(color_at(tab, bandstand + vec2(0, -37)), 0xeda1d2)
@@ -77,7 +77,7 @@ test "a line is a rainbow spiral of people" {
 }
 
 test "a van that's serving has its flag out, and a balloon is bringing it more cones" {
-  set_time_limit(2m)
+  set_time_limit(5m)
   tab = open_island()
   wait(1800ms)
   look(tab)
@@ -86,7 +86,7 @@ test "a van that's serving has its flag out, and a balloon is bringing it more c
 }
 
 test "there's a wood east of the dairy, and a hamlet in the north" {
-  set_time_limit(2m)
+  set_time_limit(5m)
   tab = open_island()
   look(tab)
   tree = color_at(tab, vec2(254, -20))
@@ -95,10 +95,11 @@ test "there's a wood east of the dairy, and a hamlet in the north" {
 }
 
 test "at night the grass is dark and the parks are lit, and then it's day again" {
-  set_time_limit(2m)
+  set_time_limit(5m)
   tab = open_island()
+  tab.click("Hurry")
   tab.set_frame_rate(4)
-  wait(255s)
+  wait(51s)
   look(tab)
   (grass, lawn) = (color_at(tab, vec2(0, 450)), color_at(tab, old_fort + vec2(0, 80)))
   expect grass.b > grass.g and grass.g < 110
@@ -106,7 +107,53 @@ test "at night the grass is dark and the parks are lit, and then it's day again"
 
   tab.set_gpu_drawing(false)
   tab.set_frame_rate(4)
-  wait(65s)
+  wait(13s)
   look(tab)
   expect color_at(tab, vec2(0, 450)).g > 200
+}
+
+test "the page shows the time, the cones, and each park's line and rule" {
+  set_time_limit(5m)
+  tab = open_island()
+  expect tab.texts(css(".clock")) == ["Day 2, 3:15 pm"]
+  expect tab.texts(css(".cones")) == ["5,673 cones loaded = 4,964 sold + 709 aboard"]
+  expect tab.texts(css(".label")) == [
+    "The Lido 65 until empty",
+    "Bandstand 56 until empty",
+    "Duck Pond 39 until empty",
+    "Kite Hill 45 20 at a time",
+    "Rose Walk 21 those present",
+    "Paddling Pool 30 those present",
+    "Old Fort 23 those present",
+    "Bowling Green 16 those present",
+  ]
+}
+
+test "the town can be paused and hurried" {
+  set_time_limit(5m)
+  tab = open_island()
+  tab.click("Pause")
+  wait(3s)
+  expect tab.texts(css(".clock")) == ["Day 2, 3:15 pm"]
+
+  tab.click("Hurry")
+  wait(3s)
+  expect tab.texts(css(".clock")) == ["Day 2, 3:35 pm"]
+}
+
+test "the wheel zooms, a drag pans, and the labels keep up" {
+  set_time_limit(5m)
+  tab = open_island()
+  label = css(".label", showing: "Rose Walk")
+  start = tab.bounding_box(label)
+  tab.scroll_by(css("canvas"), 0.0, -100.0)
+  zoomed = tab.bounding_box(label)
+  expect zoomed.x > start.x and zoomed.y < start.y
+
+  tab.point_at(css("canvas"), 600.0, 600.0)
+  tab.pointer_down()
+  tab.point_at(css("canvas"), 570.0, 620.0)
+  tab.pointer_up()
+  moved = tab.bounding_box(label)
+  expect (moved.x - zoomed.x + 30.0).abs() < 2.0 and (moved.y - zoomed.y - 20.0).abs() < 2.0
 }

@@ -16,7 +16,8 @@ const mown_lawn = srgb(0xd9efc0)
 const paving = srgb(0xfdf1d8)
 const ring_line = srgb(0xe8c2bd)
 
-// The color of a ring for a mean wait of this many minutes. style.css has the same in its legend.
+// The color of a ring for a mean wait of this many minutes. ui/panels.css has the same in its
+// legend.
 const scale: [(F32, Rgb); _] = [
   (0, srgb(0xd2fff0)),
   (10, srgb(0xfff3b4)),

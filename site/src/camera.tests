@@ -1,0 +1,16 @@
+test "zooming keeps what's under the pointer there" {
+  var camera = Camera()
+  pointer = vec2(500, 300)
+  held = camera.to_island(pointer)
+  camera.carry(pointer, pointer, 3)
+  expect camera.scale() > 2 and (camera.to_window(held) - pointer).length() < 0.01
+}
+
+test "the island can't be lost" (moves: [(i16, i16, u8)]) {
+  var camera = Camera()
+  for (x, y, growth) in moves {
+    camera.carry(vec2(600, 400), vec2(F32(x), F32(y)), F32(growth) / 100)
+    middle = camera.to_island(camera.window / 2)
+    expect middle.x.abs() < 900 and middle.y.abs() < 575 and 0.69 < camera.scale() <= 4
+  }
+}
