@@ -17,3 +17,13 @@ main { position: fixed; inset: 0; color: var(--cocoa); font-variant-numeric: tab
 .panel p { margin: 0; }
 .panel button[aria-pressed=true] { background: var(--cocoa); color: var(--cream); }
 .no-gpu { inset: 40% 1rem auto; width: fit-content; margin: auto; padding: 1.5rem; }
+
+/* These are the colors in draw/paint.stet. */
+.flavor-strawberry { --flavor: #ff8fab; }
+.flavor-blueberry { --flavor: #8fa2f5; }
+.flavor-mango { --flavor: #ffb552; }
+.flavor-mint { --flavor: #45cdb4; }
+
+.facts { display: flex; justify-content: space-between; gap: 8px; margin: 0; }
+.facts dt { font-size: 11px; color: #82657a; }
+.facts dd { margin: 0; font-size: 16px; font-weight: 700; white-space: nowrap; }

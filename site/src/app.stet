@@ -8,6 +8,7 @@ import ./draw/picture
 import ./ui/map { IslandMap }
 import ./ui/panels
 import ./ui/session
+import ./ui/stop_card { StopCard }
 
 var has_gpu: Bool? = none
 
@@ -36,7 +37,7 @@ task play {
     size = vec2(F32(max(canvas.client_width, 1)), F32(max(canvas.client_height, 1)))
     session.advance(min(now - last_frame, 250.0) / 1000.0, size)
     last_frame = now
-    picture.draw(canvas, session.world, session.camera.shown())
+    picture.draw(canvas, session.world, session.camera.shown(), map.marks_on_ground())
   }
 }
 
@@ -49,7 +50,14 @@ view Page() {
       <panels.Title/>
       <panels.Legend/>
       <panels.Speeds/>
+      <SelectedCard/>
     }
     <Tooltips/>
   </main>
+}
+
+view SelectedCard() {
+  if session.selection is :stop(id) and session.world.town.stops.get(id) is some(stop) {
+    <StopCard key={id} id={id} stop={stop}/>
+  }
 }

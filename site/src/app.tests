@@ -1,6 +1,6 @@
 import shading { Vec2, vec2 }
 import test_tabs { BrowserTab, css, open_tab, role, wait }
-import ./helpers { color_at, is_near, look, open_island }
+import ./helpers { color_at, is_near, label_of, look, open_island, tap }
 
 with test_tabs
 
@@ -156,4 +156,39 @@ test "the wheel zooms, a drag pans, and the labels keep up" {
   tab.pointer_up()
   moved = tab.bounding_box(label)
   expect (moved.x - zoomed.x + 30.0).abs() < 2.0 and (moved.y - zoomed.y - 20.0).abs() < 2.0
+}
+
+test "a new rule at the Lido frees its van, which goes on to the Bandstand" {
+  set_time_limit(5m)
+  tab = open_island()
+  tap(tab, lido)
+  expect tab.texts(css("h2")) == ["The Lido"] and tab.is_checked("until it's empty")
+  expect tab.texts(css(".facts dd")) == ["65", "14 min", "26"]
+
+  tab.click("a fixed number")
+  tab.type("Cones at each visit", "7")
+  expect label_of(tab, "Lido") == "The Lido 65 7 at a time"
+
+  wait(4s)
+  look(tab)
+  expect is_near(color_at(tab, bandstand + vec2(0, -1)), strawberry)
+  expect not is_near(color_at(tab, lido + vec2(0, -1)), strawberry)
+}
+
+test "a stop's card sends a party, changes who calls there, and removes the stop" {
+  set_time_limit(5m)
+  tab = open_island()
+  tab.click("Duck Pond")
+  tab.type("Popularity", "0")
+  tab.click("Send 30 more")
+  wait(1s)
+  expect label_of(tab, "Duck Pond") == "Duck Pond 69 until empty"
+
+  tab.click(role(:checkbox, "Mint"))
+  wait(5s)
+  look(tab)
+  expect is_near(color_at(tab, duck_pond + vec2(0, -1)), mint)
+
+  tab.click("Remove stop")
+  expect tab.count(css(".label")) == 7 and tab.count(css("h2")) == 0
 }

@@ -36,3 +36,17 @@ pub fn is_near(color: TestColor, hex: Int) -> Bool {
   differences = [color.r - hex / 0x10000, color.g - hex / 0x100 % 0x100, color.b - hex % 0x100]
   differences.all(difference => difference.abs() <= 14)
 }
+
+pub fn point_at(tab: BrowserTab, place: Vec2) {
+  tab.point_at(css("canvas"), F64(pixel_of(place).x), F64(pixel_of(place).y))
+}
+
+pub fn tap(tab: BrowserTab, place: Vec2) {
+  point_at(tab, place)
+  tab.pointer_down()
+  tab.pointer_up()
+}
+
+pub fn label_of(tab: BrowserTab, park: Str) -> Text {
+  tab.texts(css(".label", showing: park)).join("|")
+}

@@ -22,6 +22,10 @@ pub data View { pixel: F32, time: F32, sunset: F32 }
 
 pub fn place_of(point: Point) -> Vec2 { vec2(F32(point.x), F32(point.y)) }
 
+pub fn point_of(place: Vec2) -> Point {
+  Point { x: place.x.round().to_int_clamped(), y: place.y.round().to_int_clamped() }
+}
+
 // Blends between colors that are each given for one value. The values are in rising order.
 pub fn ramp(colors: [(F32, Rgb)], value: F32) -> Rgb {
   var color = colors[0].1

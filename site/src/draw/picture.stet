@@ -14,10 +14,10 @@ import ./props
 import ./queues
 import ./rings
 import ./roads
-import ./strokes
+import ./strokes { Stroke }
 import ./vans
 
-pub fn draw(canvas: HTMLCanvasElement, world: World, camera: Camera2d) {
+pub fn draw(canvas: HTMLCanvasElement, world: World, camera: Camera2d, marks: [Stroke]) {
   var frame = Frame(canvas)
   view = View {
     pixel: camera.size.y / F32(frame.height),
@@ -32,6 +32,7 @@ pub fn draw(canvas: HTMLCanvasElement, world: World, camera: Camera2d) {
     pass.fill(pixel => ground.color_at(pixel.position_2d(), view))
     strokes.draw(edit pass, paving + dairy.forecourt(), view)
     rings.draw(edit pass, world.town, view)
+    strokes.draw(edit pass, marks, view)
     strokes.draw(edit pass, queues.ribbons(world), view)
     figures.draw(edit pass, standing_figures(world), view)
     figures.draw(edit pass, balloons.figures_of(world), view)

@@ -32,6 +32,15 @@ pub fn Town.new() -> Town { Town { vans: [Van(), Van(), Van(), Van()] } }
 
 pub fn Town.van(self, flavor: Flavor) -> read Van { @vans[Int(flavor)] }
 
+// The stop whose park covers this place.
+pub fn Town.stop_at(self, at: Point) -> StopId? {
+  for id, park in @stops {
+    if park.at.distance_to(at) < island.park_radius { return id }
+  }
+
+  none
+}
+
 // Where these stops are, leaving out any that have closed.
 pub fn Town.places_on(self, ids: [StopId]) -> List<Point> {
   ids.filter_map(id => @stops.get(id)?.at)

@@ -8,6 +8,7 @@ canvas { cursor: grab; }
   display: grid;
   grid-template-columns: auto auto;
   gap: 0 8px;
+  width: auto;
   padding: 3px 11px 4px;
   border-radius: 13px;
   background: var(--cream);

@@ -1,11 +1,20 @@
-// What the page holds: the world, and how it's being watched.
+// What the page holds: the world and how it's being watched, with every way to change them.
 import shading { Vec2, vec2 }
 import extra/gestures { Motion }
 import ../camera { Camera }
+import ../draw/paint { place_of }
+import ../routing
+import ../rules/point { Point }
+import ../rules/stop { StopId }
+import ../rules/town { Flavor }
+import ../rules/visit { Rule }
 import ../world { World }
+
+pub type Selection = nothing | stop(StopId)
 
 pub var world = World()
 pub var camera = Camera()
+pub var selection = Selection.nothing
 
 // How many times its usual pace the town runs at. It's 0 while paused.
 pub var speed = 1
@@ -20,4 +29,33 @@ pub fn set_speed(chosen: Int) { @speed = chosen }
 pub fn move_camera(motion: Motion) {
   to = vec2(F32(motion.x), F32(motion.y))
   @camera.carry(to - vec2(F32(motion.dx), F32(motion.dy)), to, F32(motion.scale))
+}
+
+pub fn is_right_of_middle(at: Point) -> Bool {
+  @camera.to_window(place_of(at)).x > @camera.window.x * 0.6
+}
+
+pub fn select(chosen: Selection) { @selection = chosen }
+
+// ## Changing the town
+
+pub fn set_rule(id: StopId, rule: Rule) { @world.town.set_rule(id, rule) }
+
+pub fn set_popularity(id: StopId, people_an_hour: Int) {
+  @world.town.set_popularity(id, people_an_hour)
+}
+
+pub fn send_party(id: StopId) { @world.crowds.send_party(id) }
+
+pub fn close_stop(id: StopId) {
+  @world.town.close_stop(id)
+  @selection = :nothing
+}
+
+pub fn set_calls(flavor: Flavor, id: StopId, does_call: Bool) {
+  if does_call {
+    routing.add_call(edit @world.town, flavor, id)
+  } else {
+    routing.drop_call(edit @world.town, flavor, id)
+  }
 }

@@ -1,0 +1,32 @@
+// Where a stop fits into a round.
+import ./rules/point { Point }
+import ./rules/stop { StopId }
+import ./rules/town { Flavor, Town }
+
+// A place in a round, and how many more meters a van would drive to call at somewhere new there.
+data Detour { index: Int, meters: Int }
+
+fn shortest_detour(town: Town, flavor: Flavor, to: Point) -> Detour {
+  places = [point.dairy] + town.places_on(town.van(flavor).round) + [point.dairy]
+  detours = List.filled_by(places.size - 1, index => {
+    (before, after) = (places[index], places[index + 1])
+    Detour {
+      index,
+      meters: before.distance_to(to) + to.distance_to(after) - before.distance_to(after),
+    }
+  })
+
+  detours.min_by(detour => detour.meters) else panic("a round always has a leg")
+}
+
+// Adds a stop to a van's round, wherever that takes the van least out of its way.
+pub fn add_call(edit town: Town, flavor: Flavor, id: StopId) {
+  stop = town.stops.get(id) else return
+  var round = copy town.van(flavor).round
+  round.insert(shortest_detour(town, flavor, stop.at).index, id)
+  town.set_round(flavor, round)
+}
+
+pub fn drop_call(edit town: Town, flavor: Flavor, id: StopId) {
+  town.set_round(flavor, town.van(flavor).round.filter(other => other != id))
+}
