@@ -27,3 +27,5 @@ main { position: fixed; inset: 0; color: var(--cocoa); font-variant-numeric: tab
 .facts { display: flex; justify-content: space-between; gap: 8px; margin: 0; }
 .facts dt { font-size: 11px; color: #82657a; }
 .facts dd { margin: 0; font-size: 16px; font-weight: 700; white-space: nowrap; }
+
+.toasts { --toasts-inset: auto 12px 72px auto; }

@@ -3,12 +3,15 @@ import browser
 import gpu
 import graphics
 import shading { vec2 }
+import widgets/toasts { ToastList }
 import widgets/tooltips { Tooltips }
 import ./draw/picture
 import ./ui/map { IslandMap }
 import ./ui/panels
 import ./ui/session
 import ./ui/stop_card { StopCard }
+import ./ui/toolbar { Toolbar }
+import ./ui/tools
 
 var has_gpu: Bool? = none
 
@@ -37,7 +40,7 @@ task play {
     size = vec2(F32(max(canvas.client_width, 1)), F32(max(canvas.client_height, 1)))
     session.advance(min(now - last_frame, 250.0) / 1000.0, size)
     last_frame = now
-    picture.draw(canvas, session.world, session.camera.shown(), map.marks_on_ground())
+    picture.draw(canvas, session.world, session.camera.shown(), tools.marks_to_show())
   }
 }
 
@@ -49,9 +52,11 @@ view Page() {
       <IslandMap/>
       <panels.Title/>
       <panels.Legend/>
+      <Toolbar/>
       <panels.Speeds/>
       <SelectedCard/>
     }
+    <ToastList/>
     <Tooltips/>
   </main>
 }

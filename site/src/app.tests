@@ -1,6 +1,6 @@
 import shading { Vec2, vec2 }
 import test_tabs { BrowserTab, css, open_tab, role, wait }
-import ./helpers { color_at, is_near, label_of, look, open_island, tap }
+import ./helpers { color_at, is_near, label_of, look, open_island, point_at, tap }
 
 with test_tabs
 
@@ -40,7 +40,7 @@ test "a park has a pale lawn, and a dark ring for the afternoon that it waited" 
 
 // A stripe may be passing over the place itself, so this looks a little to either side too.
 fn is_road(tab: BrowserTab, color: Int, at: Vec2) -> Bool {
-  for aside in [vec2(0, 0), vec2(3, 3), vec2(-3, -3), vec2(3, -3), vec2(-3, 3)] {
+  for aside in [vec2(0, 0), vec2(7, 7), vec2(7, -7), vec2(0, 10), vec2(10, 0)] {
     if is_near(color_at(tab, at + aside), color) { return true }
   }
 
@@ -191,4 +191,36 @@ test "a stop's card sends a party, changes who calls there, and removes the stop
 
   tab.click("Remove stop")
   expect tab.count(css(".label")) == 7 and tab.count(css("h2")) == 0
+}
+
+test "a stop is placed where there's room, and the idle van takes it on" {
+  set_time_limit(5m)
+  tab = open_island()
+  tab.click("Place a stop")
+  tap(tab, lido)
+  expect tab.is_visible("There's no room for a park there.") and tab.count(css(".label")) == 8
+
+  tap(tab, vec2(-24, 322))
+  expect tab.texts(css("h2")) == ["The Maze"] and tab.is_checked(role(:checkbox, "Mint"))
+  look(tab)
+  expect is_near(color_at(tab, vec2(-24, 322)), 0xfdf1d8)
+}
+
+test "a round that's drawn through two parks sends the mint van to them in that order" {
+  set_time_limit(5m)
+  tab = open_island()
+  tab.click("Draw a round")
+  expect tab.texts(css(".hint p")) == ["Drag through the parks that Mint should visit."]
+  point_at(tab, vec2(-100, 0))
+  tab.pointer_down()
+  for place in [bandstand, vec2(-400, 0), duck_pond] { point_at(tab, place) }
+  look(tab)
+  expect is_road(tab, mint, vec2(-400, 60))
+
+  tab.set_gpu_drawing(false)
+  tab.pointer_up()
+  wait(4s)
+  look(tab)
+  expect is_near(color_at(tab, bandstand + vec2(0, -1)), mint)
+  expect tab.count(css(".hint")) == 0
 }

@@ -27,6 +27,16 @@ pub fn add_call(edit town: Town, flavor: Flavor, id: StopId) {
   town.set_round(flavor, round)
 }
 
+// A new stop goes to a van that has no round, or else to the one that would add the least to its
+// lap.
+pub fn find_van_for(edit town: Town, id: StopId) {
+  at = town.stops.get(id)?.at else return
+  flavor = Flavor.all.min_by(
+    flavor => (not town.van(flavor).round.is_empty(), shortest_detour(town, flavor, at).meters)
+  ) else return
+  add_call(edit town, flavor, id)
+}
+
 pub fn drop_call(edit town: Town, flavor: Flavor, id: StopId) {
   town.set_round(flavor, town.van(flavor).round.filter(other => other != id))
 }

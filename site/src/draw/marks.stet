@@ -1,4 +1,4 @@
-// What's drawn on the ground to show what the viewer is doing.
+// What's drawn over the island to show what the viewer is doing.
 import math { tau }
 import shading { Rgb, Vec2, direction }
 import ../rules/island

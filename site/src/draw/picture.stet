@@ -32,11 +32,11 @@ pub fn draw(canvas: HTMLCanvasElement, world: World, camera: Camera2d, marks: [S
     pass.fill(pixel => ground.color_at(pixel.position_2d(), view))
     strokes.draw(edit pass, paving + dairy.forecourt(), view)
     rings.draw(edit pass, world.town, view)
-    strokes.draw(edit pass, marks, view)
     strokes.draw(edit pass, queues.ribbons(world), view)
     figures.draw(edit pass, standing_figures(world), view)
     figures.draw(edit pass, balloons.figures_of(world), view)
     light.shine(edit pass, lighting, world)
+    strokes.draw(edit pass, marks, view)
   })
 }
 

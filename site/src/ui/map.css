@@ -22,3 +22,6 @@ canvas { cursor: grab; }
 .label small { grid-column: span 2; font-size: 11px; text-align: center; color: #82657a; }
 .count { display: flex; align-items: center; gap: 2px; min-width: 2.5em; }
 .count :global(svg) { width: 11px; height: 11px; }
+
+.has-tool canvas { cursor: crosshair; }
+.has-tool .label { pointer-events: none; opacity: 0.85; }

@@ -3,46 +3,30 @@ import browser
 import icons { Icon }
 import shading { Vec2, vec2 }
 import extra/gestures
-import ../draw/marks
 import ../draw/paint { cocoa, place_of, point_of }
-import ../draw/strokes { Stroke }
 import ../rules/island
 import ../rules/stop { Stop, StopId }
 import ./session
+import ./tools
 import ./words
 
 pub var screen: HTMLCanvasElement? = none
-var pointers = gestures.Pointers()
-
-fn place_under(event: PointerEvent) -> Vec2 {
-  session.camera.to_island(vec2(F32(event.x), F32(event.y)))
-}
-
-fn tap(place: Vec2) {
-  session.select(
-    if session.world.town.stop_at(point_of(place)) is some(id) { :stop(id) } else { :nothing }
-  )
-}
-
-pub fn marks_on_ground() -> List<Stroke> {
-  :stop(id) = session.selection else return []
-  stop = session.world.town.stops.get(id) else return []
-  marks.halo(place_of(stop.at), cocoa, F32(session.world.time))
-}
 
 pub view IslandMap() {
   <div
     class="map"
+    class.has-tool={tools.tool != :look}
     on.wheel.prevent={session.move_camera(gestures.wheel(event, always_zooms: true))}
   >
     <canvas
       role="img"
       aria-label="An island of parks, where ice cream vans drive between spiral queues."
       on.mount={@screen = element}
-      on.pointerdown={@pointers.press(event)}
-      on.pointermove={if @pointers.move(event) is some(motion) { session.move_camera(motion) }}
-      on.pointerup={if @pointers.lift(event) { tap(place_under(event)) }}
-      on.pointercancel={@pointers.cancel(event)}
+      on.pointerdown={tools.press(event)}
+      on.pointermove={tools.move(event)}
+      on.pointerup={tools.lift(event)}
+      on.pointercancel={tools.cancel(event)}
+      on.pointerleave={tools.leave()}
     ></canvas>
     for id, stop in session.world.town.stops key id { <Label id={id} stop={stop}/> }
   </div>
@@ -56,6 +40,7 @@ view Label(id: StopId, stop: Stop) {
   <button
     class="plain label"
     aria-label={stop.name}
+    disabled={tools.tool != :look}
     on.click={session.select(:stop(id))}
     class.above={@side < 0}
     style.left="{@at.x.round()}px"

@@ -2,7 +2,7 @@
 import shading { Vec2, vec2 }
 import extra/gestures { Motion }
 import ../camera { Camera }
-import ../draw/paint { place_of }
+import ../draw/paint { place_of, point_of }
 import ../routing
 import ../rules/point { Point }
 import ../rules/stop { StopId }
@@ -37,7 +37,24 @@ pub fn is_right_of_middle(at: Point) -> Bool {
 
 pub fn select(chosen: Selection) { @selection = chosen }
 
+pub fn select_at(place: Vec2) {
+  @selection = if @world.town.stop_at(point_of(place)) is some(id) { :stop(id) } else { :nothing }
+}
+
+pub fn selected_place() -> Vec2? {
+  :stop(id) = @selection else return none
+  place_of(try @world.town.stops.get(id)?.at)
+}
+
 // ## Changing the town
+
+pub fn place_stop(at: Point) {
+  id = @world.town.place_stop(at) catch _ { panic("only a free plot is offered") }
+  routing.find_van_for(edit @world.town, id)
+  @selection = :stop(id)
+}
+
+pub fn set_round(flavor: Flavor, ids: [StopId]) { @world.town.set_round(flavor, ids) }
 
 pub fn set_rule(id: StopId, rule: Rule) { @world.town.set_rule(id, rule) }
 

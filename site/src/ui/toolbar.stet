@@ -1,0 +1,53 @@
+// The tools, and a line that says how to use the one that's in hand.
+import icons { Icon }
+import ../rules/town { Flavor }
+import ./tools
+
+pub view Toolbar() {
+  live is_drawing = tools.tool is :draw(_)
+  live is_placing = tools.tool == :place
+
+  <div class="dock">
+    <Hint/>
+    <div class="panel tools" role="group" aria-label="Tools">
+      <button
+        class="ghost"
+        aria-pressed={@is_drawing}
+        on.click={if @is_drawing { tools.pick_up(:look) } else { tools.pick_up_pen() }}
+      >
+        <Icon name={icons.pencil}/>"Draw a round"
+      </button>
+      <button
+        class="ghost"
+        aria-pressed={@is_placing}
+        on.click={tools.pick_up(if @is_placing { :look } else { :place })}
+      >
+        <Icon name={icons.map_pin_plus}/>"Place a stop"
+      </button>
+    </div>
+  </div>
+}
+
+view Hint() {
+  match tools.tool {
+    :look => {}
+    :place => <p class="panel hint">
+      if tools.free_plots.is_empty() {
+        "The island is full. Remove a stop to make room."
+      } else {
+        "Choose a spot on the dotted grass."
+      }
+    </p>
+    :draw(chosen) => <div class="panel hint">
+      <p>"Drag through the parks that {chosen.title} should visit."</p>
+      for flavor in Flavor.all {
+        <button
+          class="plain swatch flavor-{flavor.name}"
+          aria-label="Draw for {flavor.title}"
+          aria-current={flavor == chosen}
+          on.click={tools.pick_up(:draw(flavor))}
+        ></button>
+      }
+    </div>
+  }
+}

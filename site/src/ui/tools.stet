@@ -1,0 +1,116 @@
+// What the pointer does on the island: look around, place a stop, or draw a round.
+import shading { Vec2, vec2 }
+import extra/gestures
+import widgets/toasts
+import ../draw/marks
+import ../draw/paint { cocoa, color_of, cream, place_of, point_of }
+import ../draw/strokes { Stroke }
+import ../plots
+import ../rules/point { Point }
+import ../rules/town { Flavor }
+import ../sketch { Sketch }
+import ./session
+
+pub type Tool = look | place | draw(Flavor)
+
+pub var tool = Tool.look
+pub var free_plots: List<Point> = []
+var pointers = gestures.Pointers()
+var hovered: Vec2? = none
+var sketch: Sketch? = none
+
+pub fn pick_up(chosen: Tool) {
+  @tool = chosen
+  @sketch = none
+  @free_plots = if chosen == :place { plots.free_plots(session.world.town) } else { [] }
+  if chosen != :look { session.select(:nothing) }
+}
+
+// The pen starts with the van that has the least to do.
+pub fn pick_up_pen() {
+  pick_up(:draw(Flavor.all.min_by(flavor => session.world.town.van(flavor).round.size) else :mint))
+}
+
+// ## The pointer
+
+fn place_under(event: PointerEvent) -> Vec2 {
+  session.camera.to_island(vec2(F32(event.x), F32(event.y)))
+}
+
+// A second finger means a pinch, which rubs out what the first has drawn.
+pub fn press(event: PointerEvent) {
+  if event.button != 0 { return }
+  @pointers.press(event)
+  @sketch = if @tool is :draw(_) and @pointers.count() == 1 { Sketch() } else { none }
+  extend_sketch(event)
+}
+
+pub fn move(event: PointerEvent) {
+  @hovered = place_under(event)
+  extend_sketch(event)
+  if @pointers.move(event) is some(motion) and @sketch is none { session.move_camera(motion) }
+}
+
+pub fn lift(event: PointerEvent) {
+  is_tap = @pointers.lift(event)
+  match @tool {
+    :look => if is_tap { session.select_at(place_under(event)) }
+    :place => if is_tap { place_stop(place_under(event)) }
+    :draw(flavor) => finish_sketch(flavor)
+  }
+}
+
+pub fn cancel(event: PointerEvent) {
+  @pointers.cancel(event)
+  @sketch = none
+}
+
+pub fn leave() { @hovered = none }
+
+fn place_stop(near: Vec2) {
+  plot = plots.nearest(@free_plots, point_of(near))
+    else return toasts.show("There's no room for a park there.")
+  session.place_stop(plot)
+  pick_up(:look)
+}
+
+fn extend_sketch(event: PointerEvent) {
+  if edit @sketch is some(drawn) { drawn.extend(session.world.town, place_under(event)) }
+}
+
+fn finish_sketch(flavor: Flavor) {
+  drawn = @sketch.take() else return
+  if drawn.stops.is_empty() {
+    return toasts.show("A round has to cross at least one park.")
+  }
+
+  session.set_round(flavor, drawn.stops)
+  pick_up(:look)
+}
+
+// ## What the tool shows
+
+pub fn marks_to_show() -> List<Stroke> {
+  match @tool {
+    :look => if session.selected_place() is some(place) { halo(place, cocoa) } else { [] }
+    :place => plot_marks()
+    :draw(flavor) => if @sketch is some(drawn) { sketch_marks(drawn, flavor) } else { [] }
+  }
+}
+
+fn halo(place: Vec2, color: shading.Rgb) -> List<Stroke> {
+  marks.halo(place, color, F32(session.world.time))
+}
+
+fn plot_marks() -> List<Stroke> {
+  dots = @free_plots.map(plot => strokes.dot(place_of(plot), 4.5, cream))
+  plot = plots.nearest(@free_plots, point_of(@hovered else return dots)) else return dots
+  dots + halo(place_of(plot), cocoa)
+}
+
+fn sketch_marks(drawn: Sketch, flavor: Flavor) -> List<Stroke> {
+  places = session.world.town.places_on(drawn.stops)
+  places.flat_map(at => halo(place_of(at), color_of(flavor)))
+    + strokes.along(drawn.trail, 12, cream)
+    + strokes.along(drawn.trail, 8, color_of(flavor), is_striped: true)
+}
