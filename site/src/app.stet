@@ -6,6 +6,7 @@ import shading { vec2 }
 import widgets/toasts { ToastList }
 import widgets/tooltips { Tooltips }
 import ./draw/picture
+import ./ui/fleet { Fleet, VanCard }
 import ./ui/map { IslandMap }
 import ./ui/panels
 import ./ui/session
@@ -51,6 +52,7 @@ view Page() {
     } else {
       <IslandMap/>
       <panels.Title/>
+      <Fleet/>
       <panels.Legend/>
       <Toolbar/>
       <panels.Speeds/>
@@ -62,7 +64,11 @@ view Page() {
 }
 
 view SelectedCard() {
-  if session.selection is :stop(id) and session.world.town.stops.get(id) is some(stop) {
-    <StopCard key={id} id={id} stop={stop}/>
+  match session.selection {
+    :nothing => {}
+    :stop(id) => if session.world.town.stops.get(id) is some(stop) {
+      <StopCard key={id} id={id} stop={stop}/>
+    }
+    :van(flavor) => <VanCard key={flavor} flavor={flavor}/>
   }
 }

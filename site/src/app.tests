@@ -224,3 +224,33 @@ test "a round that's drawn through two parks sends the mint van to them in that 
   expect is_near(color_at(tab, bandstand + vec2(0, -1)), mint)
   expect tab.count(css(".hint")) == 0
 }
+
+test "the list says what each van is doing, and a van's card can change its driver" {
+  set_time_limit(5m)
+  tab = open_island()
+  expect tab.texts(css(".van")) == [
+    "Strawberry 1 h 45 min at The Lido",
+    "Blueberry 1 min at Kite Hill",
+    "Mango 9 min at Bowling Green",
+    "Mint needs a round",
+  ]
+
+  tap(tab, vec2(34, 45))
+  expect tab.texts(css("h2")) == ["Mint van"] and tab.texts(css(".facts dd")) == ["240", "0", "240"]
+
+  tab.click("Strawberry van")
+  expect tab.texts(css(".call")) == ["Duck Pond done", "The Lido serving", "Bandstand 56 waiting"]
+
+  // About 169,800 seconds of waiting have piled up there, and the drive takes 168.
+  tab.click("Automatic driver")
+  expect tab.texts(css(".call")).last() == "Bandstand 1010 per minute"
+}
+
+test "a van's stops can be dragged into another order" {
+  set_time_limit(5m)
+  tab = open_island()
+  tab.click("Blueberry van")
+  tab.drag(css(".call", showing: "Rose Walk"), css(".call", showing: "Kite Hill"))
+  wait(500ms)
+  expect tab.texts(css(".call b")) == ["Rose Walk", "Kite Hill"]
+}

@@ -1,4 +1,5 @@
 // The town as it runs in real time.
+import shading { Vec2 }
 import ./crowds { Crowds }
 import ./layout { Layout }
 import ./opening
@@ -65,6 +66,10 @@ fn World.tick(edit self) {
       served_at: @town.now,
     })
   }
+}
+
+pub fn World.van_at(self, place: Vec2) -> Flavor? {
+  Flavor.all.last_where(flavor => (@poses[Int(flavor)].at() - place).length() < 36)
 }
 
 // How many of the town's seconds have passed since this one, with their fraction.

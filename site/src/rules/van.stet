@@ -51,6 +51,11 @@ pub fn Van.stop(self) -> StopId? {
   if @activity is :serving(call) { call.stop } else { none }
 }
 
+// Where its next drive will start from.
+pub fn Van.next_start(self) -> Point {
+  if @activity is :driving(trip) { trip.to } else { @at }
+}
+
 pub fn Van.is_going_home(self) -> Bool { @activity is :driving(trip) and trip.stop is none }
 
 // Whether it's at a stop whose rule says that there's someone still to serve.

@@ -1,10 +1,10 @@
 .details {
-  top: 190px;
+  top: 156px;
   right: 12px;
   display: grid;
   gap: 12px;
-  width: 320px;
-  max-height: calc(100% - 264px);
+  width: 340px;
+  max-height: calc(100% - 230px);
   padding: 12px 16px 16px;
   overflow: auto;
   font-size: 13px;

@@ -1,9 +1,9 @@
-// The canvas, and a label under each park.
+// The canvas, and a label for each park.
 import browser
 import icons { Icon }
-import shading { Vec2, vec2 }
+import shading { vec2 }
 import extra/gestures
-import ../draw/paint { cocoa, place_of, point_of }
+import ../draw/paint { place_of }
 import ../rules/island
 import ../rules/stop { Stop, StopId }
 import ./session

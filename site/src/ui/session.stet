@@ -10,7 +10,7 @@ import ../rules/town { Flavor }
 import ../rules/visit { Rule }
 import ../world { World }
 
-pub type Selection = nothing | stop(StopId)
+pub type Selection = nothing | stop(StopId) | van(Flavor)
 
 pub var world = World()
 pub var camera = Camera()
@@ -35,15 +35,21 @@ pub fn is_right_of_middle(at: Point) -> Bool {
   @camera.to_window(place_of(at)).x > @camera.window.x * 0.6
 }
 
-pub fn select(chosen: Selection) { @selection = chosen }
-
-pub fn select_at(place: Vec2) {
-  @selection = if @world.town.stop_at(point_of(place)) is some(id) { :stop(id) } else { :nothing }
+pub fn is_round_on_right(flavor: Flavor) -> Bool {
+  @world.town.places_on(@world.town.van(flavor).round).sum(place => place.x) > 0
 }
 
-pub fn selected_place() -> Vec2? {
-  :stop(id) = @selection else return none
-  place_of(try @world.town.stops.get(id)?.at)
+pub fn select(chosen: Selection) { @selection = chosen }
+
+// A tap on a park is for the park, even if a van is parked in it.
+pub fn select_at(place: Vec2) {
+  @selection = if @world.town.stop_at(point_of(place)) is some(id) {
+    :stop(id)
+  } else if @world.van_at(place) is some(flavor) {
+    :van(flavor)
+  } else {
+    :nothing
+  }
 }
 
 // ## Changing the town
@@ -55,6 +61,10 @@ pub fn place_stop(at: Point) {
 }
 
 pub fn set_round(flavor: Flavor, ids: [StopId]) { @world.town.set_round(flavor, ids) }
+
+pub fn set_automatic(flavor: Flavor, is_automatic: Bool) {
+  @world.town.set_automatic(flavor, is_automatic)
+}
 
 pub fn set_rule(id: StopId, rule: Rule) { @world.town.set_rule(id, rule) }
 

@@ -1,5 +1,5 @@
 // What the pointer does on the island: look around, place a stop, or draw a round.
-import shading { Vec2, vec2 }
+import shading { Rgb, Vec2, vec2 }
 import extra/gestures
 import widgets/toasts
 import ../draw/marks
@@ -7,6 +7,7 @@ import ../draw/paint { cocoa, color_of, cream, place_of, point_of }
 import ../draw/strokes { Stroke }
 import ../plots
 import ../rules/point { Point }
+import ../rules/stop { StopId }
 import ../rules/town { Flavor }
 import ../sketch { Sketch }
 import ./session
@@ -92,14 +93,26 @@ fn finish_sketch(flavor: Flavor) {
 
 pub fn marks_to_show() -> List<Stroke> {
   match @tool {
-    :look => if session.selected_place() is some(place) { halo(place, cocoa) } else { [] }
+    :look => selection_marks()
     :place => plot_marks()
     :draw(flavor) => if @sketch is some(drawn) { sketch_marks(drawn, flavor) } else { [] }
   }
 }
 
-fn halo(place: Vec2, color: shading.Rgb) -> List<Stroke> {
+fn halo(place: Vec2, color: Rgb) -> List<Stroke> {
   marks.halo(place, color, F32(session.world.time))
+}
+
+fn halos(ids: [StopId], color: Rgb) -> List<Stroke> {
+  session.world.town.places_on(ids).flat_map(at => halo(place_of(at), color))
+}
+
+fn selection_marks() -> List<Stroke> {
+  match session.selection {
+    :nothing => []
+    :stop(id) => halos([id], cocoa)
+    :van(flavor) => halos(session.world.town.van(flavor).round, color_of(flavor))
+  }
 }
 
 fn plot_marks() -> List<Stroke> {
@@ -109,8 +122,7 @@ fn plot_marks() -> List<Stroke> {
 }
 
 fn sketch_marks(drawn: Sketch, flavor: Flavor) -> List<Stroke> {
-  places = session.world.town.places_on(drawn.stops)
-  places.flat_map(at => halo(place_of(at), color_of(flavor)))
+  halos(drawn.stops, color_of(flavor))
     + strokes.along(drawn.trail, 12, cream)
     + strokes.along(drawn.trail, 8, color_of(flavor), is_striped: true)
 }

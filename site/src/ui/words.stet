@@ -1,4 +1,8 @@
 // How the page words things.
+import ../day { duration_text }
+import ../rules/stop { StopId }
+import ../rules/town { Flavor, Town }
+import ../rules/van { Van }
 import ../rules/visit { Rule }
 
 pub fn rule_in_brief(rule: Rule) -> Text {
@@ -7,4 +11,39 @@ pub fn rule_in_brief(rule: Rule) -> Text {
     :those_present => "those present"
     :fixed(quota) => "{quota} at a time"
   }
+}
+
+pub fn stop_name(town: Town, id: StopId) -> Text { town.stops.get(id)?.name else "a closed stop" }
+
+pub fn van_status(town: Town, flavor: Flavor) -> Text {
+  van = town.van(flavor)
+  match van.activity {
+    :loading => if van.round.is_empty() { "needs a round" } else { "at the dairy" }
+    :driving(trip) => if trip.stop is some(id) {
+      "off to {stop_name(town, id)}"
+    } else {
+      "heading home"
+    }
+    :serving(call) => "{duration_text(town.now - call.since)} at {stop_name(town, call.stop)}"
+  }
+}
+
+pub fn about_driver(van: Van) -> Str {
+  if van.round.is_empty() { return "It has no round yet." }
+  if van.is_automatic {
+    "It goes next where the most minutes of waiting have piled up, per minute of travel."
+  } else {
+    "It calls in this order, which you can change by dragging."
+  }
+}
+
+// How a stop stands on a van's lap. For the automatic driver, that's the number that it compares.
+pub fn call_status(town: Town, flavor: Flavor, id: StopId) -> Text {
+  van = town.van(flavor)
+  stop = town.stops.get(id) else return ""
+  if van.stop() == id { return "serving" }
+  if van.activity is :driving(trip) and trip.stop == id { return "on its way" }
+  if van.visited.has(id) { return "done" }
+  if not van.is_automatic { return "{stop.line.waiting.size} waiting" }
+  "{stop.line.total_wait(town.now) / van.next_start().seconds_to(stop.at)} per minute"
 }
