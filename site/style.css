@@ -29,3 +29,4 @@ main { position: fixed; inset: 0; color: var(--cocoa); font-variant-numeric: tab
 .facts dd { margin: 0; font-size: 16px; font-weight: 700; white-space: nowrap; }
 
 .toasts { --toasts-inset: auto 12px 72px auto; }
+dialog { --background: var(--cream); --card: var(--cream); --row-background: var(--cream); width: 680px; max-width: calc(100vw - 24px); background: var(--cream); color: var(--cocoa); }

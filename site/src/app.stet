@@ -7,6 +7,7 @@ import widgets/toasts { ToastList }
 import widgets/tooltips { Tooltips }
 import ./draw/picture
 import ./ui/fleet { Fleet, VanCard }
+import ./ui/ledger { Ledger }
 import ./ui/map { IslandMap }
 import ./ui/panels
 import ./ui/session
@@ -46,6 +47,8 @@ task play {
 }
 
 view Page() {
+  var shows_ledger = false
+
   <main class="light">
     if @has_gpu == false {
       <p class="panel no-gpu" role="alert">"This page needs a browser with WebGPU."</p>
@@ -54,10 +57,11 @@ view Page() {
       <panels.Title/>
       <Fleet/>
       <panels.Legend/>
-      <Toolbar/>
+      <Toolbar on.open_ledger={@shows_ledger = true}/>
       <panels.Speeds/>
       <SelectedCard/>
     }
+    if @shows_ledger { <Ledger on.close={@shows_ledger = false}/> }
     <ToastList/>
     <Tooltips/>
   </main>

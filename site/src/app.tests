@@ -254,3 +254,25 @@ test "a van's stops can be dragged into another order" {
   wait(500ms)
   expect tab.texts(css(".call b")) == ["Rose Walk", "Kite Hill"]
 }
+
+test "the news leads to the stop that's the trouble" {
+  set_time_limit(5m)
+  tab = open_island()
+  expect tab.texts(css(".news p"))
+    == ["Strawberry can't get away from The Lido, and has 95 waiting elsewhere."]
+  tab.click("Sort it out")
+  expect tab.texts(css("h2")) == ["The Lido"]
+}
+
+test "the ledger ranks the parks by their waits, and can give them all one rule" {
+  set_time_limit(5m)
+  tab = open_island()
+  tab.click("Compare parks")
+  rows = tab.texts(css("tbody tr"))
+  expect rows.size == 8 and rows[0] == "Duck Pond until empty 39 133 183"
+  expect rows[7] == "Rose Walk those present 21 663 10"
+
+  tab.click(role(:button, "15 at a time"))
+  tab.click("Done")
+  expect tab.count(css(".label"), showing: "15 at a time") == 8
+}

@@ -1,5 +1,5 @@
 .fleet { top: 12px; right: 12px; display: grid; width: 340px; padding: 6px; }
-.van { display: flex; align-items: center; gap: 8px; padding: 2px 6px; border-radius: 12px; font-size: 12px; white-space: nowrap; }
+.van { display: flex; align-items: center; justify-content: start; gap: 8px; padding: 2px 6px; border-radius: 12px; font-size: 12px; white-space: nowrap; }
 .van:hover { background: #5a3d5212; }
 .van span { overflow: hidden; text-overflow: ellipsis; }
 .van :global(svg) { flex: none; box-sizing: content-box; width: 14px; height: 14px; padding: 4px; border-radius: 50%; background: var(--flavor); }

@@ -68,6 +68,10 @@ pub fn set_automatic(flavor: Flavor, is_automatic: Bool) {
 
 pub fn set_rule(id: StopId, rule: Rule) { @world.town.set_rule(id, rule) }
 
+pub fn set_every_rule(rule: Rule) {
+  for id in @world.town.stops.keys() { set_rule(id, rule) }
+}
+
 pub fn set_popularity(id: StopId, people_an_hour: Int) {
   @world.town.set_popularity(id, people_an_hour)
 }

@@ -7,8 +7,8 @@ import ../rules/town { Flavor }
 import ../rules/visit { Quota, Rule, largest_quota }
 import ./card { Card }
 import ./session
+import ./words { usual_quota }
 
-const usual_quota = 15
 const highest_popularity = 300
 
 pub view StopCard(id: StopId, stop: Stop) {

@@ -1,9 +1,11 @@
-// The tools, and a line that says how to use the one that's in hand.
+// The tools, and a line that says how to use the one that's in hand, or else gives the news.
 import icons { Icon }
+import ../news
 import ../rules/town { Flavor }
+import ./session
 import ./tools
 
-pub view Toolbar() {
+pub view Toolbar(on.open_ledger) {
   live is_drawing = tools.tool is :draw(_)
   live is_placing = tools.tool == :place
 
@@ -24,13 +26,16 @@ pub view Toolbar() {
       >
         <Icon name={icons.map_pin_plus}/>"Place a stop"
       </button>
+      <button class="ghost" aria-label="Compare parks" on.click={on.open_ledger()}>
+        <Icon name={icons.table_2}/><span class="wide-only">"Compare parks"</span>
+      </button>
     </div>
   </div>
 }
 
 view Hint() {
   match tools.tool {
-    :look => {}
+    :look => <News/>
     :place => <p class="panel hint">
       if tools.free_plots.is_empty() {
         "The island is full. Remove a stop to make room."
@@ -47,6 +52,19 @@ view Hint() {
           aria-current={flavor == chosen}
           on.click={tools.pick_up(:draw(flavor))}
         ></button>
+      }
+    </div>
+  }
+}
+
+view News() {
+  live headline = news.headline(session.world.town)
+
+  if session.selection == :nothing {
+    <div class="panel news">
+      <p>{@headline.text}</p>
+      if @headline.about is some(id) {
+        <button class="small primary" on.click={session.select(:stop(id))}>"Sort it out"</button>
       }
     </div>
   }

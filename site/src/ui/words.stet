@@ -5,6 +5,9 @@ import ../rules/town { Flavor, Town }
 import ../rules/van { Van }
 import ../rules/visit { Rule }
 
+// The fixed number that's offered first.
+pub const usual_quota = 15
+
 pub fn rule_in_brief(rule: Rule) -> Text {
   match rule {
     :until_empty => "until empty"

@@ -1,0 +1,56 @@
+// A table that compares the parks, from which every stop can be given the same rule.
+import fields
+import extra/data_table { column }
+import widgets/dialog { Dialog }
+import ../rules/stop { Ring, Stop }
+import ../rules/visit { Rule }
+import ./session
+import ./words
+
+data Row { park: Text, rule: Text, waiting: Int, served: Int, minutes: Int }
+Row is fields.Fields
+
+// The wait is the mean of everyone in the stop's rings and in its line.
+fn row_of(stop: Stop, now: Int) -> Row {
+  rings = stop.rings + [stop.ring_so_far(now)]
+  all = Ring {
+    served: rings.sum(ring => ring.served),
+    total_wait: rings.sum(ring => ring.total_wait),
+  }
+
+  Row {
+    park: stop.name,
+    rule: words.rule_in_brief(stop.rule),
+    waiting: stop.line.waiting.size,
+    served: stop.line.served,
+    minutes: all.mean_wait() / 60,
+  }
+}
+
+const rules: [Rule; _] = [:until_empty, :those_present, :fixed(words.usual_quota)]
+
+pub view Ledger(on.close) {
+  live rows = session.world.town.stops.map((_, stop) => row_of(stop, session.world.town.now))
+  live columns = [
+    column("park", "Park"),
+    column("rule", "Rule"),
+    column("waiting", "Waiting", numeric: true),
+    column("served", "Served", numeric: true),
+    column("minutes", "Recent wait, min", numeric: true),
+  ]
+  live table = data_table.table(@rows, row => row.park, @columns, default_sort: "-minutes")
+
+  <Dialog class="ledger" aria-label="Who waits longest" on.close={on.close()}>
+    <h2>"Who waits longest"</h2>
+    <data_table.Table table={@table} label="Parks" empty="There are no parks yet." cards={false}/>
+    <div class="row">
+      "Have every stop serve"
+      for k, rule in rules key k {
+        <button class="small" on.click={session.set_every_rule(rule)}>
+          {words.rule_in_brief(rule)}
+        </button>
+      }
+      <button class="small primary end" on.click={on.close()}>"Done"</button>
+    </div>
+  </Dialog>
+}
