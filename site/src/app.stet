@@ -6,7 +6,9 @@ import shading { vec2 }
 import widgets/toasts { ToastList }
 import widgets/tooltips { Tooltips }
 import ./draw/picture
+import ./ui/commands
 import ./ui/fleet { Fleet, VanCard }
+import ./ui/help { Help }
 import ./ui/ledger { Ledger }
 import ./ui/map { IslandMap }
 import ./ui/panels
@@ -47,9 +49,7 @@ task play {
 }
 
 view Page() {
-  var shows_ledger = false
-
-  <main class="light">
+  <main class="light" on.keydown={commands.press(event)}>
     if @has_gpu == false {
       <p class="panel no-gpu" role="alert">"This page needs a browser with WebGPU."</p>
     } else {
@@ -57,11 +57,12 @@ view Page() {
       <panels.Title/>
       <Fleet/>
       <panels.Legend/>
-      <Toolbar on.open_ledger={@shows_ledger = true}/>
-      <panels.Speeds/>
+      <Toolbar/>
+      <panels.Controls/>
       <SelectedCard/>
     }
-    if @shows_ledger { <Ledger on.close={@shows_ledger = false}/> }
+    if commands.sheet == :ledger { <Ledger on.close={commands.show(none)}/> }
+    if commands.sheet == :help { <Help on.close={commands.show(none)}/> }
     <ToastList/>
     <Tooltips/>
   </main>

@@ -276,3 +276,56 @@ test "the ledger ranks the parks by their waits, and can give them all one rule"
   tab.click("Done")
   expect tab.count(css(".label"), showing: "15 at a time") == 8
 }
+
+test "the keys pick up a tool, put it down and pause" {
+  set_time_limit(5m)
+  tab = open_island()
+  tab.press("s")
+  expect tab.texts(css(".hint")) == ["Choose a spot on the dotted grass."]
+  tab.press("escape")
+  expect tab.count(css(".hint")) == 0
+  tab.press("p")
+  expect tab.attribute("Pause", "aria-pressed") == "true"
+}
+
+test "the island can be cleared, and then started over" {
+  set_time_limit(5m)
+  tab = open_island()
+  tab.click("Help")
+  tab.click("Clear the island")
+  expect tab.texts(css(".news p")) == ["The island is empty. Place a stop to begin."]
+  look(tab)
+
+  // This is plain grass, in the first light of a new day.
+  expect is_near(color_at(tab, lido), 0xacd0a5)
+
+  tab.click("Help")
+  tab.click("Start over")
+  expect tab.count(css(".label")) == 8
+}
+
+test "on a phone, the panels fit the window and keep clear of each other" {
+  set_time_limit(5m)
+  tab = open_island()
+  tab.resize(390, 800)
+  wait(200ms)
+  tab.click("Sort it out")
+  panels = tab.bounding_boxes(css(".panel"))
+  expect panels.size == 5
+  for k, panel in panels {
+    expect panel.x >= 0.0 and panel.x + panel.width <= 390.0 and panel.y + panel.height <= 800.0
+    expect not panels[..k].any(other => other.overlaps(panel))
+  }
+}
+
+test "the town is still there after the GPU is lost and found" {
+  set_time_limit(5m)
+  tab = open_island()
+  tab.click("Duck Pond")
+  tab.click("Remove stop")
+  tab.lose_gpu()
+  wait(8s)
+  look(tab)
+  expect tab.count(css(".label")) == 7
+  expect is_near(color_at(tab, lido + vec2(0, -1)), strawberry)
+}

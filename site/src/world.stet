@@ -33,6 +33,12 @@ pub type World {
 pub fn World.new() -> World {
   var crowds = Crowds(1)
   town = opening.town(edit crowds)
+  World.around(town, crowds)
+}
+
+pub fn World.empty() -> World { World.around(Town(), Crowds(1)) }
+
+fn World.around(take town: Town, take crowds: Crowds) -> World {
   World { town, crowds, layout: Layout(town), poses: Flavor.all.map(_ => Pose {}) }
 }
 

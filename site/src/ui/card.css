@@ -13,3 +13,7 @@
 .on-left { right: auto; left: 12px; }
 header { display: flex; align-items: center; justify-content: space-between; }
 h2 { margin: 0; font-size: 20px; font-weight: 700; color: inherit; }
+
+@media (max-width: 600px) {
+  .details { inset: auto 12px 72px; width: auto; max-height: 42%; }
+}

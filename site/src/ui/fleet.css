@@ -1,8 +1,15 @@
-.fleet { top: 12px; right: 12px; display: grid; width: 340px; padding: 6px; }
-.van { display: flex; align-items: center; justify-content: start; gap: 8px; padding: 2px 6px; border-radius: 12px; font-size: 12px; white-space: nowrap; }
+.fleet { top: 12px; right: 12px; display: grid; width: 320px; padding: 6px; }
+.van { display: flex; align-items: center; justify-content: start; gap: 8px; padding: 1px 6px; border-radius: 12px; font-size: 12px; white-space: nowrap; }
 .van:hover { background: #5a3d5212; }
 .van span { overflow: hidden; text-overflow: ellipsis; }
-.van :global(svg) { flex: none; box-sizing: content-box; width: 14px; height: 14px; padding: 4px; border-radius: 50%; background: var(--flavor); }
+.van :global(svg) { flex: none; box-sizing: content-box; width: 14px; height: 14px; padding: 3px; border-radius: 50%; background: var(--flavor); }
 
 .about { font-size: 12px; color: #82657a; }
 .call { display: flex; flex: 1; align-items: baseline; justify-content: space-between; gap: 8px; }
+
+@media (max-width: 860px) {
+  .fleet { width: auto; }
+  .van { padding: 5px; }
+  .van :global(svg) { width: 16px; height: 16px; padding: 5px; }
+  .van b, .van span { display: none; }
+}

@@ -22,8 +22,8 @@ pub view Fleet() {
         <Icon
           name={if session.world.town.van(flavor).is_automatic { icons.bot } else { icons.truck }}
         />
-        <b class="wide-only">{flavor.title}</b>
-        <span class="wide-only">{words.van_status(session.world.town, flavor)}</span>
+        <b>{flavor.title}</b>
+        <span>{words.van_status(session.world.town, flavor)}</span>
       </button>
     }
   </nav>

@@ -25,3 +25,6 @@ canvas { cursor: grab; }
 
 .has-tool canvas { cursor: crosshair; }
 .has-tool .label { pointer-events: none; opacity: 0.85; }
+
+.is-far .label { padding: 1px 6px; font-size: 9px; }
+.is-far .label small, .is-far .count { display: none; }

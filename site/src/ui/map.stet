@@ -6,6 +6,7 @@ import extra/gestures
 import ../draw/paint { place_of }
 import ../rules/island
 import ../rules/stop { Stop, StopId }
+import ./commands
 import ./session
 import ./tools
 import ./words
@@ -15,12 +16,15 @@ pub var screen: HTMLCanvasElement? = none
 pub view IslandMap() {
   <div
     class="map"
+    class.is-far={session.camera.scale() < 0.45}
     class.has-tool={tools.tool != :look}
     on.wheel.prevent={session.move_camera(gestures.wheel(event, always_zooms: true))}
   >
     <canvas
       role="img"
       aria-label="An island of parks, where ice cream vans drive between spiral queues."
+      tabindex="0"
+      on.keydown={commands.steer(event)}
       on.mount={@screen = element}
       on.pointerdown={tools.press(event)}
       on.pointermove={tools.move(event)}

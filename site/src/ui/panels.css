@@ -15,4 +15,16 @@ h1 { margin: 0; font-size: 20px; font-weight: 700; line-height: 1.25; color: #d2
   background: linear-gradient(to right, #d2fff0 7%, #fff3b4, #ffc59c, #ff9cb0, #de6bb0, #9c5cc0, #5f4aa0 93%);
 }
 
-.speeds { right: 12px; bottom: 12px; display: flex; gap: 2px; padding: 6px; }
+.controls { right: 12px; bottom: 12px; display: flex; gap: 2px; padding: 6px; }
+
+@media (max-width: 1000px) {
+  .legend { display: none; }
+}
+
+/* A narrow window has the controls and the vans down its right side. */
+@media (max-width: 860px) {
+  .title { padding: 6px 12px; max-width: calc(100% - 84px); }
+  h1 { font-size: 17px; }
+  .cones { font-size: 11px; }
+  .controls { top: 176px; bottom: auto; flex-direction: column; }
+}

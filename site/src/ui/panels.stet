@@ -1,6 +1,7 @@
 // The panels in the corners of the window.
 import icons { Icon }
 import ../day
+import ./commands
 import ./session
 
 pub view Title() {
@@ -27,11 +28,14 @@ pub view Legend() {
   </figure>
 }
 
-pub view Speeds() {
-  <div class="panel speeds" role="group" aria-label="Speed">
+pub view Controls() {
+  <div class="panel controls" role="group" aria-label="Controls">
     <Speed speed={0} name="Pause" icon={icons.pause}/>
     <Speed speed={1} name="Play" icon={icons.play}/>
-    <Speed speed={5} name="Hurry" icon={icons.fast_forward}/>
+    <Speed speed={session.hurry} name="Hurry" icon={icons.fast_forward}/>
+    <button class="ghost icon" aria-label="Help" data-tip="Help" on.click={commands.show(:help)}>
+      <Icon name={icons.circle_question_mark}/>
+    </button>
   </div>
 }
 

@@ -16,6 +16,8 @@ pub var world = World()
 pub var camera = Camera()
 pub var selection = Selection.nothing
 
+pub const hurry = 5
+
 // How many times its usual pace the town runs at. It's 0 while paused.
 pub var speed = 1
 
@@ -53,6 +55,11 @@ pub fn select_at(place: Vec2) {
 }
 
 // ## Changing the town
+
+pub fn start_again(is_empty: Bool) {
+  @world = if is_empty { World.empty() } else { World() }
+  @selection = :nothing
+}
 
 pub fn place_stop(at: Point) {
   id = @world.town.place_stop(at) catch _ { panic("only a free plot is offered") }

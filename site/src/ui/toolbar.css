@@ -4,11 +4,11 @@
 .tools button { font-weight: 700; }
 .hint, .news { display: flex; align-items: center; gap: 10px; padding: 8px 16px; font-size: 13px; }
 .news { min-height: 40px; padding-block: 4px; }
-.news:has(button) { padding-right: 6px; }
 .news button { flex: none; }
 .swatch { flex: none; width: 24px; height: 24px; border-radius: 50%; background: var(--flavor); }
 .swatch[aria-current=true] { box-shadow: 0 0 0 2px var(--cream), 0 0 0 4px var(--cocoa); }
 
-@media (min-width: 1150px) {
-  .dock > .news { position: fixed; top: 12px; left: 50%; translate: -50%; width: max-content; max-width: calc(100vw - 730px); }
+/* A wide window has the news over the legend, where it hides no park. */
+@media (min-width: 1001px) {
+  .dock > .news { position: fixed; left: 12px; bottom: 82px; display: grid; justify-items: start; gap: 6px; width: 240px; padding: 10px 14px; }
 }

@@ -2,10 +2,11 @@
 import icons { Icon }
 import ../news
 import ../rules/town { Flavor }
+import ./commands
 import ./session
 import ./tools
 
-pub view Toolbar(on.open_ledger) {
+pub view Toolbar() {
   live is_drawing = tools.tool is :draw(_)
   live is_placing = tools.tool == :place
 
@@ -26,7 +27,7 @@ pub view Toolbar(on.open_ledger) {
       >
         <Icon name={icons.map_pin_plus}/>"Place a stop"
       </button>
-      <button class="ghost" aria-label="Compare parks" on.click={on.open_ledger()}>
+      <button class="ghost" aria-label="Compare parks" on.click={commands.show(:ledger)}>
         <Icon name={icons.table_2}/><span class="wide-only">"Compare parks"</span>
       </button>
     </div>

@@ -1,0 +1,45 @@
+// The keyboard's shortcuts, and the dialogs that they open.
+import extra/gestures
+import widgets/shortcuts { Command }
+import ./session
+import ./tools
+
+pub type Action = draw | place | ledger | pause | hurry | put_down | help
+pub type Sheet = ledger | help
+
+pub const all: List<Command<Action>> = [
+  Command { id: :draw, label: "Draw a round", keys: "d" },
+  Command { id: :place, label: "Place a stop", keys: "s" },
+  Command { id: :ledger, label: "Compare parks", keys: "c" },
+  Command { id: :pause, label: "Pause or play", keys: "p" },
+  Command { id: :hurry, label: "Hurry", keys: "h" },
+  Command { id: :put_down, label: "Put down the tool, or close the card", keys: "escape" },
+  Command { id: :help, label: "Help", keys: "?" },
+]
+
+pub var sheet: Sheet? = none
+var listener = shortcuts.Listener()
+
+pub fn show(chosen: Sheet?) { @sheet = chosen }
+
+pub fn press(event: KeyEvent) {
+  chosen = @listener.press(event, all) else return
+  match chosen {
+    :draw => tools.pick_up_pen()
+    :place => tools.pick_up(:place)
+    :ledger => @sheet = :ledger
+    :pause => session.set_speed(if session.speed == 0 { 1 } else { 0 })
+    :hurry => session.set_speed(if session.speed == session.hurry { 1 } else { session.hurry })
+    :put_down => {
+      tools.pick_up(:look)
+      session.select(:nothing)
+    }
+    :help => @sheet = :help
+  }
+}
+
+// The arrows pan, and + and - zoom.
+pub fn steer(event: KeyEvent) {
+  size = session.camera.window
+  if gestures.key(event, F64(size.x), F64(size.y)) is some(motion) { session.move_camera(motion) }
+}

@@ -1,0 +1,40 @@
+// How to read the island, and how to start again.
+import widgets/dialog { Dialog }
+import widgets/shortcuts
+import ./commands
+import ./session
+import ./tools
+
+pub view Help(on.close) {
+  fn start_again(is_empty: Bool) {
+    session.start_again(is_empty)
+    tools.pick_up(:look)
+    on.close()
+  }
+
+  <Dialog aria-label="Help" on.close={on.close()}>
+    <h2>"When should a van drive on?"</h2>
+    <p>
+      "A van makes 240 cones an hour. If a park draws more people than that, a van that serves "
+      "until it's empty never leaves. Tap a park to change its rule, and watch who pays for it."
+    </p>
+    <ul>
+      <li><b>"Spirals"</b> " are queues, served from the middle."</li>
+      <li>
+        <b>"Rings"</b>
+        " are past visits, with the newest outside. A longer wait is wider and darker."
+      </li>
+      <li><b>"A flag"</b> " stands behind the last person who'll be served on this visit."</li>
+      <li>
+        <b>"Dotted tracks"</b> " belong to an automatic driver, who picks the order as it goes."
+      </li>
+      <li><b>"Balloons"</b> " bring cones to a van that's running low."</li>
+    </ul>
+    <shortcuts.Sheet class="wide-only" commands={commands.all}/>
+    <div class="row">
+      <button on.click={start_again(false)}>"Start over"</button>
+      <button on.click={start_again(true)}>"Clear the island"</button>
+      <button class="primary end" autofocus on.click={on.close()}>"Done"</button>
+    </div>
+  </Dialog>
+}
