@@ -1,6 +1,5 @@
-// Each round is a candy-striped road in its van's color. The automatic driver has a dotted track
-// for every drive that it could make, and paves those that it has chosen on this lap.
-import ../layout { Leg }
+// Each round is a candy-striped road in its van's color. The automatic driver paves its road as
+// it goes, and has a dotted track to each place that it could choose next.
 import ../road { Road }
 import ../rules/point
 import ../rules/town { Flavor }
@@ -12,11 +11,8 @@ const half_width: F32 = 6.5
 
 pub fn strokes_of(world: World) -> List<Stroke> {
   var tracks = List<Stroke>(), curbs = List<Stroke>(), paving = List<Stroke>()
-  for leg in world.layout.legs {
-    if world.town.van(leg.flavor).is_automatic { tracks.append(dots_along(leg)) }
-  }
-
   for flavor in Flavor.all {
+    for road in open_choices(world, flavor) { tracks.append(dots_along(road, flavor)) }
     for road in paved_roads(world, flavor) {
       curbs.append(strokes.along(road.points(), half_width + 3, cream))
       paving.append(strokes.along(road.points(), half_width, color_of(flavor), is_striped: true))
@@ -38,15 +34,25 @@ fn paved_roads(world: World, flavor: Flavor) -> List<Road> {
   List.filled_by(places.size - 1, k => world.layout.road(town, flavor, places[k], places[k + 1]))
 }
 
-// The two directions share a road, so only one of them is dotted.
-fn dots_along(leg: Leg) -> List<Stroke> {
+fn open_choices(world: World, flavor: Flavor) -> List<Road> {
+  (town, van) = (world.town, world.town.van(flavor))
+  if not van.is_automatic { return [] }
+  from = van.next_start()
+  places = town.places_on(van.round.filter(id => not van.visited.has(id))).filter(to => to != from)
+  if places.is_empty() and from != point.dairy {
+    return [world.layout.road(town, flavor, from, point.dairy)]
+  }
+
+  places.map(to => world.layout.road(town, flavor, from, to))
+}
+
+fn dots_along(road: Road, flavor: Flavor) -> List<Stroke> {
   var dots = List<Stroke>()
-  if (leg.from.x, leg.from.y) > (leg.to.x, leg.to.y) { return dots }
-  count = leg.from.distance_to(leg.to) / 17
+  count = ((road.to - road.from).length() / 17).to_int_clamped(1, 200)
   for k in 0..count {
-    at = leg.road.at(F32(k) / F32(count))
-    dots.push(strokes.dot(at, 5, cream))
-    dots.push(strokes.dot(at, 3.2, color_of(leg.flavor)))
+    at = road.at(F32(k) / F32(count))
+    dots.push(strokes.dot(at, 6, cream))
+    dots.push(strokes.dot(at, 4.2, color_of(flavor)))
   }
 
   dots

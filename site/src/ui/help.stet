@@ -26,7 +26,7 @@ pub view Help(on.close) {
       </li>
       <li><b>"A flag"</b> " stands behind the last person who'll be served on this visit."</li>
       <li>
-        <b>"Dotted tracks"</b> " belong to an automatic driver, who picks the order as it goes."
+        <b>"Dotted tracks"</b> " lead to the stops that an automatic driver could choose next."
       </li>
       <li><b>"Balloons"</b> " bring cones to a van that's running low."</li>
     </ul>

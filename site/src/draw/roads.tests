@@ -1,0 +1,16 @@
+import shading { vec2 }
+
+test "the automatic driver has paved its way so far, and has a track to each stop that's left" {
+  world = World()
+  bowling_green = vec2(350, 300)
+  expect paved_roads(world, :mango).map(road => road.to) == [bowling_green]
+  expect open_choices(world, :mango).map(road => (road.from, road.to))
+    == [(bowling_green, vec2(560, -210)), (bowling_green, vec2(650, 130))]
+}
+
+test "any other driver has its whole round paved, and no tracks" {
+  world = World()
+  expect paved_roads(world, :blueberry).map(road => road.to)
+    == [vec2(-150, -320), vec2(200, -320), vec2(0, 0)]
+  expect open_choices(world, :blueberry).is_empty() and paved_roads(world, :mint).is_empty()
+}
