@@ -34,6 +34,7 @@ pub type Van {
   pub readonly balloon_in: Int? = none,
 }
   claim @busy_for >= 0
+  claim if @activity is :loading { @visited.is_empty() }
   // The cones aboard always last until more come.
   claim match @balloon_in {
     none => @cones.aboard > low_stock
@@ -120,6 +121,19 @@ pub fn Van.step(edit self, edit stops: Map<StopId, Stop>, now: Int) -> Sale? {
     every id in @round { @visited.has(id) or not has_people_waiting(id, stops) }
   }
 
+  // Each drive is to a stop that's still to do, so a lap can't go in circles. Nor can the van idle
+  // at the dairy while someone waits.
+  claim if is_free and @activity is :driving(trip) and trip.stop is some(id) {
+    @round.has(id) and not @visited.has(id)
+  }
+
+  claim if is_free and old @activity is :loading and @activity is not :driving(_) {
+    every id in @round { not has_people_waiting(id, stops) }
+  }
+
+  claim if not is_free { @activity == old @activity }
+  claim @round == old @round and @is_automatic == old @is_automatic
+
   @count_down()
   if @busy_for > 0 { return none }
   match @activity {
@@ -180,7 +194,7 @@ fn Van.serve_or_leave(
   edit stops: Map<StopId, Stop>,
   now: Int,
 ) -> Sale? {
-  proved require @busy_for == 0
+  proved require @busy_for == 0 and @activity is :serving(_)
 
   if edit stops.get(call.stop) is some(here) {
     if call.visit.cones_owed(here.rule, here.line) > 0 {
