@@ -7,6 +7,7 @@ with test_tabs
 const strawberry = 0xff8fab
 const blueberry = 0x8fa2f5
 
+const mango = 0xffb552
 const mint = 0x45cdb4
 
 const lido = vec2(-660, 80)
@@ -328,4 +329,42 @@ test "the town is still there after the GPU is lost and found" {
   look(tab)
   expect tab.count(css(".label")) == 7
   expect is_near(color_at(tab, lido + vec2(0, -1)), strawberry)
+}
+
+test "a van drives along its road, a track leads on, and people stroll off with their cones" {
+  set_time_limit(5m)
+  tab = open_island()
+  wait(1800ms)
+  look(tab)
+  expect is_near(color_at(tab, vec2(576, 216)), mango)
+  expect is_near(color_at(tab, vec2(-737, -60)), 0xffc789)
+
+  // A cloud's shadow is passing over this dot.
+  dot = color_at(tab, vec2(654, -35))
+  expect dot.r > 230 and dot.b < 100
+}
+
+test "a line stands on a ribbon, and a park that's kept waiting has a ring that's growing" {
+  set_time_limit(5m)
+  tab = open_island()
+  look(tab)
+
+  // The ribbon's round end reaches past the first person in line.
+  expect is_near(color_at(tab, bandstand + vec2(6, 24)), 0xa3c0f7)
+  ring = color_at(tab, bandstand + vec2(0, 125))
+  expect ring.r > ring.b > ring.g
+}
+
+test "the free plots are dotted, and the park that's selected has a halo" {
+  set_time_limit(5m)
+  tab = open_island()
+  tab.click("Place a stop")
+  look(tab)
+  expect is_near(color_at(tab, vec2(-24, 322)), 0xfffaf0)
+
+  tab.click("Place a stop")
+  tab.click("Old Fort")
+  wait(100ms)
+  expect not is_near(color_at(tab, vec2(-24, 322)), 0xfffaf0)
+  expect is_near(color_at(tab, old_fort + vec2(148, 7)), 0x5a3d52)
 }
