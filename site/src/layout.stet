@@ -26,7 +26,9 @@ pub fn Layout.follow(edit self, town: Town) {
   plan = plan_of(town)
   if plan == @plan { return }
   @plan = plan
-  @legs = Flavor.all.flat_map(flavor => legs_of(town, flavor))
+  @legs.clear()
+  for flavor in Flavor.all { @legs += legs_of(town, flavor, @legs.map(leg => leg.road)) }
+
   scenery.make_room(edit @props, road.obstacles(town), @legs.map(leg => leg.road))
 }
 
@@ -47,7 +49,7 @@ fn plan_of(town: Town) -> Plan {
 }
 
 // The automatic driver may go from any place on its round to any other.
-fn legs_of(town: Town, flavor: Flavor) -> List<Leg> {
+fn legs_of(town: Town, flavor: Flavor, taken: [Road]) -> List<Leg> {
   van = town.van(flavor)
   places = [point.dairy] + town.places_on(van.round)
   var legs = List<Leg>()
@@ -55,7 +57,7 @@ fn legs_of(town: Town, flavor: Flavor) -> List<Leg> {
     for j, to in places {
       is_driven = van.is_automatic or j == (i + 1) % places.size
       if is_driven and i != j {
-        legs.push(Leg { flavor, from, to, road: Road(town, flavor, from, to) })
+        legs.push(Leg { flavor, from, to, road: Road(town, flavor, from, to, taken) })
       }
     }
   }

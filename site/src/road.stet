@@ -25,8 +25,9 @@ pub fn Road.heading(self, along: F32) -> Vec2 {
 // Points along it, including both ends.
 pub fn Road.points(self) -> List<Vec2> { List.filled_by(21, k => @at(F32(k) / 20)) }
 
-// A van's road is the same in both directions, and goes around other parks if it can.
-pub fn Road.new(town: Town, flavor: Flavor, from: Point, to: Point) -> Road {
+// A van's road is the same in both directions, and goes around other parks if it can. It also keeps
+// off the middle of any `taken` road between the same two places.
+pub fn Road.new(town: Town, flavor: Flavor, from: Point, to: Point, taken: [Road] = []) -> Road {
   (start, end) = (place_of(from), place_of(to))
   (middle, across) = (start.mix(end, 0.5), (end - start).perpendicular())
 
@@ -38,8 +39,11 @@ pub fn Road.new(town: Town, flavor: Flavor, from: Point, to: Point) -> Road {
   lane = outward.normalize_or_zero() * (F32(Int(flavor)) * 30 - 45)
   roads = bends.map(bend => Road { from: start, handle: middle + outward * bend + lane, to: end })
   others = obstacles(town).filter(((at, _)) => at != start and at != end)
-  roads.min_by(road => road.trespass(others)) else panic("there are always some bends")
+  twins = taken.filter(road => road.joins(start, end)).map(road => (road.at(0.5), F32(16)))
+  roads.min_by(road => road.trespass(others + twins)) else panic("there are always some bends")
 }
+
+fn Road.joins(self, a: Vec2, b: Vec2) -> Bool { (@from, @to) == (a, b) or (@from, @to) == (b, a) }
 
 fn middle_of_round(town: Town, flavor: Flavor) -> Vec2 {
   places = town.places_on(town.van(flavor).round)
