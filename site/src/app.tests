@@ -95,12 +95,19 @@ test "there's a wood east of the dairy, and a hamlet in the north" {
   expect is_near(color_at(tab, vec2(-449, -464)), 0xff9ebb)
 }
 
-test "at night the grass is dark and the parks are lit, and then it's day again" {
+test "the sea turns pink at sunset, the parks are lit at night, and then it's day again" {
   set_time_limit(5m)
   tab = open_island()
   tab.click("Hurry")
   tab.set_frame_rate(4)
-  wait(51s)
+  wait(35s)
+  look(tab)
+  sea = color_at(tab, vec2(-880, -580))
+  expect sea.r > sea.b > sea.g
+
+  tab.set_gpu_drawing(false)
+  tab.set_frame_rate(4)
+  wait(16s)
   look(tab)
   (grass, lawn) = (color_at(tab, vec2(0, 450)), color_at(tab, old_fort + vec2(0, 80)))
   expect grass.b > grass.g and grass.g < 110

@@ -32,7 +32,7 @@ fn daylight(world: World) -> Rgb { ramp(sky, F32(day.hour_at(world.town.now))) }
 // How much of a low sun there is on the sea, from 0 to 1.
 pub fn sunset(world: World) -> F32 {
   hour = F32(day.hour_at(world.town.now))
-  smoothstep(17.5, 19, hour) * smoothstep(20.3, 19.6, hour)
+  smoothstep(18.2, 18.9, hour) * smoothstep(20.3, 19.6, hour)
 }
 
 // How brightly the lamps are lit, from 0 to 1.

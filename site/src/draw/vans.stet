@@ -53,6 +53,8 @@ fn paint_hatch(edit ink: Ink, at: Vec2, van: Figure) {
   ink.lay(opening, hatch)
   ink.lay(max(opening, circle(at - vec2(0, 7.5), 5)), cream)
   ink.lay(circle(at - vec2(0, 0.3), 3.2), skin)
+  ink.lay(circle(vec2(abs(at.x) - 1.2, at.y - 0.3), 0.42), cocoa)
+  ink.lay(max(circle(at - vec2(0, 1.2), 1.1), 1.3 - at.y), cocoa)
 
   scallop = vec2((fract(at.x / 6 + 0.5) - 0.5) * 6, at.y + 6)
   awning = max(min(box(at - vec2(0, -8.5), 15, 2.5, 1), circle(scallop, 3)), abs(at.x) - 15)

@@ -1,4 +1,4 @@
-.title { top: 12px; left: 12px; padding: 10px 16px; max-width: 340px; }
+.title { top: 12px; left: 12px; padding: 10px 16px; max-width: 400px; }
 h1 { margin: 0; font-size: 20px; font-weight: 700; line-height: 1.25; color: #d23f73; }
 .clock { font-weight: 700; }
 .cones { font-size: 12px; }
