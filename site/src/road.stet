@@ -40,7 +40,8 @@ pub fn Road.new(town: Town, flavor: Flavor, from: Point, to: Point, taken: [Road
   roads = bends.map(bend => Road { from: start, handle: middle + outward * bend + lane, to: end })
   others = obstacles(town).filter(((at, _)) => at != start and at != end)
   twins = taken.filter(road => road.joins(start, end)).map(road => (road.at(0.5), F32(16)))
-  roads.min_by(road => road.trespass(others + twins)) else panic("there are always some bends")
+  in_the_way = others + twins
+  roads.min_by(road => road.trespass(in_the_way)) else panic("there are always some bends")
 }
 
 fn Road.joins(self, a: Vec2, b: Vec2) -> Bool { (@from, @to) == (a, b) or (@from, @to) == (b, a) }
