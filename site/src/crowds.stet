@@ -15,7 +15,7 @@ pub fn Crowds.send_party(edit self, id: StopId) { @invited.get_or_insert(id, 0) 
 
 // Lets in the people who come during one second.
 pub fn Crowds.arrive(edit self, edit town: Town) {
-  if @next_passer_by(town) is some(id) { town.admit(id) }
+  for id in @passers_by(town) { town.admit(id) }
 
   // A party comes in single file, one person every other second.
   if town.now % 2 == 0 and @invited.size > 0 {
@@ -29,13 +29,16 @@ pub fn Crowds.arrive(edit self, edit town: Town) {
 }
 
 // One roll of the dice serves for all of the parks, each of which has a share of the hour's
-// seconds.
-fn Crowds.next_passer_by(edit self, town: Town) -> StopId? {
-  var roll = @dice.float() * F64(day.hour) / day.demand(town.now)
+// seconds. On a very busy island the shares add up to more than an hour, so the roll wraps around.
+fn Crowds.passers_by(edit self, town: Town) -> List<StopId> {
+  var roll = @dice.float() * F64(day.hour) / day.demand(town.now), found = List<StopId>()
   for id, park in town.stops {
     roll -= F64(park.popularity)
-    if roll < 0.0 { return id }
+    if roll < 0.0 {
+      found.push(id)
+      roll += F64(day.hour) / day.demand(town.now)
+    }
   }
 
-  none
+  found
 }

@@ -30,3 +30,15 @@ test "a party is thirty people" {
   run(edit crowds, edit town, 600)
   expect people_at(town, id) == 30
 }
+
+test "a park gets its people even when the others draw more than one a second" {
+  var town = Town(), crowds = Crowds(1)
+  run(edit crowds, edit town, 2 * day.hour)
+  for x in [-600, -300] {
+    town.set_popularity(town.place_stop(Point { x, y: 0 }), 1900)
+  }
+
+  last = town.place_stop(Point { x: 400, y: 0 })
+  run(edit crowds, edit town, 2 * day.hour)
+  expect 80 < people_at(town, last) < 120
+}
