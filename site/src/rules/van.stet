@@ -101,11 +101,13 @@ pub fn Van.step(edit self, edit stops: Map<StopId, Stop>, now: Int) -> Sale? {
       })
   }
 
-  // A drive to an open stop ends in a visit, which knows who was there at that moment.
+  // A drive to an open stop ends in a visit that starts at once, and knows who was there at that
+  // moment.
   claim if is_free and old @activity is :driving(trip) and trip.stop is some(id) {
     if stops.get(id) is some(here) {
       @activity is :serving(call)
         and call.stop == id
+        and @busy_for == 0
         and call.visit.sold == 0
         and call.visit.first_latecomer == here.line.next_ticket()
     }
