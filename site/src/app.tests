@@ -375,3 +375,8 @@ test "the free plots are dotted, and the park that's selected has a halo" {
   expect not is_near(color_at(tab, vec2(-24, 322)), 0xfffaf0)
   expect is_near(color_at(tab, old_fort + vec2(148, 7)), 0x5a3d52)
 }
+
+test "clicking and typing at random breaks nothing" {
+  set_time_limit(10m)
+  open_island().run_random_steps(40)
+}
