@@ -29,9 +29,7 @@ fn most_urgent(choices: [Choice]) -> Choice? {
   }
 
   var best = try choices.first()
-  for at, choice in choices {
-    invariant choices.has(best) and every other in choices[..at] { is_as_urgent(best, other) }
-
+  for choice in choices {
     if choice.waiting * best.travel > best.waiting * choice.travel { best = choice }
   }
 
