@@ -1,4 +1,6 @@
+import ../rules/helpers { one_stop_town, run_until, send, stop_of }
 import ../rules/point
+import ../rules/town { Flavor }
 
 fn widths(waits_in_minutes: [Int]) -> List<F32> {
   rings = waits_in_minutes.map(minutes => Ring { served: 1, total_wait: minutes * 60 })
@@ -22,4 +24,12 @@ test "a longer wait makes a darker ring" {
   for minutes in 0..240 {
     expect wait_color(F32(minutes + 1)).g < wait_color(F32(minutes)).g
   }
+}
+
+test "two vans that end a two-hour wait together each leave a ring of that color" {
+  var town = one_stop_town(:until_empty, 20)
+  for flavor in [Flavor.strawberry, Flavor.mint] { send(edit town, flavor, 7200) }
+  run_until(edit town, 7600)
+  bands = park_of(stop_of(town), town.now).bands
+  for band in bands[rings_kept - 2..rings_kept] { expect band.color == wait_color(124.5) }
 }

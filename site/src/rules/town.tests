@@ -1,3 +1,6 @@
+import ./helpers { bring, one_stop_town, only_stop, run_until, send, stop_of }
+import ./stop { Ring }
+
 const east = Point { x: 400, y: 0 }
 const west = Point { x: -400, y: 0 }
 
@@ -92,4 +95,53 @@ test "whatever is changed, everyone on a round is served in the end, in order" (
   }
 
   expect town.stops.all((id, park) => came[id].is_empty() and park.line.waiting.is_empty())
+}
+
+// ## The rings at a stop that vans share
+
+// Each ring's people, and their waits added up.
+fn rings_at(edit town: Town, second: Int) -> List<(Int, Int)> {
+  run_until(edit town, second)
+  stop_of(town).rings.map(ring => (ring.served, ring.total_wait))
+}
+
+// Strawberry is sent at second 0, and Mint at this one.
+fn shared(rule: Rule, people: Int, mint_at: Int) -> Town {
+  var town = one_stop_town(rule, people)
+  send(edit town, :strawberry, 0)
+  send(edit town, :mint, mint_at)
+  town
+}
+
+test "two vans that split a line each add a ring of their own half" {
+  var town = one_stop_town(:until_empty, 20)
+  for flavor in [Flavor.strawberry, Flavor.mint] { send(edit town, flavor, 7200) }
+  expect rings_at(edit town, 7600) == [(10, 74_705), (10, 74_705)]
+}
+
+test "vans that leave in the same second add their rings in the order of the list" {
+  var town = shared(:until_empty, 10, 60)
+  expect rings_at(edit town, 307) == []
+  expect rings_at(edit town, 308) == [(7, 1736), (3, 834)]
+}
+
+test "the growing ring keeps the people of a van that's still there" {
+  var town = shared(:those_present, 4, 20)
+  run_until(edit town, 210)
+  bring(edit town, 6)
+  expect rings_at(edit town, 250) == [(3, 654)]
+  expect stop_of(town).ring_so_far(town.now) == Ring { served: 7, total_wait: 451 }
+  expect rings_at(edit town, 330) == [(3, 654), (7, 616)]
+}
+
+test "a van that finds nobody adds a ring of no wait, though another has been serving" {
+  var town = shared(:until_empty, 2, 20)
+  expect rings_at(edit town, 240) == [(0, 0), (2, 421)]
+}
+
+test "under a fixed number, each van's ring has that many people" {
+  var together = shared(:fixed(15), 60, 0), apart = shared(:fixed(15), 60, 100)
+  expect rings_at(edit together, 432) == [(15, 4620), (15, 4620)]
+  expect rings_at(edit apart, 531) == [(15, 4620), (15, 6120)]
+  expect [together, apart].all(town => stop_of(town).line.waiting.size == 30)
 }
