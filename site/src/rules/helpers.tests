@@ -31,3 +31,22 @@ pub fn send(edit town: Town, flavor: Flavor, second: Int) {
   run_until(edit town, second)
   town.set_round(flavor, [only_stop])
 }
+
+// A change to the one stop or its vans. A test lets some seconds pass after each.
+pub type Event = crowd(u8) | rule(Rule) | send(Flavor) | recall(Flavor)
+
+pub fn apply(edit town: Town, event: Event) {
+  match event {
+    :crowd(people) => bring(edit town, Int(people))
+    :rule(rule) => town.set_rule(only_stop, rule)
+    :send(flavor) => town.set_round(flavor, [only_stop])
+    :recall(flavor) => town.set_round(flavor, [])
+  }
+}
+
+// All four vans have been sent, each at most a minute or so after the last.
+pub fn busy_town(rule: Rule, people: u8, gaps: [u8; 4]) -> Town {
+  var town = one_stop_town(rule, Int(people))
+  for flavor in Flavor.all { send(edit town, flavor, town.now + Int(gaps[Int(flavor)]) / 4) }
+  town
+}

@@ -1,4 +1,6 @@
-import ./helpers { bring, one_stop_town, only_stop, run_until, send, stop_of }
+import ./helpers {
+  Event, apply, bring, busy_town, one_stop_town, only_stop, run_until, send, stop_of,
+}
 import ./stop { Ring }
 
 const east = Point { x: 400, y: 0 }
@@ -144,4 +146,45 @@ test "under a fixed number, each van's ring has that many people" {
   expect rings_at(edit together, 432) == [(15, 4620), (15, 4620)]
   expect rings_at(edit apart, 531) == [(15, 4620), (15, 6120)]
   expect [together, apart].all(town => stop_of(town).line.waiting.size == 30)
+}
+
+// An onlooker's notes, which have a wait for each person. `serving` has a list for each van's
+// visit, and `finished` has one for each visit that's over.
+data Onlooker { serving: List<List<Int>>, finished: List<List<Int>> = [] }
+
+fn Onlooker.watch_a_second(edit self, edit town: Town) {
+  before = copy town.vans
+  var sales = town.tick()
+  for k, van in town.vans {
+    if van.cones.sold > before[k].cones.sold {
+      @serving[k].push(town.now - sales.remove(0).customer.came_at)
+    }
+
+    if before[k].stop() is not none and van.stop() is none {
+      @finished.push(replace(edit @serving[k], []))
+    }
+  }
+}
+
+fn ring_of(waits: [Int]) -> Ring { Ring { served: waits.size, total_wait: waits.sum() } }
+
+test "each person is in exactly one ring, which is that of the visit that served them" (
+  rule: Rule,
+  people: u8,
+  gaps: [u8; 4],
+  events: [(Event, u8)],
+) {
+  var town = busy_town(rule, people, gaps)
+  var onlooker = Onlooker { serving: List.filled(4, List<Int>()) }
+  for (event, seconds) in events {
+    apply(edit town, event)
+    for _ in 0..seconds { onlooker.watch_a_second(edit town) }
+
+    park = stop_of(town)
+    expect park.rings == onlooker.finished[max(onlooker.finished.size - 12, 0)..].map(ring_of)
+
+    in_line = park.line.waiting.map(customer => town.now - customer.came_at)
+    expect park.ring_so_far(town.now)
+      == ring_of(onlooker.serving.flat_map(waits => waits) + in_line)
+  }
 }

@@ -101,6 +101,20 @@ pub fn Van.step(edit self, edit stops: Map<StopId, Stop>, now: Int) -> Sale? {
       })
   }
 
+  // Leaving a stop adds a ring there, of the people whom that visit served. No ring changes in any
+  // other way, except that the oldest makes room.
+  claim every id, before in old stops {
+    stops.get(id) is some(after)
+      and (if is_free and not was_held and old @activity is :serving(call) and call.stop == id {
+        after.rings.last() is some(ring)
+          and ring.served == call.visit.sold
+          and after.rings[..after.rings.size - 1]
+            == before.rings[if before.rings.size < stop.rings_kept { 0 } else { 1 }..]
+      } else {
+        after.rings == before.rings
+      })
+  }
+
   // A drive to an open stop ends in a visit that starts at once, and knows who was there at that
   // moment.
   claim if is_free and old @activity is :driving(trip) and trip.stop is some(id) {
