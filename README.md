@@ -22,13 +22,15 @@ These are proved for every state of the town, and are in site/src/rules.
 - **Customers are served in the order they came.** A newcomer joins the back of the line, each cone goes to the person at the front, and a van changes a line in no other way.
 - **No driver leaves a waiting stop out of a round.** A van turns for home only when each stop on its round has been visited on this lap or has nobody waiting. It never sets off for a stop that it has already visited on this lap, and it doesn't idle at the dairy while someone on its round waits.
 - **Cones loaded equal cones sold plus those aboard,** for each van and for all four together. The cones sold also equal the people served, counting stops that have since been removed.
+- **A ring records one visit.** A visit counts just the people whom its van serves, and their waits. When the van leaves, it adds one ring of those, even if that's nobody. A van changes a stop's rings in no other way, except that the oldest makes room.
 - **The automatic driver takes the best of the choices that it's given,** by waiting per minute of travel. Working out each stop's waiting and travel time is only tested.
 
 These are only tested:
 
 - That the town moves each van once a second, and that everyone on a round is served in the end once people stop coming.
 - That a driver who isn't automatic keeps to the order that was drawn.
-- What the rings record, how often people come, where a park may be placed, and what the controls change.
+- That the growing ring and "Compare parks" count each person once.
+- How often people come, where a park may be placed, and what the controls change.
 - All that's drawn or written on the page. site/src/app.tests opens it on a software GPU, looks in the picture for the parks, rings, lines, vans, flags, balloons, roads and light, and reads the text. It hasn't been tried on a real GPU or a real phone.
 
 ## Where the spec was silent
@@ -38,7 +40,8 @@ These are only tested:
 - A new rule applies at once, even to a van that's already there. A new round waits until the van has finished its drive or its visit.
 - Leaving for more cones would break a rule, so the dairy sends them by balloon. They count as loaded when they land.
 - Nobody gives up waiting, but a lawn holds 100 people, and anyone who finds it full walks on. Removing a stop sends its line home.
-- Several vans may share a stop. A stop keeps its last twelve rings.
+- Several vans may share a stop, and each adds its own ring. Those that leave in the same second do so in the order of the list of vans.
+- A stop keeps its last twelve rings. The one that's still growing counts everyone served on the visits that are going on there, and everyone in the line.
 - A drive's time depends on the straight distance, however the road curves.
 - Nothing is saved, so a reload starts over.
 

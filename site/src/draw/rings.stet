@@ -6,6 +6,7 @@ import shading { Quad, Rgb, Rgba, Vec2, fract, noise, saturate, smoothstep, srgb
 import ../rules/island
 import ../rules/stop { Ring, Stop, rings_kept }
 import ../rules/town { Town }
+import ../rules/visit { Visit }
 import ./paint { Ink, View, cream, place_of }
 
 pub const lawn_radius: F32 = 90
@@ -36,12 +37,12 @@ data Band { edge: F32, color: Rgb }
 // The last band is the ring that's still growing.
 data Park { at: Vec2, bands: [Band; rings_kept + 1] }
 
-fn park_of(stop: Stop, now: Int) -> Park {
+fn park_of(stop: Stop, visits: [Visit], now: Int) -> Park {
   // After a van leaves, the next ring swells from nothing while the oldest one shrinks away.
   settled = smoothstep(0, 120, F32(now - stop.last_left_at))
   unused = rings_kept - stop.rings.size
   var bands = [Band { edge: 0, color: cream }; rings_kept + 1], edge: F32 = 0
-  for k, ring in stop.rings + [stop.ring_so_far(now)] {
+  for k, ring in stop.rings + [stop.ring_so_far(visits, now)] {
     minutes = F32(ring.mean_wait()) / 60
     share: F32 = if k == stop.rings.size {
       settled
@@ -96,7 +97,7 @@ fn Park.paint_rings(self, edit ink: Ink, place: Vec2, view: View) {
 
 pub fn draw(edit pass: RenderPass, town: Town, view: View) {
   var parks = List<Park>()
-  for _, stop in town.stops { parks.push(park_of(stop, town.now)) }
+  for id, stop in town.stops { parks.push(park_of(stop, town.visits_at(id), town.now)) }
 
   pass.draw_quads(
     gpu.Buffer.of(parks),

@@ -4,7 +4,7 @@ import ../rules/town { Flavor }
 
 fn widths(waits_in_minutes: [Int]) -> List<F32> {
   rings = waits_in_minutes.map(minutes => Ring { served: 1, total_wait: minutes * 60 })
-  bands = park_of(Stop { name: "Park", at: point.dairy, rings }, 1000).bands
+  bands = park_of(Stop { name: "Park", at: point.dairy, rings }, [], 1000).bands
   List.filled_by(rings.size, k => {
     at = rings_kept - rings.size + k
     bands[at].edge - (if at == 0 { 0 } else { bands[at - 1].edge })
@@ -30,6 +30,6 @@ test "two vans that end a two-hour wait together each leave a ring of that color
   var town = one_stop_town(:until_empty, 20)
   for flavor in [Flavor.strawberry, Flavor.mint] { send(edit town, flavor, 7200) }
   run_until(edit town, 7600)
-  bands = park_of(stop_of(town), town.now).bands
+  bands = park_of(stop_of(town), [], town.now).bands
   for band in bands[rings_kept - 2..rings_kept] { expect band.color == wait_color(124.5) }
 }

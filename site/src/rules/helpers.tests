@@ -47,6 +47,9 @@ pub fn apply(edit town: Town, event: Event) {
 // All four vans have been sent, each at most a minute or so after the last.
 pub fn busy_town(rule: Rule, people: u8, gaps: [u8; 4]) -> Town {
   var town = one_stop_town(rule, Int(people))
-  for flavor in Flavor.all { send(edit town, flavor, town.now + Int(gaps[Int(flavor)]) / 4) }
+  for flavor in Flavor.all {
+    send(edit town, flavor, town.now + Int(gaps[Int(flavor)]) / 4)
+  }
+
   town
 }

@@ -1,13 +1,13 @@
 // A stop in a park: its rule, its queue, and the rings that record its waits.
 import ./point { Point }
-import ./queue { Customer, Queue }
-import ./visit { Rule }
+import ./queue { Queue }
+import ./visit { Rule, Visit }
 
 pub const rings_kept = 12
 
 pub type StopId = Int
 
-// The waits of the people who were served between one van's leaving and the next's.
+// The waits of the people whom one van served on one visit.
 pub data Ring { served: Int = 0, total_wait: Int = 0 }
 
 pub fn Ring.mean_wait(self) -> Int {
@@ -15,7 +15,7 @@ pub fn Ring.mean_wait(self) -> Int {
 }
 
 // `popularity` is how many people come in an hour at the height of the afternoon. `rings` runs from
-// the oldest to the newest, and `growing` will be the next.
+// the oldest to the newest.
 pub data Stop {
   name: Text,
   at: Point,
@@ -23,7 +23,6 @@ pub data Stop {
   popularity: Int = 50,
   line: Queue = Queue(),
   rings: List<Ring> = [],
-  growing: Ring = Ring {},
   last_left_at: Int = 0,
   walked_on: Int = 0,
 }
@@ -33,25 +32,17 @@ pub fn Stop.admit(edit self, now: Int) {
   @line.join(now)
 }
 
-pub fn Stop.serve(edit self, now: Int) -> Customer {
-  proved require not @line.waiting.is_empty()
-
-  customer = @line.serve()
-  @growing.served += 1
-  @growing.total_wait += now - customer.came_at
-  customer
-}
-
-pub fn Stop.close_ring(edit self, now: Int) {
-  @rings.push(replace(edit @growing, Ring {}))
+pub fn Stop.add_ring(edit self, ended: Visit, now: Int) {
+  @rings.push(Ring { served: ended.sold, total_wait: ended.total_wait })
   if @rings.size > rings_kept { _ = @rings.remove(0) }
   @last_left_at = now
 }
 
-// What the next ring would record if everyone in the line were served this second.
-pub fn Stop.ring_so_far(self, now: Int) -> Ring {
+// The ring that's still growing has everyone who's in no other yet: those who have been served on
+// the visits that are going on here, and those in the line, as if they were served this second.
+pub fn Stop.ring_so_far(self, visits: [Visit], now: Int) -> Ring {
   Ring {
-    served: @growing.served + @line.waiting.size,
-    total_wait: @growing.total_wait + @line.total_wait(now),
+    served: visits.sum(visit => visit.sold) + @line.waiting.size,
+    total_wait: visits.sum(visit => visit.total_wait) + @line.total_wait(now),
   }
 }

@@ -3,7 +3,7 @@ import ./island
 import ./point { Point }
 import ./stop { Stop, StopId }
 import ./van { Sale, Van }
-import ./visit { Rule }
+import ./visit { Rule, Visit }
 
 // There's one van of each flavor.
 pub table Flavor | title: Str {
@@ -44,6 +44,15 @@ pub fn Town.stop_at(self, at: Point) -> StopId? {
 // Where these stops are, leaving out any that have closed.
 pub fn Town.places_on(self, ids: [StopId]) -> List<Point> {
   ids.filter_map(id => @stops.get(id)?.at)
+}
+
+// The visits that are going on at a stop.
+pub fn Town.visits_at(self, id: StopId) -> List<Visit> {
+  @vans.filter_map(van => if van.activity is :serving(call) and call.stop == id {
+    call.visit
+  } else {
+    none
+  })
 }
 
 pub data Cones { loaded: Int, sold: Int, aboard: Int }

@@ -107,6 +107,10 @@ fn rings_at(edit town: Town, second: Int) -> List<(Int, Int)> {
   stop_of(town).rings.map(ring => (ring.served, ring.total_wait))
 }
 
+fn growing_ring(town: Town) -> Ring {
+  stop_of(town).ring_so_far(town.visits_at(only_stop), town.now)
+}
+
 // Strawberry is sent at second 0, and Mint at this one.
 fn shared(rule: Rule, people: Int, mint_at: Int) -> Town {
   var town = one_stop_town(rule, people)
@@ -132,7 +136,7 @@ test "the growing ring keeps the people of a van that's still there" {
   run_until(edit town, 210)
   bring(edit town, 6)
   expect rings_at(edit town, 250) == [(3, 654)]
-  expect stop_of(town).ring_so_far(town.now) == Ring { served: 7, total_wait: 451 }
+  expect growing_ring(town) == Ring { served: 7, total_wait: 451 }
   expect rings_at(edit town, 330) == [(3, 654), (7, 616)]
 }
 
@@ -184,7 +188,19 @@ test "each person is in exactly one ring, which is that of the visit that served
     expect park.rings == onlooker.finished[max(onlooker.finished.size - 12, 0)..].map(ring_of)
 
     in_line = park.line.waiting.map(customer => town.now - customer.came_at)
-    expect park.ring_so_far(town.now)
-      == ring_of(onlooker.serving.flat_map(waits => waits) + in_line)
+    expect growing_ring(town) == ring_of(onlooker.serving.flat_map(waits => waits) + in_line)
   }
+}
+
+test "a stop's visits are those of the vans that have reached it" {
+  var town = shared(:until_empty, 20, 100)
+  other = town.place_stop(west)
+  for _ in 0..20 { town.admit(other) }
+  town.set_round(:mango, [other])
+  run_until(edit town, 301)
+  expect town.visits_at(only_stop).map(visit => visit.sold) == [7]
+
+  run_until(edit town, 320)
+  expect town.visits_at(only_stop).map(visit => visit.sold) == [8, 2]
+  expect town.visits_at(other).map(visit => visit.sold) == [2]
 }

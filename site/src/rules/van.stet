@@ -85,6 +85,9 @@ pub fn Van.step(edit self, edit stops: Map<StopId, Stop>, now: Int) -> Sale? {
         and same.stop == call.stop
         and same.visit.first_latecomer == call.visit.first_latecomer
         and same.visit.sold == call.visit.sold + (if result is none { 0 } else { 1 })
+        and same.visit.total_wait
+          == call.visit.total_wait
+            + (if result is some(sale) { now - sale.customer.came_at } else { 0 })
     }
   }
 
@@ -108,6 +111,7 @@ pub fn Van.step(edit self, edit stops: Map<StopId, Stop>, now: Int) -> Sale? {
       and (if is_free and not was_held and old @activity is :serving(call) and call.stop == id {
         after.rings.last() is some(ring)
           and ring.served == call.visit.sold
+          and ring.total_wait == call.visit.total_wait
           and after.rings[..after.rings.size - 1]
             == before.rings[if before.rings.size < stop.rings_kept { 0 } else { 1 }..]
       } else {
@@ -123,6 +127,7 @@ pub fn Van.step(edit self, edit stops: Map<StopId, Stop>, now: Int) -> Sale? {
         and call.stop == id
         and @busy_for == 0
         and call.visit.sold == 0
+        and call.visit.total_wait == 0
         and call.visit.first_latecomer == here.line.next_ticket()
     }
   }
@@ -214,13 +219,15 @@ fn Van.serve_or_leave(
 
   if edit stops.get(call.stop) is some(here) {
     if call.visit.cones_owed(here.rule, here.line) > 0 {
+      customer = here.line.serve()
       call.visit.sold += 1
+      call.visit.total_wait += now - customer.came_at
       @activity = :serving(call)
       @scoop()
-      return Sale { stop: call.stop, customer: here.serve(now) }
+      return Sale { stop: call.stop, customer }
     }
 
-    here.close_ring(now)
+    here.add_ring(call.visit, now)
   }
 
   @visited.push(call.stop)

@@ -7,11 +7,12 @@ pub type Quota = Int where 1 <= it <= largest_quota
 pub type Rule = until_empty | those_present | fixed(Quota)
 
 // `first_latecomer` is the ticket of the first person to come after the van did. The rule isn't
-// kept here, so that a stop's new rule applies at once to a van that's already there.
-pub data Visit { first_latecomer: Int, sold: Int = 0 }
+// kept here, so that a stop's new rule applies at once to a van that's already there. `total_wait`
+// adds up the waits of the people who have been served on this visit.
+pub data Visit { first_latecomer: Int, sold: Int = 0, total_wait: Int = 0 }
 
 pub fn Visit.new(line: Queue) -> Visit {
-  claim result.sold == 0 and result.first_latecomer == line.next_ticket()
+  claim result.sold == 0 and result.total_wait == 0 and result.first_latecomer == line.next_ticket()
   claim every customer in line.waiting { customer.ticket < result.first_latecomer }
 
   Visit { first_latecomer: line.next_ticket() }

@@ -3,16 +3,17 @@ import fields
 import extra/data_table { column }
 import widgets/dialog { Dialog }
 import ../rules/stop { Ring, Stop }
-import ../rules/visit { Rule }
+import ../rules/town { Town }
+import ../rules/visit { Rule, Visit }
 import ./session
 import ./words
 
 data Row { park: Text, rule: Text, waiting: Int, served: Int, minutes: Int }
 Row is fields.Fields
 
-// The wait is the mean of everyone in the stop's rings and in its line.
-fn row_of(stop: Stop, now: Int) -> Row {
-  rings = stop.rings + [stop.ring_so_far(now)]
+// The wait is the mean of everyone in the stop's rings, including the one that's still growing.
+fn row_of(stop: Stop, visits: [Visit], now: Int) -> Row {
+  rings = stop.rings + [stop.ring_so_far(visits, now)]
   all = Ring {
     served: rings.sum(ring => ring.served),
     total_wait: rings.sum(ring => ring.total_wait),
@@ -27,10 +28,14 @@ fn row_of(stop: Stop, now: Int) -> Row {
   }
 }
 
+fn rows_of(town: Town) -> List<Row> {
+  town.stops.map((id, stop) => row_of(stop, town.visits_at(id), town.now))
+}
+
 const rules: [Rule; _] = [:until_empty, :those_present, :fixed(words.usual_quota)]
 
 pub view Ledger(on.close) {
-  live rows = session.world.town.stops.map((_, stop) => row_of(stop, session.world.town.now))
+  live rows = rows_of(session.world.town)
   live columns = [
     column("park", "Park"),
     column("rule", "Rule"),
