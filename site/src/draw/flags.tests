@@ -1,4 +1,6 @@
 import ../opening { Park }
+import ../rules/helpers { bring, one_stop_town, only_stop, run_until, send, stop_of }
+import ../rules/town { Town }
 
 test "a flag stands behind the last person that the rule allows" {
   var world = World()
@@ -21,4 +23,67 @@ test "under a fixed number, the flag is that many places back" {
   park = world.town.stops.get(kite_hill) else panic("Kite Hill is open")
   flag = flag_of(world, :blueberry) else panic("there's no flag")
   expect (flag.at - vec2(0, 8) - Spiral(world, kite_hill, park).at(4.5)).length() < 3
+}
+
+// ## The flags at a stop that vans share
+
+// For each flag that's drawn, how many people are before it. They must all have reached their
+// places.
+fn marked(town: Town) -> List<Int> {
+  var world = World.empty()
+  world.town = town
+  coil = Spiral(world, only_stop, stop_of(town))
+  behind =
+    List.filled_by(stop_of(town).line.waiting.size, ahead => coil.at(F32(ahead) + 0.6) + vec2(0, 8))
+  figures_of(world).map(flag => {
+    1
+      + (behind.find_where(place => (place - flag.at).length() < 0.1)
+        else panic("it's behind nobody"))
+  })
+}
+
+test "two vans with a fixed number flag the last person whom they'll serve between them" {
+  for (people, last) in [(60, 30), (20, 20)] {
+    var town = one_stop_town(:fixed(15), people)
+    for flavor in [Flavor.strawberry, Flavor.mint] { send(edit town, flavor, 0) }
+    run_until(edit town, 202)
+    expect marked(town) == [last, last]
+  }
+}
+
+test "a van moves the flags only once it has arrived, and has none after its last cone" {
+  var town = one_stop_town(:fixed(15), 60)
+  send(edit town, :strawberry, 0)
+  send(edit town, :mint, 100)
+  run_until(edit town, 301)
+  expect marked(town) == [8]
+
+  run_until(edit town, 302)
+  expect marked(town) == [23, 23]
+
+  // Strawberry is handing over its fifteenth cone, and Mint has sold eight.
+  run_until(edit town, 413)
+  expect marked(town) == [7]
+}
+
+test "a van that's past a lowered number takes nothing from another's share" {
+  var town = one_stop_town(:fixed(15), 60)
+  send(edit town, :strawberry, 0)
+  send(edit town, :mint, 100)
+  run_until(edit town, 303)
+  town.set_rule(only_stop, :fixed(4))
+  expect marked(town) == [3]
+}
+
+test "under the other rules, each van flags the last person whom its own rule allows" {
+  var town = one_stop_town(:those_present, 40)
+  send(edit town, :strawberry, 0)
+  send(edit town, :mint, 100)
+  run_until(edit town, 210)
+  bring(edit town, 6)
+  run_until(edit town, 302)
+  expect marked(town) == [33, 39]
+
+  town.set_rule(only_stop, :until_empty)
+  expect marked(town) == [39, 39]
 }
