@@ -1,6 +1,9 @@
 import ../opening { Park }
-import ../rules/helpers { bring, one_stop_town, only_stop, run_until, send, stop_of }
+import ../rules/helpers {
+  Event, apply, bring, busy_town, one_stop_town, only_stop, run_until, send, stop_of,
+}
 import ../rules/town { Town }
+import ../rules/visit { Rule }
 
 test "a flag stands behind the last person that the rule allows" {
   var world = World()
@@ -86,4 +89,37 @@ test "under the other rules, each van flags the last person whom its own rule al
 
   town.set_rule(only_stop, :until_empty)
   expect marked(town) == [39, 39]
+}
+
+// How many people the vans that are at the stop will serve before they've all left, if no other
+// person or van comes.
+fn still_to_be_served(town: Town) -> Int {
+  var stops = copy town.stops, vans = town.vans.filter(van => van.stop() == only_stop)
+  var now = town.now, served = 0
+  while not vans.is_empty() {
+    now += 1
+    for edit van in vans {
+      if van.step(edit stops, now) is not none { served += 1 }
+    }
+
+    vans.retain(van => van.stop() == only_stop)
+  }
+
+  served
+}
+
+test "everyone before the farthest flag will be served, and nobody behind it" (
+  rule: Rule,
+  people: u8,
+  gaps: [u8; 4],
+  events: [(Event, u8)],
+) {
+  var town = busy_town(rule, people, gaps)
+  for (event, seconds) in events {
+    apply(edit town, event)
+
+    // Newcomers take 90 seconds to reach their places.
+    run_until(edit town, town.now + Int(seconds) + (if event is :crowd(_) { 90 } else { 0 }))
+    expect (marked(town).max() else 0) == still_to_be_served(town)
+  }
 }
