@@ -30,6 +30,7 @@ These are only tested:
 - That the town moves each van once a second, and that everyone on a round is served in the end once people stop coming.
 - That a driver who isn't automatic keeps to the order that was drawn.
 - That the growing ring and "Compare parks" count each person once.
+- That if nobody else comes and nothing is changed, the vans at a stop serve everyone before its farthest flag, and nobody behind it.
 - How often people come, where a park may be placed, and what the controls change.
 - All that's drawn or written on the page. site/src/app.tests opens it on a software GPU, looks in the picture for the parks, rings, lines, vans, flags, balloons, roads and light, and reads the text. It hasn't been tried on a real GPU or a real phone.
 
@@ -41,6 +42,7 @@ These are only tested:
 - Leaving for more cones would break a rule, so the dairy sends them by balloon. They count as loaded when they land.
 - Nobody gives up waiting, but a lawn holds 100 people, and anyone who finds it full walks on. Removing a stop sends its line home.
 - Several vans may share a stop, and each adds its own ring. Those that leave in the same second do so in the order of the list of vans.
+- Under a fixed number, each van with a cone still to sell has its flag behind the last person whom the vans now there will serve between them, or at the end of the line if that's nearer. Under the other rules, a flag marks the last person that the rule allows its own van.
 - A stop keeps its last twelve rings. The one that's still growing counts everyone served on the visits that are going on there, and everyone in the line.
 - A drive's time depends on the straight distance, however the road curves.
 - Nothing is saved, so a reload starts over.

@@ -1,5 +1,6 @@
 // A van that's serving plants its flag behind the last person that its rule allows. Under "until
-// it's empty", the flag keeps moving back.
+// it's empty", the flag keeps moving back, and under a fixed number it counts every van that's
+// there.
 import shading { Vec2, sin, vec2 }
 import ../rules/town { Flavor }
 import ../world { World }
@@ -14,12 +15,12 @@ pub fn figures_of(world: World) -> List<Figure> {
 fn flag_of(world: World, flavor: Flavor) -> Figure? {
   :serving(call) = world.town.van(flavor).activity else return none
   stop = try world.town.stops.get(call.stop)
-  owed = call.visit.cones_owed(stop.rule, stop.line)
-  if owed == 0 { return none }
+  flagged = call.visit.people_flagged(world.town.visits_at(call.stop), stop.rule, stop.line)
+  if flagged == 0 { return none }
 
   // Someone who's still walking up counts only in part, so that the flag moves smoothly.
   var places: F32 = 0
-  for customer in stop.line.waiting[..owed] { places += spiral.arrival(world, customer) }
+  for customer in stop.line.waiting[..flagged] { places += spiral.arrival(world, customer) }
 
   at = Spiral(world, call.stop, stop).at(max(places - 0.4, 0)) + vec2(0, 8)
   Figure {

@@ -27,7 +27,8 @@ pub spec fn must_stay(visit: Visit, rule: Rule, line: Queue) -> Bool {
   }
 }
 
-// How many of the people who are in the line now have a cone coming on this visit.
+// How many of the people who are in the line now this visit would serve, if it had the stop to
+// itself.
 pub fn Visit.cones_owed(self, rule: Rule, line: Queue) -> Int {
   claim 0 <= result <= line.waiting.size
   claim (result > 0) == must_stay(self, rule, line)
@@ -39,4 +40,16 @@ pub fn Visit.cones_owed(self, rule: Rule, line: Queue) -> Int {
   }
 
   allowed.clamp(0, line.waiting.size)
+}
+
+// How many people stand before this visit's flag, or 0 if it has none. `visits` is all that are
+// going on at the stop. Fixed numbers add up, but under the other rules, vans that share a stop owe
+// their cones to the same people.
+pub fn Visit.people_flagged(self, visits: [Visit], rule: Rule, line: Queue) -> Int {
+  claim 0 <= result <= line.waiting.size
+  claim if visits.has(self) { (result > 0) == must_stay(self, rule, line) }
+
+  owed = @cones_owed(rule, line)
+  if owed == 0 or rule is not :fixed(_) { return owed }
+  min(visits.sum(visit => visit.cones_owed(rule, line)), line.waiting.size)
 }

@@ -24,7 +24,11 @@ pub view Help(on.close) {
         <b>"Rings"</b>
         " are past visits, with the newest outside. A longer wait is wider and darker."
       </li>
-      <li><b>"A flag"</b> " stands behind the last person who'll be served on this visit."</li>
+      <li>
+        <b>"A flag"</b>
+        " stands behind the last person who'll be served on this visit. Vans that share a stop "
+        "add up their fixed numbers."
+      </li>
       <li>
         <b>"Dotted tracks"</b> " lead to the stops that an automatic driver could choose next."
       </li>
