@@ -380,3 +380,41 @@ test "clicking and typing at random breaks nothing" {
   set_time_limit(10m)
   open_island().run_random_steps(40)
 }
+
+// Whether this color is anywhere in a box of 48 by 24 meters.
+fn is_around(tab: BrowserTab, color: Int, middle: Vec2) -> Bool {
+  for across in -24..=24 by 6 {
+    for down in -12..=12 by 6 {
+      if is_near(color_at(tab, middle + vec2(F32(across), F32(down))), color) { return true }
+    }
+  }
+
+  false
+}
+
+test "two vans that flag the same person both show their colors" {
+  set_time_limit(5m)
+  tab = open_island()
+  tab.click("Help")
+  tab.click("Clear the island")
+
+  // The light of dawn would tint them.
+  wait(14s)
+  tab.click("Pause")
+  tab.click("Place a stop")
+  park = vec2(-24, 322)
+  tap(tab, park)
+  tab.type("Popularity", "0")
+  tab.click("a fixed number")
+  for _ in 0..2 { tab.click("Send 30 more") }
+  tab.click(role(:checkbox, "Mint"))
+  tab.click("Play")
+  wait(2200ms)
+  look(tab)
+  expect label_of(tab, "Lido") == "The Lido 56 15 at a time"
+
+  // This is above the 30th person to come, and clear of the vans.
+  pennants = park + vec2(-62, -26)
+  expect is_around(tab, mint, pennants)
+  expect is_around(tab, strawberry, pennants)
+}
