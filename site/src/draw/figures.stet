@@ -77,8 +77,10 @@ fn Figure.color_at(self, uv: Vec2, view: View) -> Rgba {
   ink.color * @opacity
 }
 
+fn sort_back_to_front(edit figures: List<Figure>) { figures.sort_by(figure => figure.at.y) }
+
 pub fn draw(edit pass: RenderPass, take figures: List<Figure>, view: View) {
-  figures.sort_by(figure => figure.at.y)
+  sort_back_to_front(edit figures)
   pass.draw_quads(
     gpu.Buffer.of(figures),
     :premultiplied,
