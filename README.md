@@ -32,7 +32,7 @@ These are only tested:
 - That the growing ring and "Compare parks" count each person once.
 - That if nobody else comes and nothing is changed, the vans at a stop serve everyone before its farthest flag, and nobody behind it.
 - How often people come, where a park may be placed, and what the controls change.
-- All that's drawn or written on the page. site/src/app.tests opens it on a software GPU, looks in the picture for the parks, rings, lines, vans, flags, balloons, roads and light, and reads the text. It hasn't been tried on a real GPU or a real phone.
+- All that's drawn or written on the page. site/src/app.tests opens it on a software GPU, looks in the picture for the parks, rings, lines, vans, flags, balloons, roads and light, and reads the text. site/src/draw/figures.tests checks that no flag, van or person hides flags that mark the same person. The page hasn't been tried on a real GPU or a real phone.
 
 ## Where the spec was silent
 
@@ -43,6 +43,7 @@ These are only tested:
 - Nobody gives up waiting, but a lawn holds 100 people, and anyone who finds it full walks on. Removing a stop sends its line home.
 - Several vans may share a stop, and each adds its own ring. Those that leave in the same second do so in the order of the list of vans.
 - Under a fixed number, each van with a cone still to sell has its flag behind the last person whom the vans now there will serve between them, or at the end of the line if that's nearer. Under the other rules, a flag marks the last person that the rule allows its own van.
+- Flags that mark the same person fan out from one spot, and are drawn in front of the vans.
 - A stop keeps its last twelve rings. The one that's still growing counts everyone served on the visits that are going on there, and everyone in the line.
 - A drive's time depends on the straight distance, however the road curves.
 - Nothing is saved, so a reload starts over.

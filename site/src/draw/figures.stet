@@ -30,7 +30,8 @@ pub table Kind | half_width: F32 | height: F32 {
 const foot_room: F32 = 0.14
 
 // `at` is where its feet are. `facing` is -1 to mirror it, `seed` sets it apart from others of its
-// kind, and `mood` is a number from 0 to 1 that each kind reads in its own way.
+// kind, and `mood` is a number from 0 to 1 that each kind reads in its own way. One that
+// `is_in_front` is drawn over the rest, wherever it stands.
 pub data Figure {
   kind: Kind,
   at: Vec2,
@@ -41,6 +42,7 @@ pub data Figure {
   seed: F32 = 0,
   mood: F32 = 0,
   opacity: F32 = 1,
+  is_in_front: Bool = false,
 }
 
 // The part of a figure's own picture that its quad shows.
@@ -77,7 +79,9 @@ fn Figure.color_at(self, uv: Vec2, view: View) -> Rgba {
   ink.color * @opacity
 }
 
-fn sort_back_to_front(edit figures: List<Figure>) { figures.sort_by(figure => figure.at.y) }
+fn sort_back_to_front(edit figures: List<Figure>) {
+  figures.sort_by(figure => (figure.is_in_front, figure.at.y))
+}
 
 pub fn draw(edit pass: RenderPass, take figures: List<Figure>, view: View) {
   sort_back_to_front(edit figures)

@@ -1,4 +1,4 @@
-import ../rules/helpers { Event, apply, busy_town, one_stop_town, run_until, send }
+import ../rules/helpers { Event, apply, bring, busy_town, one_stop_town, run_until, send }
 import ../rules/town { Flavor, Town }
 import ../rules/visit { Rule }
 import ../world { World }
@@ -72,7 +72,21 @@ test "flags that mark the same person all show, wherever in the line that is" {
   }
 }
 
-// Flags that mark different people may overlap, but they mustn't hide these.
+test "two pairs of flags all show, however near they stand" {
+  for people in 20..40 {
+    for latecomers in 1..=12 {
+      var town = one_stop_town(:those_present, people)
+      for flavor in [Flavor.strawberry, Flavor.mango] { send(edit town, flavor, 0) }
+      for flavor in [Flavor.blueberry, Flavor.mint] { send(edit town, flavor, 20) }
+      run_until(edit town, 205)
+      bring(edit town, latecomers)
+      run_until(edit town, 222)
+      shares = shares_seen(town)
+      expect shares.size == 4 and shares.all(share => share > 0.9)
+    }
+  }
+}
+
 test "flags that mark the same person all show, whatever has happened at their stop" (
   rule: Rule,
   people: u8,
@@ -83,6 +97,6 @@ test "flags that mark the same person all show, whatever has happened at their s
   for (event, seconds) in events {
     apply(edit town, event)
     run_until(edit town, town.now + Int(seconds))
-    expect shares_seen(town).all(share => share > 0.2)
+    expect shares_seen(town).all(share => share > 0.9)
   }
 }

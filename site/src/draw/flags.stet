@@ -8,8 +8,32 @@ import ./figures { Figure }
 import ./paint { Ink, circle, cocoa, color_of, cream, line, oval, peak }
 import ./spiral { Spiral }
 
+// The angle between one flag and the next in a fan, in radians.
+const fan_angle: F32 = 0.6
+
 pub fn figures_of(world: World) -> List<Figure> {
-  Flavor.all.filter_map(flavor => flag_of(world, flavor))
+  world.town.stops.keys().flat_map(id => {
+    here = Flavor.all.filter(flavor => world.town.van(flavor).stop() == id)
+    fanned_out(here.filter_map(flavor => flag_of(world, flavor)))
+  })
+}
+
+// Flags that stand on one spot lean apart and fly outward, in front of the vans, so that each color
+// shows. Two pairs make one fan from west to east, so that they lean away from each other too.
+fn fanned_out(flags: [Figure]) -> List<Figure> {
+  var fan = flags.filter(flag => shares_spot(flag, flags)).sorted_by(flag => flag.at.x)
+  middle = F32(fan.size - 1) / 2
+  for k, edit flag in fan {
+    flag.tilt = (F32(k) - middle) * fan_angle
+    flag.facing = if flag.tilt < 0 { -1 } else { 1 }
+    flag.is_in_front = true
+  }
+
+  flags.filter(flag => not shares_spot(flag, flags)) + fan
+}
+
+fn shares_spot(flag: Figure, flags: [Figure]) -> Bool {
+  flags.count(other => other.at == flag.at) > 1
 }
 
 fn flag_of(world: World, flavor: Flavor) -> Figure? {

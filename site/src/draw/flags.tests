@@ -123,3 +123,10 @@ test "everyone before the farthest flag will be served, and nobody behind it" (
     expect (marked(town).max() else 0) == still_to_be_served(town)
   }
 }
+
+test "a flag that has its person to itself stands upright, among the people" {
+  var world = World()
+  world.advance(1.0, 1)
+  expect not figures_of(world).is_empty()
+  expect figures_of(world).all(flag => flag.tilt == 0 and flag.facing == 1 and not flag.is_in_front)
+}
