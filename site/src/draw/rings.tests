@@ -1,4 +1,4 @@
-import ../rules/helpers { one_stop_town, run_until, send, stop_of }
+import ../rules/helpers { one_stop_town, only_stop, run_until, send, stop_of }
 import ../rules/point
 import ../rules/town { Flavor }
 
@@ -32,4 +32,12 @@ test "two vans that end a two-hour wait together each leave a ring of that color
   run_until(edit town, 7600)
   bands = park_of(stop_of(town), [], town.now).bands
   for band in bands[rings_kept - 2..rings_kept] { expect band.color == wait_color(124.5) }
+}
+
+test "the growing ring's color counts the people that the vans there have served" {
+  var town = one_stop_town(:until_empty, 2)
+  for flavor in [Flavor.strawberry, Flavor.mint] { send(edit town, flavor, 7200) }
+  run_until(edit town, 7410)
+  growing = park_of(stop_of(town), town.visits_at(only_stop), town.now).bands[rings_kept]
+  expect stop_of(town).line.waiting.is_empty() and growing.color == wait_color(F32(7403) / 60)
 }
