@@ -252,6 +252,10 @@ test "the list says what each van is doing, and a van's card can change its driv
   // About 169,800 seconds of waiting have piled up there, and the drive takes 168.
   tab.click("Automatic driver")
   expect tab.texts(css(".call")).last() == "Bandstand 1010 per minute"
+
+  tab.click("Automatic driver")
+  expect not tab.is_checked("Automatic driver")
+  expect tab.texts(css(".call")).last() == "Bandstand 56 waiting"
 }
 
 test "a van's stops can be dragged into another order" {

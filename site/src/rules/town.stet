@@ -2,7 +2,7 @@
 import ./island
 import ./point { Point }
 import ./stop { Stop, StopId }
-import ./van { Sale, Van }
+import ./van { Sale, Van, is_undisturbed }
 import ./visit { Rule, Visit }
 
 // There's one van of each flavor.
@@ -27,6 +27,10 @@ pub type Town {
   claim @vans.sum(van => van.cones.sold)
     == @stops.values().sum(park => park.line.served) + @served_at_closed_stops
   claim every id, _ in @stops { id < @next_id }
+  // A round has only open stops, and each of them once.
+  claim every van in @vans {
+    every place, id in van.round { @stops.has(id) and not van.round[..place].has(id) }
+  }
 
 pub fn Town.new() -> Town { Town { vans: [Van(), Van(), Van(), Van()] } }
 
@@ -87,6 +91,15 @@ pub fn Town.admit(edit self, id: StopId) {
 
 // ## Changing the stops
 
+// Whether everything but this one stop is as it was, and no stop has opened or closed.
+spec fn changes_only_stop(id: StopId, before: Town, after: Town) -> Bool {
+  identical(after, Town { ..before, stops: after.stops })
+    and after.stops.has(id) == before.stops.has(id)
+    and every other: StopId {
+      other == id or after.stops.get(other) == before.stops.get(other)
+    }
+}
+
 pub fn Town.refusal_at(self, at: Point) -> Refusal? {
   if not island.can_hold_park(at) { return :off_the_grass }
   if @stops.any((_, park) => park.at.distance_to(at) < 2 * island.park_radius) { return :too_close }
@@ -94,6 +107,22 @@ pub fn Town.refusal_at(self, at: Point) -> Refusal? {
 }
 
 pub fn Town.place_stop(edit self, at: Point) -> StopId {
+  // A new stop has an id of its own, and nobody in its line or its rings.
+  claim fails == (old @refusal_at(at) is not none)
+  claim if fails { identical(self, old self) }
+  claim if succeeds {
+    not (old @stops).has(result)
+      and @stops.get(result) is some(park)
+      and park.at == at
+      and park.line.waiting.is_empty()
+      and park.rings.is_empty()
+      and every other: StopId {
+        other == result or @stops.get(other) == (old @stops).get(other)
+      }
+  }
+
+  claim @vans == old @vans and @now == old @now
+
   if @refusal_at(at) is some(refusal) { fail refusal }
   name = island.park_names.first_where(name => not @stops.any((_, park) => park.name == name))
     else panic("the island has more parks than names")
@@ -104,24 +133,62 @@ pub fn Town.place_stop(edit self, at: Point) -> StopId {
 
 // Anyone who's still waiting there goes home.
 pub fn Town.close_stop(edit self, id: StopId) {
+  claim not @stops.has(id) and @now == old @now
+  claim every other: StopId { other == id or @stops.get(other) == (old @stops).get(other) }
+
+  // The other stops keep their places on each round.
+  claim every k, van in old @vans {
+    @vans[k].round == van.round.filter(other => other != id)
+      and @vans[k].is_automatic == van.is_automatic
+      and is_undisturbed(van, @vans[k])
+  }
+
   closed = @stops.swap_remove(id) else return
   @served_at_closed_stops += closed.line.served
   for edit van in @vans { van.round.retain(other => other != id) }
 }
 
 pub fn Town.set_rule(edit self, id: StopId, rule: Rule) {
+  claim if (old @stops).get(id) is some(before) { @stops.get(id) == Stop { ..before, rule } }
+  claim changes_only_stop(id, old self, self)
+
   if edit @stops.get(id) is some(park) { park.rule = rule }
 }
 
 pub fn Town.set_popularity(edit self, id: StopId, people_an_hour: Int) {
+  claim if (old @stops).get(id) is some(before) {
+    @stops.get(id) == Stop { ..before, popularity: people_an_hour }
+  }
+
+  claim changes_only_stop(id, old self, self)
+
   if edit @stops.get(id) is some(park) { park.popularity = people_an_hour }
 }
 
 // ## Changing the rounds
 
+// Whether everything but this one van's round and driver is as it was.
+spec fn changes_only_van(flavor: Flavor, before: Town, after: Town) -> Bool {
+  identical(after, Town { ..before, vans: after.vans })
+    and is_undisturbed(before.van(flavor), after.van(flavor))
+    and every k, van in before.vans { k == Int(flavor) or after.vans[k] == van }
+}
+
+// The open stops among these, each in the place where it's first named.
+spec fn open_stops_among(ids: [StopId], stops: Map<StopId, Stop>) -> [StopId] {
+  id = ids.last() else return []
+  earlier = ids[..ids.size - 1]
+  open_stops_among(earlier, stops) + (if stops.has(id) and not earlier.has(id) { [id] } else { [] })
+}
+
 // A round has each stop once, so repeats are dropped. The van first finishes the drive or the visit
 // that it's on.
 pub fn Town.set_round(edit self, flavor: Flavor, ids: [StopId]) {
+  claim @van(flavor).round == open_stops_among(ids, @stops)
+  claim every id in ids { @van(flavor).round.has(id) == @stops.has(id) }
+  claim @van(flavor).is_automatic == old @van(flavor).is_automatic
+  claim changes_only_van(flavor, old self, self)
+
   var round = List<StopId>()
   for id in ids {
     if @stops.has(id) and not round.has(id) { round.push(id) }
@@ -131,5 +198,8 @@ pub fn Town.set_round(edit self, flavor: Flavor, ids: [StopId]) {
 }
 
 pub fn Town.set_automatic(edit self, flavor: Flavor, is_automatic: Bool) {
+  claim @van(flavor).is_automatic == is_automatic and @van(flavor).round == old @van(flavor).round
+  claim changes_only_van(flavor, old self, self)
+
   @vans[Int(flavor)].is_automatic = is_automatic
 }

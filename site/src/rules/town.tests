@@ -37,6 +37,20 @@ test "a round has each open stop once, and loses one that closes" {
   expect town.van(:mint).round == [first]
 }
 
+test "a van whose automatic driver is turned off goes back to the order that was drawn" {
+  var town = Town()
+  (empty, busy) = (town.place_stop(east), town.place_stop(west))
+  town.admit(busy)
+  for flavor in [Flavor.mango, Flavor.mint] {
+    town.set_round(flavor, [empty, busy])
+    town.set_automatic(flavor, true)
+  }
+
+  town.set_automatic(:mint, false)
+  _ = town.tick()
+  expect (town.van(:mango).next_start(), town.van(:mint).next_start()) == (west, east)
+}
+
 test "several vans at one stop share its line, in order" {
   var town = Town(), tickets = List<Int>()
   id = town.place_stop(east)

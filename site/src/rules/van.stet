@@ -59,6 +59,11 @@ pub fn Van.next_start(self) -> Point {
 
 pub fn Van.is_going_home(self) -> Bool { @activity is :driving(trip) and trip.stop is none }
 
+// Whether nothing differs but what a person may choose, which is the round and the driver.
+pub spec fn is_undisturbed(before: Van, after: Van) -> Bool {
+  after == Van { ..before, round: after.round, is_automatic: after.is_automatic }
+}
+
 // Whether it's at a stop whose rule says that there's someone still to serve.
 pub spec fn is_held(van: Van, stops: Map<StopId, Stop>) -> Bool {
   van.activity is :serving(call)
