@@ -63,6 +63,9 @@ pub data Cones { loaded: Int, sold: Int, aboard: Int }
 
 pub fn Town.cones(self) -> Cones {
   claim result.loaded == result.sold + result.aboard
+  claim result.loaded == @vans.sum(van => van.cones.loaded)
+  claim result.sold == @vans.sum(van => van.cones.sold)
+  claim result.aboard == @vans.sum(van => van.cones.aboard)
 
   var total = Cones { loaded: 0, sold: 0, aboard: 0 }
   for van in @vans {

@@ -51,6 +51,20 @@ test "a van whose automatic driver is turned off goes back to the order that was
   expect (town.van(:mango).next_start(), town.van(:mint).next_start()) == (west, east)
 }
 
+test "the town's cones are those of all four vans" {
+  var town = one_stop_town(:until_empty, 0)
+  for flavor in Flavor.all {
+    bring(edit town, 1 << Int(flavor))
+    send(edit town, flavor, town.now)
+    run_until(edit town, town.now + 330)
+    town.set_round(flavor, [])
+  }
+
+  // The first three have been home since, and loaded what they had sold.
+  expect town.vans.map(van => van.cones.sold) == [1, 2, 4, 8]
+  expect town.cones() == Cones { loaded: 967, sold: 15, aboard: 952 }
+}
+
 test "several vans at one stop share its line, in order" {
   var town = Town(), tickets = List<Int>()
   id = town.place_stop(east)

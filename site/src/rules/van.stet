@@ -35,10 +35,11 @@ pub type Van {
 }
   claim @busy_for >= 0
   claim if @activity is :loading { @visited.is_empty() }
-  // The cones aboard always last until more come.
+  // The cones aboard always last until more come, with one to spare.
+  claim @cones.aboard > 0
   claim match @balloon_in {
     none => @cones.aboard > low_stock
-    some(seconds) => 0 < seconds <= @cones.aboard * seconds_per_cone + @busy_for
+    some(seconds) => 0 < seconds <= (@cones.aboard - 1) * seconds_per_cone + @busy_for
   }
 
 pub fn Van.new() -> Van {
@@ -80,6 +81,11 @@ pub fn Van.step(edit self, edit stops: Map<StopId, Stop>, now: Int) -> Sale? {
   claim @cones.sold == old @cones.sold + (if result is none { 0 } else { 1 })
   claim if not is_free { @busy_for == old @busy_for - 1 }
   claim if result is not none { @busy_for == seconds_per_cone }
+
+  // Cones are loaded only as it gets home, or as a balloon lands.
+  claim if old @balloon_in != 1 and not (is_free and old @is_going_home()) {
+    @cones.loaded == old @cones.loaded
+  }
 
   // It neither leaves early nor lingers, and it keeps a true count of the visit.
   claim if old @activity is :serving(call) {
