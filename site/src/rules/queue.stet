@@ -17,6 +17,14 @@ pub fn Queue.next_ticket(self) -> Int { @served + @waiting.size }
 
 pub fn Queue.is_full(self) -> Bool { @waiting.size == capacity }
 
+// Whether nobody stands behind someone who came later, and nobody has come after this time.
+pub spec fn is_in_order(line: Queue, now: Int) -> Bool {
+  every place, customer in line.waiting {
+    customer.came_at <= now
+      and every ahead in 0..place { line.waiting[ahead].came_at <= customer.came_at }
+  }
+}
+
 pub fn Queue.join(edit self, now: Int) {
   spec newcomer = Customer { ticket: old @next_ticket(), came_at: now }
 
@@ -44,4 +52,16 @@ pub fn Queue.serve(edit self) -> Customer {
 // How long everyone in the line has waited so far, added together.
 pub fn Queue.total_wait(self, now: Int) -> Int { @waiting.sum(customer => now - customer.came_at) }
 
-pub fn Queue.longest_wait(self, now: Int) -> Int { now - (@waiting.first()?.came_at else now) }
+pub fn Queue.longest_wait(self, now: Int) -> Int {
+  claim if @waiting.is_empty() {
+    result == 0
+  } else {
+    any customer in @waiting { result == now - customer.came_at }
+  }
+
+  claim if is_in_order(self, now) {
+    every customer in @waiting { result >= now - customer.came_at }
+  }
+
+  now - (@waiting.first()?.came_at else now)
+}

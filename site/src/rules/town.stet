@@ -1,6 +1,7 @@
 // All of the stops and vans, and the changes that a person can make to them.
 import ./island
 import ./point { Point }
+import ./queue { Customer, is_in_order }
 import ./stop { Stop, StopId }
 import ./van { Sale, Van, is_undisturbed }
 import ./visit { Rule, Visit }
@@ -27,6 +28,8 @@ pub type Town {
   claim @vans.sum(van => van.cones.sold)
     == @stops.values().sum(park => park.line.served) + @served_at_closed_stops
   claim every id, _ in @stops { id < @next_id }
+  // By the town's clock, each line is in the order that its people came.
+  claim every _, park in @stops { is_in_order(park.line, @now) }
   // A round has only open stops, and each of them once.
   claim every van in @vans {
     every place, id in van.round { @stops.has(id) and not van.round[..place].has(id) }
@@ -89,6 +92,20 @@ pub fn Town.tick(edit self) -> List<Sale> {
 }
 
 pub fn Town.admit(edit self, id: StopId) {
+  // A newcomer joins the back of the line, and waits from this second, unless the lawn has its 100
+  // people already.
+  claim if (old @stops).get(id) is some(before) and @stops.get(id) is some(after) {
+    if before.line.waiting.size < 100 {
+      after == Stop { ..before, line: after.line }
+        and after.line.waiting
+          == before.line.waiting + [Customer { ticket: before.line.next_ticket(), came_at: @now }]
+    } else {
+      after == Stop { ..before, walked_on: before.walked_on + 1 }
+    }
+  }
+
+  claim changes_only_stop(id, old self, self)
+
   if edit @stops.get(id) is some(park) { park.admit(@now) }
 }
 

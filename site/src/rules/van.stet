@@ -115,6 +115,14 @@ pub fn Van.step(edit self, edit stops: Map<StopId, Stop>, now: Int) -> Sale? {
       })
   }
 
+  // It opens and closes no stop, and changes nothing at one but its line and its rings.
+  claim every id: StopId { stops.has(id) == (old stops).has(id) }
+  claim every id, before in old stops {
+    stops.get(id) is some(after)
+      and after
+        == Stop { ..before, line: after.line, rings: after.rings, last_left_at: after.last_left_at }
+  }
+
   // Leaving a stop adds a ring there, of the people whom that visit served. No ring changes in any
   // other way, except that the oldest makes room.
   claim every id, before in old stops {
