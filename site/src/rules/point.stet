@@ -11,9 +11,11 @@ pub fn Point.distance_to(self, other: Point) -> Int {
   (across * across + down * down).sqrt().to_int_clamped(0, 1_000_000)
 }
 
-// Even the shortest drive takes a second, so that a driver can divide by this.
+// A van covers two meters a second. Even the shortest drive takes a second, so that a driver can
+// divide by this.
 pub fn Point.seconds_to(self, other: Point) -> Int {
   claim result > 0
+  claim 2 * (result - 1) <= @distance_to(other) < 2 * result
 
   @distance_to(other) / meters_per_second + 1
 }

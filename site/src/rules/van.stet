@@ -43,6 +43,8 @@ pub type Van {
   }
 
 pub fn Van.new() -> Van {
+  claim result.activity is :loading and result.at == point.dairy and result.busy_for == 0
+
   var cones = Freezer()
   cones.fill()
   Van { cones }
@@ -73,6 +75,7 @@ pub spec fn is_held(van: Van, stops: Map<StopId, Stop>) -> Bool {
 }
 
 pub fn Van.step(edit self, edit stops: Map<StopId, Stop>, now: Int) -> Sale? {
+  // These claims spell out README.md's numbers, so that they don't follow a slip in a constant.
   spec is_free = old @busy_for <= 1
   spec was_held = is_held(old self, old stops)
 
@@ -80,7 +83,7 @@ pub fn Van.step(edit self, edit stops: Map<StopId, Stop>, now: Int) -> Sale? {
   claim (result is not none) == (is_free and was_held)
   claim @cones.sold == old @cones.sold + (if result is none { 0 } else { 1 })
   claim if not is_free { @busy_for == old @busy_for - 1 }
-  claim if result is not none { @busy_for == seconds_per_cone }
+  claim if result is not none { @busy_for == 15 }
 
   // Cones are loaded only as it gets home, or as a balloon lands.
   claim if old @balloon_in != 1 and not (is_free and old @is_going_home()) {
@@ -132,7 +135,7 @@ pub fn Van.step(edit self, edit stops: Map<StopId, Stop>, now: Int) -> Sale? {
           and ring.served == call.visit.sold
           and ring.total_wait == call.visit.total_wait
           and after.rings[..after.rings.size - 1]
-            == before.rings[if before.rings.size < stop.rings_kept { 0 } else { 1 }..]
+            == before.rings[if before.rings.size < 12 { 0 } else { 1 }..]
       } else {
         after.rings == before.rings
       })
@@ -149,6 +152,34 @@ pub fn Van.step(edit self, edit stops: Map<StopId, Stop>, now: Int) -> Sale? {
         and call.visit.total_wait == 0
         and call.visit.first_latecomer == here.line.next_ticket()
     }
+  }
+
+  // A drive starts where the van is and leads to its stop, or else to the dairy. It lasts as long
+  // as that distance takes, and nothing else moves the van.
+  claim if is_free and @activity is :driving(trip) {
+    trip.from == @at
+      and (if trip.stop is some(id) {
+        stops.get(id)?.at == trip.to
+      } else {
+        trip.to == point.dairy
+      })
+      and @busy_for == trip.from.seconds_to(trip.to)
+  }
+
+  claim @at == (if is_free and old @activity is :driving(trip) { trip.to } else { old @at })
+
+  // At home it fills its freezer, which takes a minute. It's never kept there for longer.
+  claim if is_free and old @is_going_home() {
+    @activity is :loading and @busy_for == 60 and @cones.aboard == 240
+  }
+
+  claim if is_free and old @activity is :loading {
+    @activity is :driving(_) or (@activity is :loading and @busy_for == 0)
+  }
+
+  // If its stop has closed while it was on the way, it drives on at once.
+  claim if is_free and old @activity is :driving(trip) and trip.stop is some(id) {
+    stops.has(id) or @activity is :driving(_)
   }
 
   // Only serving a stop ticks it off, and each lap begins with none ticked off.

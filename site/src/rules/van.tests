@@ -83,6 +83,37 @@ test "a van drives on from a stop that closes, whether it's there or on its way"
   expect row.sold_at == [0, 2]
 }
 
+// What the van is doing, and the second at which it began, for each thing that it does.
+fn Street.timetable(edit self, seconds: Int) -> List<(Int, Text)> {
+  var entries = List<(Int, Text)>()
+  for _ in 0..seconds {
+    @run(1)
+    doing: Text = match @van.activity {
+      :loading => "loading"
+      :driving(trip) => "from {trip.from.x} to {trip.to.x}"
+      :serving(_) => "serving at {@van.at.x}"
+    }
+
+    if entries.last()?.1 != doing { entries.push((@now, doing)) }
+  }
+
+  entries
+}
+
+test "each drive is timed from where the van is, and loading takes a minute" {
+  var row = street(:until_empty, [1, 0, 2])
+  row.van.round = [2, 0]
+  expect row.timetable(720) == [
+    (1, "from 0 to 600"),
+    (302, "serving at 600"),
+    (333, "from 600 to 200"),
+    (534, "serving at 200"),
+    (550, "from 200 to 0"),
+    (651, "loading"),
+    (711, "from 0 to 600"),
+  ]
+}
+
 test "each visit closes one ring" {
   var row = street(:until_empty, [2])
   row.run(200)
