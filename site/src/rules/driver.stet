@@ -7,9 +7,25 @@ pub spec fn has_people_waiting(id: StopId, stops: Map<StopId, Stop>) -> Bool {
   stops.get(id) is some(stop) and stop.line.waiting.size > 0
 }
 
+// Whether this is the first open stop in the round that the van hasn't been to.
+pub spec fn is_next_as_drawn(
+  chosen: StopId,
+  round: [StopId],
+  visited: [StopId],
+  stops: Map<StopId, Stop>,
+) -> Bool {
+  stops.has(chosen)
+    and not visited.has(chosen)
+    and round.find(chosen) is some(place)
+    and every id in round[..place] { visited.has(id) or not stops.has(id) }
+}
+
 // A driver who follows the round as it was drawn calls at every stop, even an empty one. A stop
 // that has been closed is passed over.
 pub fn next_as_drawn(round: [StopId], visited: [StopId], stops: Map<StopId, Stop>) -> StopId? {
+  claim (result is none) == (every id in round { visited.has(id) or not stops.has(id) })
+  claim if result is some(chosen) { is_next_as_drawn(chosen, round, visited, stops) }
+
   round.first_where(id => stops.has(id) and not visited.has(id))
 }
 
@@ -36,6 +52,36 @@ fn most_urgent(choices: [Choice]) -> Choice? {
   best
 }
 
+// Everyone's wait in a stop's line, added together.
+spec fn waiting_at(stop: Stop, now: Int) -> Int {
+  stop.line.waiting.sum(customer => now - customer.came_at)
+}
+
+// Whether someone waits at this stop, and no other that the van has still to visit has more waiting
+// per minute of travel.
+pub spec fn is_next_by_waiting(
+  chosen: StopId,
+  round: [StopId],
+  visited: [StopId],
+  stops: Map<StopId, Stop>,
+  from: Point,
+  now: Int,
+) -> Bool {
+  stops.get(chosen) is some(best) and best.line.waiting.size > 0 and every id in round {
+    if not visited.has(id) and stops.get(id) is some(other) and other.line.waiting.size > 0 {
+      waiting_at(best, now) * from.seconds_to(other.at)
+        >= waiting_at(other, now) * from.seconds_to(best.at)
+    }
+  }
+}
+
+spec fn is_true_to_life(choice: Choice, stops: Map<StopId, Stop>, from: Point, now: Int) -> Bool {
+  stops.get(choice.id) is some(stop)
+    and stop.line.waiting.size > 0
+    and choice.waiting == waiting_at(stop, now)
+    and choice.travel == from.seconds_to(stop.at)
+}
+
 // The automatic driver goes where the most waiting has piled up per minute of travel. It passes
 // over empty stops, but looks at them again each time that it sets off. A tie goes to the stop
 // that was drawn first.
@@ -53,8 +99,22 @@ pub fn next_by_waiting(
     round.has(chosen) and not visited.has(chosen) and has_people_waiting(chosen, stops)
   }
 
+  claim if result is some(chosen) { is_next_by_waiting(chosen, round, visited, stops, from, now) }
+
   var choices = List<Choice>()
-  for id in round {
+  for place, id in round {
+    invariant every choice in choices {
+      round.has(choice.id)
+        and not visited.has(choice.id)
+        and is_true_to_life(choice, stops, from, now)
+    }
+
+    invariant every seen in round[..place] {
+      visited.has(seen)
+        or not has_people_waiting(seen, stops)
+        or any choice in choices { choice.id == seen }
+    }
+
     stop = stops.get(id) else continue
     if visited.has(id) or stop.line.waiting.is_empty() { continue }
     choices.push(Choice {

@@ -35,6 +35,10 @@ test "the automatic driver passes over an empty stop, but not one where someone 
   expect next_by_waiting([0, 1], [1], stops, point.dairy, 1000) is none
 }
 
+test "the automatic driver looks beyond a stop that has closed" {
+  expect next_by_waiting([7, 0], [], numbered([stop_at(100, [0])]), point.dairy, 60) == 0
+}
+
 test "a tie goes to the stop that was drawn first" {
   stops = numbered([stop_at(300, [0]), stop_at(-300, [0])])
   expect next_by_waiting([1, 0], [], stops, point.dairy, 60) == 1

@@ -1,5 +1,5 @@
 // A van, one second at a time. It loads at the dairy, drives, and serves.
-import ./driver { has_people_waiting }
+import ./driver { has_people_waiting, is_next_as_drawn, is_next_by_waiting }
 import ./freezer { Freezer }
 import ./point { Point }
 import ./queue { Customer }
@@ -201,6 +201,25 @@ pub fn Van.step(edit self, edit stops: Map<StopId, Stop>, now: Int) -> Sale? {
   claim if is_free and old @activity is :loading and @activity is not :driving(_) {
     every id in @round { not has_people_waiting(id, stops) }
   }
+
+  // Each time that it sets off, its own driver chooses, from where the van is at that moment.
+  claim if is_free and @activity is :driving(trip) and trip.stop is some(id) {
+    if @is_automatic {
+      is_next_by_waiting(id, @round, @visited, stops, @at, now)
+    } else {
+      is_next_as_drawn(id, @round, @visited, stops)
+    }
+  }
+
+  // A driver who isn't automatic passes over no open stop, even an empty one.
+  claim if is_free and not @is_automatic {
+    if @is_going_home() or (old @activity is :loading and @activity is :loading) {
+      every id in @round { @visited.has(id) or not stops.has(id) }
+    }
+  }
+
+  // No van leaves the dairy just to drive home again.
+  claim if old @activity is :loading { not @is_going_home() }
 
   claim if not is_free { @activity == old @activity }
   claim @round == old @round and @is_automatic == old @is_automatic

@@ -66,6 +66,14 @@ test "the automatic driver reorders its visits, and still makes them all" {
   expect row.sold_at == [2, 0] and row.van.is_going_home()
 }
 
+test "the automatic driver measures each drive from where the van is" {
+  // From the dairy, the first stop would come before the third.
+  var row = street(:fixed(1), [2, 0, 1, 20])
+  row.van.is_automatic = true
+  row.run(800)
+  expect row.sold_at == [3, 2, 0]
+}
+
 test "the automatic driver stays at the dairy while nobody waits" {
   var row = street(:until_empty, [0, 0])
   row.van.is_automatic = true
