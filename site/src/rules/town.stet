@@ -80,11 +80,37 @@ pub fn Town.cones(self) -> Cones {
   total
 }
 
+// A van and the stops after it has taken one step, and what it sold.
+data Turn { van: Van, stops: Map<StopId, Stop>, sale: Sale? }
+
+// A claim can't call Van.step, which edits its arguments, so it calls this.
+fn turn_of(take van: Van, take stops: Map<StopId, Stop>, now: Int) -> Turn {
+  sale = van.step(edit stops, now)
+  Turn { van, stops, sale }
+}
+
 // Lets a second pass, and returns the cones that were sold in it.
 pub fn Town.tick(edit self) -> List<Sale> {
+  spec first = turn_of(old @vans[0], old @stops, old @now + 1)
+  spec second = turn_of(old @vans[1], first.stops, old @now + 1)
+  spec third = turn_of(old @vans[2], second.stops, old @now + 1)
+  spec fourth = turn_of(old @vans[3], third.stops, old @now + 1)
+  spec turns = [first, second, third, fourth]
+
+  // Each van takes exactly one step, in the order of the list, and nothing else happens. So all
+  // that Van.step claims is true of the town.
+  claim @now == old @now + 1
+  claim every k, van in @vans { identical(van, turns[k].van) }
+  claim identical(@stops, fourth.stops)
+  claim result == turns.filter_map(turn => turn.sale)
+
   @now += 1
   var sales = List<Sale>()
-  for edit van in @vans {
+  for k, edit van in @vans {
+    invariant identical(@stops, if k == 0 { old @stops } else { turns[k - 1].stops })
+    invariant every done in 0..k { identical(@vans[done], turns[done].van) }
+    invariant sales == turns[..k].filter_map(turn => turn.sale)
+
     if van.step(edit @stops, @now) is some(sale) { sales.push(sale) }
   }
 

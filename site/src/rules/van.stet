@@ -118,6 +118,9 @@ pub fn Van.step(edit self, edit stops: Map<StopId, Stop>, now: Int) -> Sale? {
       })
   }
 
+  claim stops.values().sum(park => park.line.served)
+    == (old stops).values().sum(park => park.line.served) + (if result is none { 0 } else { 1 })
+
   // It opens and closes no stop, and changes nothing at one but its line and its rings.
   claim every id: StopId { stops.has(id) == (old stops).has(id) }
   claim every id, before in old stops {
