@@ -30,10 +30,54 @@ pub type Town {
   claim every id, _ in @stops { id < @next_id }
   // By the town's clock, each line is in the order that its people came.
   claim every _, park in @stops { is_in_order(park.line, @now) }
+  // A van only serves where it's parked, and only drives to where its stop is.
+  claim every van in @vans { is_in_right_place(van, @stops, @next_id) }
   // A round has only open stops, and each of them once.
   claim every van in @vans {
     every place, id in van.round { @stops.has(id) and not van.round[..place].has(id) }
   }
+  // No change takes anyone's place in a line, including a change that's written later.
+  claim every method { keeps_places(old self, self) }
+  // Only the passing of time moves a van, sells a cone or adds a ring.
+  claim every method except [tick] { takes_no_time(old self, self) }
+
+// Whether, at each stop that's still open, everyone who hasn't been served has moved up by just the
+// number who have, and anyone new is behind them and came just now.
+spec fn keeps_places(before: Town, after: Town) -> Bool {
+  every id, was in before.stops {
+    if after.stops.get(id) is some(park) {
+      served = park.line.served - was.line.served
+      left = was.line.waiting.size - served
+      0 <= served
+        and 0 <= left <= park.line.waiting.size
+        and park.line.waiting[..left] == was.line.waiting[served..]
+        and every newcomer in park.line.waiting[left..] { newcomer.came_at == after.now }
+    }
+  }
+}
+
+// A stop that the van has in mind may have closed, but no new one can get its id.
+spec fn is_in_right_place(van: Van, stops: Map<StopId, Stop>, next_id: StopId) -> Bool {
+  match van.activity {
+    :loading => true
+    :driving(trip) => if trip.stop is some(id) { is_at(id, trip.to, stops, next_id) }
+    :serving(call) => is_at(call.stop, van.at, stops, next_id)
+  }
+}
+
+spec fn is_at(id: StopId, place: Point, stops: Map<StopId, Stop>, next_id: StopId) -> Bool {
+  id < next_id and if stops.get(id) is some(park) { park.at == place }
+}
+
+spec fn takes_no_time(before: Town, after: Town) -> Bool {
+  after.now == before.now
+    and (every k, van in before.vans { is_undisturbed(van, after.vans[k]) })
+    and every id, was in before.stops {
+      if after.stops.get(id) is some(park) {
+        park.line.served == was.line.served and park.rings == was.rings
+      }
+    }
+}
 
 pub fn Town.new() -> Town { Town { vans: [Van(), Van(), Van(), Van()] } }
 
@@ -103,6 +147,13 @@ pub fn Town.tick(edit self) -> List<Sale> {
   claim every k, van in @vans { identical(van, turns[k].van) }
   claim identical(@stops, fourth.stops)
   claim result == turns.filter_map(turn => turn.sale)
+
+  // Whoever leaves a line has been sold a cone, and they're sold in the order that they stood.
+  claim every id, before in old @stops {
+    @stops.get(id) is some(after)
+      and before.line.waiting
+        == result.filter(sale => sale.stop == id).map(sale => sale.customer) + after.line.waiting
+  }
 
   @now += 1
   var sales = List<Sale>()
