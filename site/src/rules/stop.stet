@@ -11,6 +11,11 @@ pub type StopId = Int
 pub data Ring { served: Int = 0, total_wait: Int = 0 }
 
 pub fn Ring.mean_wait(self) -> Int {
+  claim if @served == 0 { result == 0 }
+  claim if @served > 0 and @total_wait >= 0 {
+    result * @served <= @total_wait < (result + 1) * @served
+  }
+
   if @served == 0 { 0 } else { @total_wait / @served }
 }
 

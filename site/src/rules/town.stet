@@ -155,6 +155,9 @@ pub fn Town.tick(edit self) -> List<Sale> {
         == result.filter(sale => sale.stop == id).map(sale => sale.customer) + after.line.waiting
   }
 
+  // No wait that goes into a ring is negative.
+  claim every sale in result { sale.customer.came_at < @now }
+
   @now += 1
   var sales = List<Sale>()
   for k, edit van in @vans {

@@ -105,6 +105,16 @@ pub fn Van.step(edit self, edit stops: Map<StopId, Stop>, now: Int) -> Sale? {
     }
   }
 
+  // Under "only those present" it serves no latecomer, and it never goes past a fixed number.
+  claim if result is some(sale) and @activity is :serving(call) {
+    match stops.get(sale.stop)?.rule {
+      some(:until_empty) => true
+      some(:those_present) => sale.customer.ticket < call.visit.first_latecomer
+      some(:fixed(quota)) => call.visit.sold <= quota
+      none => false
+    }
+  }
+
   // The cone goes to the first person in that stop's line, and no line changes in any other way.
   claim every id, before in old stops {
     stops.get(id) is some(after)

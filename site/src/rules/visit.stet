@@ -15,6 +15,9 @@ pub fn Visit.new(line: Queue) -> Visit {
   claim result.sold == 0 and result.total_wait == 0 and result.first_latecomer == line.next_ticket()
   claim every customer in line.waiting { customer.ticket < result.first_latecomer }
 
+  // No rule lets a van pull up at a line and go again with nobody served.
+  claim every rule: Rule { must_stay(result, rule, line) == (line.waiting.size > 0) }
+
   Visit { first_latecomer: line.next_ticket() }
 }
 
@@ -32,6 +35,15 @@ pub spec fn must_stay(visit: Visit, rule: Rule, line: Queue) -> Bool {
 pub fn Visit.cones_owed(self, rule: Rule, line: Queue) -> Int {
   claim 0 <= result <= line.waiting.size
   claim (result > 0) == must_stay(self, rule, line)
+
+  // It owes a cone to just those whom the rule would allow when their turn came.
+  claim every place, customer in line.waiting {
+    (place < result) == match rule {
+      :until_empty => true
+      :those_present => customer.ticket < @first_latecomer
+      :fixed(quota) => @sold + place < quota
+    }
+  }
 
   allowed = match rule {
     :until_empty => line.waiting.size
