@@ -1,0 +1,233 @@
+// A plain town, written from README.md, to compare the real one with. It has no tickets, countdowns
+// or floats, and shares no function with the real one, so a slip that's in both the code and its
+// claim still shows here.
+import ./point { Point }
+import ./town { Flavor, Town }
+import ./van { Activity }
+import ./visit { Rule }
+
+data Person { name: Int, came_at: Int }
+
+// Each ring is the waits of one visit. A park's id is its place in the list.
+data Park {
+  at: Point,
+  is_open: Bool = true,
+  rule: Rule = :those_present,
+  line: List<Person> = [],
+  rings: List<List<Int>> = [],
+}
+
+type Errand = at_dairy | going_home | going_to(Int) | serving(Int)
+
+// `at` is where it is or will next pull up. `present` and `waits` are about its visit.
+data PlainVan {
+  round: List<Int> = [],
+  is_automatic: Bool = false,
+  errand: Errand = :at_dairy,
+  at: Point = Point { x: 0, y: 0 },
+  free_at: Int = 0,
+  done: List<Int> = [],
+  present: List<Person> = [],
+  waits: List<Int> = [],
+}
+
+fn drive_time(from: Point, to: Point) -> Int {
+  ((to.x - from.x).pow(2) + (to.y - from.y).pow(2)).isqrt() / 2 + 1
+}
+
+fn PlainVan.choose(self, parks: [Park], now: Int) -> Int? {
+  to_do = @round.filter(id => parks[id].is_open and not @done.has(id))
+  if not @is_automatic { return to_do.first() }
+
+  waiting = parks.map(park => park.line.sum(person => now - person.came_at))
+  travel = parks.map(park => drive_time(@at, park.at))
+  wanted = to_do.filter(id => not parks[id].line.is_empty())
+  wanted.first_where(
+    id => wanted.all(other => waiting[id] * travel[other] >= waiting[other] * travel[id])
+  )
+}
+
+fn PlainVan.drive_on(edit self, parks: [Park], now: Int) {
+  (errand, to) = match @choose(parks, now) {
+    some(id) => (Errand.going_to(id), parks[id].at)
+    none => (Errand.going_home, Point { x: 0, y: 0 })
+  }
+
+  @errand = errand
+  @free_at = now + drive_time(@at, to)
+  @at = to
+}
+
+fn PlainVan.has_another_customer(self, park: Park) -> Bool {
+  next = park.line.first() else return false
+  match park.rule {
+    :until_empty => true
+    :those_present => @present.has(next)
+    :fixed(quota) => @waits.size < quota
+  }
+}
+
+fn PlainVan.act(edit self, edit parks: [Park], now: Int) {
+  if now < @free_at { return }
+  match @errand {
+    :at_dairy => if @choose(parks, now) is not none { @drive_on(parks, now) }
+    :going_home => {
+      @errand = :at_dairy
+      @done = []
+      @free_at = now + 60
+    }
+    :going_to(id) => if parks[id].is_open {
+      @errand = :serving(id)
+      @present = parks[id].line
+    } else {
+      @drive_on(parks, now)
+    }
+    :serving(id) => if parks[id].is_open and @has_another_customer(parks[id]) {
+      @waits.push(now - parks[id].line.remove(0).came_at)
+      @free_at = now + 15
+    } else {
+      parks[id].rings.push(replace(edit @waits, []))
+      @done.push(id)
+      @drive_on(parks, now)
+    }
+  }
+}
+
+// ## Running both
+
+// The first two are as far from the dairy as each other, so that there are ties.
+const plots: List<Point> = [
+  Point { x: 250, y: 0 },
+  Point { x: -250, y: 0 },
+  Point { x: 100, y: -300 },
+  Point { x: 450, y: 220 },
+]
+
+type Plot = Int where 0 <= it < 4
+
+type Change =
+  | crowd(Plot, u8)
+  | rule(Plot, Rule)
+  | round(Flavor, List<Plot>)
+  | automatic(Flavor, Bool)
+  | close_or_open(Plot)
+
+// `ids` has the newest stop on each plot, which may have closed.
+data Both {
+  town: Town = Town(),
+  parks: List<Park> = [],
+  vans: List<PlainVan> = List.filled(4, PlainVan {}),
+  ids: List<Int> = [0, 1, 2, 3],
+  now: Int = 0,
+  people: Int = 0,
+}
+
+fn Both.open(edit self, plot: Int) {
+  @ids[plot] = @town.place_stop(plots[plot]) catch _ { panic("the plot is free") }
+  expect @ids[plot] == @parks.size
+  @parks.push(Park { at: plots[plot] })
+}
+
+fn Both.apply(edit self, change: Change) {
+  match change {
+    :crowd(plot, size) => for _ in 0..size {
+      @town.admit(@ids[plot])
+      @people += 1
+      edit line = @parks[@ids[plot]].line
+      if line.size < 100 { line.push(Person { name: @people, came_at: @now }) }
+    }
+    :rule(plot, rule) => {
+      @town.set_rule(@ids[plot], rule)
+      @parks[@ids[plot]].rule = rule
+    }
+    :round(flavor, drawn) => {
+      round = drawn.map(plot => @ids[plot])
+      @town.set_round(flavor, round)
+      @vans[Int(flavor)].round = round
+    }
+    :automatic(flavor, is_automatic) => {
+      @town.set_automatic(flavor, is_automatic)
+      @vans[Int(flavor)].is_automatic = is_automatic
+    }
+    :close_or_open(plot) => if @parks[@ids[plot]].is_open {
+      @town.close_stop(@ids[plot])
+      @parks[@ids[plot]].is_open = false
+    } else {
+      @open(plot)
+    }
+  }
+}
+
+fn Both.run(edit self, seconds: Int) {
+  for _ in 0..seconds {
+    _ = @town.tick()
+    @now += 1
+    for k, edit van in @vans {
+      van.act(edit @parks, @now)
+      expect van.errand == errand_of(@town.vans[k].activity)
+    }
+  }
+
+  for id, park in @parks {
+    expect @town.stops.has(id) == park.is_open
+    stop = @town.stops.get(id) else continue
+    expect stop.line.waiting.map(customer => customer.came_at)
+      == park.line.map(person => person.came_at)
+    expect stop.rings.map(ring => (ring.served, ring.total_wait))
+      == park.rings[max(park.rings.size - 12, 0)..].map(waits => (waits.size, waits.sum()))
+  }
+
+  expect @town.cones().sold
+    == @parks.sum(park => park.rings.sum(waits => waits.size)) + @vans.sum(van => van.waits.size)
+}
+
+fn errand_of(activity: Activity) -> Errand {
+  match activity {
+    :loading => :at_dairy
+    :driving(trip) => if trip.stop is some(id) { :going_to(id) } else { :going_home }
+    :serving(call) => :serving(call.stop)
+  }
+}
+
+// Every van begins with all four stops, in an order of its own, and two are automatic.
+fn busy_island(crowds: [u8; 4]) -> Both {
+  var both = Both {}
+  for plot in 0..4 {
+    both.open(plot)
+    both.apply(:crowd(plot, crowds[plot]))
+  }
+
+  for k, flavor in Flavor.all {
+    both.apply(:round(flavor, [k % 4, (k + 1) % 4, (k + 2) % 4, (k + 3) % 4]))
+    both.apply(:automatic(flavor, k % 2 == 1))
+  }
+
+  both
+}
+
+test "whatever is changed, the town does what a plain one does, second by second" (
+  crowds: [u8; 4],
+  changes: [(Change, u8)],
+) {
+  var both = busy_island(crowds)
+  for (change, seconds) in changes {
+    both.apply(change)
+    both.run(Int(seconds))
+  }
+
+  both.run(1500)
+}
+
+// Generated runs are short, and seldom fill a stop's twelve rings or need a balloon.
+test "the two towns still agree after a long day, with one park that's never empty" {
+  var both = busy_island([100, 0, 7, 30])
+  for change in [Change.rule(0, :until_empty), :rule(2, :fixed(3))] { both.apply(change) }
+  for minute in 0..540 {
+    both.apply(:crowd(0, if minute < 120 { 20 } else { 2 }))
+    both.apply(:crowd(minute % 4, 2))
+    both.run(60)
+  }
+
+  expect both.parks.all(park => park.rings.size > 12)
+  expect both.parks[0].rings.any(waits => waits.size > 240)
+}
