@@ -28,6 +28,12 @@ pub type Town {
   claim @vans.sum(van => van.cones.sold)
     == @stops.values().sum(park => park.line.served) + @served_at_closed_stops
   claim every id, _ in @stops { id < @next_id }
+  // No two parks overlap. How far apart they are is worked out in floats, and only tested.
+  claim every older_id, older in @stops {
+    every newer_id, newer in @stops {
+      older_id >= newer_id or older.at.distance_to(newer.at) >= 280
+    }
+  }
   // By the town's clock, each line is in the order that its people came.
   claim every _, park in @stops { is_in_order(park.line, @now) }
   // A van only serves where it's parked, and only drives to where its stop is.

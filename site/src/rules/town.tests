@@ -15,6 +15,25 @@ test "a stop needs room on the grass" {
   expect town.place_stop(Point { x: 400, y: 280 }) == 1
 }
 
+test "a park keeps clear of the dairy and of the beach on every side" {
+  town = Town()
+  for way in [1, -1] {
+    for (x, y) in [(220, 0), (0, 220), (710, 0), (0, 350), (560, 275)] {
+      expect town.refusal_at(Point { x: way * x, y: way * y }) is none
+    }
+
+    for (x, y) in [(219, 0), (0, 219), (711, 0), (0, 351), (570, 280), (570, -280)] {
+      expect town.refusal_at(Point { x: way * x, y: way * y }) == :off_the_grass
+    }
+  }
+}
+
+test "a place belongs to a stop only if it's inside that park" {
+  var town = Town()
+  (first, second) = (town.place_stop(east), town.place_stop(Point { x: 400, y: 280 }))
+  expect [139, 140, 141].map(y => town.stop_at(Point { x: 400, y })) == [first, none, second]
+}
+
 test "an island that's packed with parks has a name for each" {
   var town = Town()
   for y in -400..400 by 4 {

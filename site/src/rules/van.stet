@@ -97,6 +97,7 @@ pub fn Van.step(edit self, edit stops: Map<StopId, Stop>, now: Int) -> Sale? {
     } else {
       @activity is :serving(same)
         and same.stop == call.stop
+        and same.since == call.since
         and same.visit.first_latecomer == call.visit.first_latecomer
         and same.visit.sold == call.visit.sold + (if result is none { 0 } else { 1 })
         and same.visit.total_wait
@@ -144,13 +145,14 @@ pub fn Van.step(edit self, edit stops: Map<StopId, Stop>, now: Int) -> Sale? {
   claim every id, before in old stops {
     stops.get(id) is some(after)
       and (if is_free and not was_held and old @activity is :serving(call) and call.stop == id {
-        after.rings.last() is some(ring)
+        after.last_left_at == now
+          and after.rings.last() is some(ring)
           and ring.served == call.visit.sold
           and ring.total_wait == call.visit.total_wait
           and after.rings[..after.rings.size - 1]
             == before.rings[if before.rings.size < 12 { 0 } else { 1 }..]
       } else {
-        after.rings == before.rings
+        after.rings == before.rings and after.last_left_at == before.last_left_at
       })
   }
 
@@ -161,6 +163,7 @@ pub fn Van.step(edit self, edit stops: Map<StopId, Stop>, now: Int) -> Sale? {
       @activity is :serving(call)
         and call.stop == id
         and @busy_for == 0
+        and call.since == now
         and call.visit.sold == 0
         and call.visit.total_wait == 0
         and call.visit.first_latecomer == here.line.next_ticket()

@@ -35,6 +35,19 @@ test "a van that serves everyone never leaves a busy stop, and balloons keep it 
   expect busy.van.cones.loaded == 1000 + busy.van.cones.aboard
 }
 
+test "a balloon is sent when 45 cones are left, and they count as loaded when it lands" {
+  // The 195th cone is sold at second 3013.
+  var busy = street(:until_empty, [5])
+  busy.run(3012, gap: 12)
+  expect busy.van.balloon_in is none
+
+  busy.run(600, gap: 12)
+  expect (busy.van.cones.loaded, busy.van.cones.aboard) == (240, 6)
+
+  busy.run(1, gap: 12)
+  expect (busy.van.cones.loaded, busy.van.cones.aboard) == (474, 239)
+}
+
 test "a van that serves those present leaves the latecomers behind" {
   // Eight more come during the drive, which ends at second 102.
   var busy = street(:those_present, [5, 5])
