@@ -1,3 +1,5 @@
+import ./rules/helpers { busy_town, only_stop }
+
 test "a van never jumps, and is at its stop while it serves" {
   var world = World()
   world.advance(1.0, 1)
@@ -20,4 +22,30 @@ test "speed sets how fast the town's clock runs" {
 
   world.advance(2.0, 3)
   expect world.town.now == start + 480
+}
+
+// A frame lasts this many 256ths of a second, which floats add up exactly.
+type Frame = Int where 0 <= it <= 64
+type Speed = Int where 0 <= it <= 5
+
+fn busy_world() -> World {
+  var world = World.around(busy_town(:fixed(9), 80, [0, 40, 80, 120]), Crowds(1))
+  world.town.set_popularity(only_stop, 300)
+  world.crowds.send_party(only_stop)
+  world
+}
+
+test "however the frames fall, no second of the town is lost, repeated or left without people" (
+  frames: [(Frame, Speed)],
+) {
+  var world = busy_world()
+  var town = copy world.town, crowds = copy world.crowds
+  for (frame, speed) in frames { world.advance(F64(frame) / 256.0, speed) }
+
+  for _ in 0..frames.sum(((frame, speed)) => frame * speed) * 80 / 256 {
+    crowds.arrive(edit town)
+    _ = town.tick()
+  }
+
+  expect world.town == town
 }
