@@ -1,6 +1,8 @@
 import shading { Vec2, vec2 }
 import test_tabs { BrowserTab, css, open_tab, role, wait }
-import ./helpers { color_at, is_near, label_of, look, open_island, point_at, tap }
+import ./helpers {
+  color_at, draw_through, is_near, label_of, look, open_island, point_at, round_of, tap,
+}
 
 with test_tabs
 
@@ -183,6 +185,36 @@ test "a new rule at the Lido frees its van, which goes on to the Bandstand" {
   expect not is_near(color_at(tab, lido + vec2(0, -1)), strawberry)
 }
 
+test "each rule on a stop's card is given to that stop alone" {
+  set_time_limit(5m)
+  tab = open_island()
+  tab.click("Pause")
+  tab.click("Kite Hill")
+  others = tab.texts(css(".label")).filter(label => not label.starts_with("Kite Hill"))
+  for (choice, in_brief) in [
+    ("until it's empty", "until empty"),
+    ("only those present on arrival", "those present"),
+    ("a fixed number", "15 at a time"),
+  ] {
+    tab.click(choice)
+    expect tab.is_checked(choice) and label_of(tab, "Kite Hill") == "Kite Hill 45 {in_brief}"
+    expect tab.texts(css(".label")).filter(label => not label.starts_with("Kite Hill")) == others
+  }
+
+  tab.type("Popularity", "120")
+  expect tab.is_visible("120 people an hour, at the peak")
+}
+
+test "a stop's card takes it off one van's round, and leaves it on another's" {
+  set_time_limit(5m)
+  tab = open_island()
+  tab.click("Pause")
+  tab.click("Duck Pond")
+  for van in ["Mint", "Strawberry"] { tab.click(role(:checkbox, van)) }
+  expect round_of(tab, "Strawberry") == ["The Lido", "Bandstand"]
+  expect round_of(tab, "Mint") == ["Duck Pond"]
+}
+
 test "a stop's card sends a party, changes who calls there, and removes the stop" {
   set_time_limit(5m)
   tab = open_island()
@@ -231,6 +263,39 @@ test "a round that's drawn through two parks sends the mint van to them in that 
   look(tab)
   expect is_near(color_at(tab, bandstand + vec2(0, -1)), mint)
   expect tab.count(css(".hint")) == 0
+}
+
+test "a round is drawn for the van whose card or swatch was chosen, and replaces its old one" {
+  set_time_limit(5m)
+  tab = open_island()
+  tab.click("Blueberry van")
+  tab.click("Draw its round")
+  draw_through(tab, [duck_pond, bandstand])
+  expect round_of(tab, "Blueberry") == ["Duck Pond", "Bandstand"]
+
+  tab.press("d")
+  tab.click("Draw for Mango")
+  draw_through(tab, [vec2(0, 150), vec2(-100, 0)])
+  expect tab.is_visible("A round has to cross at least one park.")
+
+  draw_through(tab, [bandstand, duck_pond])
+  expect round_of(tab, "Mango") == ["Bandstand", "Duck Pond"]
+  expect round_of(tab, "Mint") == []
+}
+
+test "the vans' cards each balance, and add up to the cones in the title" {
+  set_time_limit(5m)
+  tab = open_island()
+  tab.click("Pause")
+  var totals = [0, 0, 0]
+  for van in ["Strawberry", "Blueberry", "Mango", "Mint"] {
+    tab.click("{van} van")
+    cones = tab.texts(css(".facts dd")).filter_map(text => text.replace(",", "").to_int())
+    expect cones.size == 3 and cones[0] == cones[1] + cones[2]
+    for k, count in cones { totals[k] += count }
+  }
+
+  expect totals == [5673, 4964, 709]
 }
 
 test "the list says what each van is doing, and a van's card can change its driver" {
@@ -284,6 +349,11 @@ test "the ledger ranks the parks by their waits, and can give them all one rule"
   expect rows.size == 8 and rows[0] == "Duck Pond until empty 39 133 183"
   expect rows[7] == "Rose Walk those present 21 663 10"
 
+  for rule in ["until empty", "those present"] {
+    tab.click(role(:button, rule))
+    expect tab.count(css("tbody tr"), showing: rule) == 8
+  }
+
   tab.click(role(:button, "15 at a time"))
   tab.click("Done")
   expect tab.count(css(".label"), showing: "15 at a time") == 8
@@ -298,6 +368,29 @@ test "the keys pick up a tool, put it down and pause" {
   expect tab.count(css(".hint")) == 0
   tab.press("p")
   expect tab.attribute("Pause", "aria-pressed") == "true"
+}
+
+test "the keys hurry, zoom, pan, and open the ledger and the help" {
+  set_time_limit(5m)
+  tab = open_island()
+  for speed in ["Hurry", "Play"] {
+    tab.press("h")
+    expect tab.attribute(speed, "aria-pressed") == "true"
+  }
+
+  // The whole island fits this window, so there's nowhere to pan until it has zoomed in.
+  label = css(".label", showing: "Rose Walk")
+  start = tab.bounding_box(label)
+  tab.press_in(css("canvas"), "+")
+  zoomed = tab.bounding_box(label)
+  tab.press_in(css("canvas"), "right")
+  expect start.x < zoomed.x and tab.bounding_box(label).x < zoomed.x
+
+  for (key, title) in [("c", "Who waits longest"), ("?", "When should a van drive on?")] {
+    tab.press(key)
+    expect tab.texts(css("h2")) == [title]
+    tab.click("Done")
+  }
 }
 
 test "the island can be cleared, and then started over" {

@@ -50,3 +50,16 @@ pub fn tap(tab: BrowserTab, place: Vec2) {
 pub fn label_of(tab: BrowserTab, park: Str) -> Text {
   tab.texts(css(".label", showing: park)).join("|")
 }
+
+pub fn draw_through(tab: BrowserTab, places: [Vec2]) {
+  point_at(tab, places[0])
+  tab.pointer_down()
+  for place in places[1..] { point_at(tab, place) }
+  tab.pointer_up()
+}
+
+// Opens a van's card, and reads the names of its stops.
+pub fn round_of(tab: BrowserTab, van: Str) -> List<Text> {
+  tab.click("{van} van")
+  tab.texts(css(".call b"))
+}
