@@ -16,36 +16,45 @@ It's written in Stet, and needs a browser with WebGPU.
 
 ## The rules, and what's proved
 
-These are proved for every state of the town, and are in site/src/rules.
+These are proved for every state of the town, and are in site/src/rules. Most are claims on one van's step, and it's also proved that a second of the town is one step of each van, in the order of the list, and nothing else.
 
-- **A van follows each stop's rule exactly.** While the rule says that someone is still to be served, the van stays and sells a cone every 15 seconds. When the rule says that nobody is, it leaves as soon as it has finished the cone in its hand. It never runs out of cones.
-- **Customers are served in the order they came.** A newcomer joins the back of the line, each cone goes to the person at the front, and a van changes a line in no other way.
-- **No driver leaves a waiting stop out of a round.** A van turns for home only when each stop on its round has been visited on this lap or has nobody waiting. It never sets off for a stop that it has already visited on this lap, and it doesn't idle at the dairy while someone on its round waits.
-- **Cones loaded equal cones sold plus those aboard,** for each van and for all four together. The cones sold also equal the people served, counting stops that have since been removed.
-- **A ring records one visit.** A visit counts just the people whom its van serves, and their waits. When the van leaves, it adds one ring of those, even if that's nobody. A van changes a stop's rings in no other way, except that the oldest makes room.
-- **The automatic driver takes the best of the choices that it's given,** by waiting per minute of travel. Working out each stop's waiting and travel time is only tested.
+- **A van follows each stop's rule exactly.** While the rule says that someone is still to be served, the van stays and sells a cone every 15 seconds. When the rule says that nobody is, it leaves as soon as it has finished the cone in its hand. It never serves a latecomer under "only those present", goes past a fixed number, or runs out of cones.
+- **Customers are served in the order they came.** A newcomer joins the back of the line and waits from that second, unless the lawn has 100 people. Each cone goes to the person at the front, from a van that's parked there. While a stop is open, nobody leaves its line without a cone, and nobody stands behind someone who came later.
+- **No driver leaves a waiting stop out of a round.** A van turns for home only when each stop on its round has been visited on this lap or has nobody waiting. It never sets off for a stop that it has already visited on this lap. It loads for one minute at the dairy, and after that it doesn't stay there while someone on its round waits.
+- **The automatic driver goes where the most waiting has piled up per minute of travel.** Each time that it sets off, it takes the best of the stops that are still to do and have someone waiting. The waiting is that of everyone in the line, and the travel is from where the van is. Any other driver keeps to the order that was drawn, and passes over no open stop.
+- **A drive takes a second for each two meters, and one more.** It starts where the van is, and ends at its stop or the dairy.
+- **Cones loaded equal cones sold plus those aboard,** for each van, and the town's totals are the sums of all four. The cones sold also equal the people served, counting stops that have since been removed. Cones are loaded only at the dairy or when a balloon lands.
+- **A ring records one visit.** A visit counts just the people whom its van serves, and each one's wait from coming to being served. When the van leaves an open stop, it adds one ring of those, even if that's nobody. A stop's rings change in no other way, except that the oldest makes room.
+- **Each change does what it says.** Setting a rule, a popularity, a round or a driver, or placing or removing a stop, has that result and leaves the other stops alone. None of them moves a van or the clock. A round has only open stops, once each, and no two parks are less than 280 meters apart.
 
-These are only tested:
+Where the proofs stop:
 
-- That the town moves each van once a second, and that everyone on a round is served in the end once people stop coming.
-- That a driver who isn't automatic keeps to the order that was drawn.
+- They take distances on trust, since those are worked out in floats. A test checks that the distance from each corner to every place on the island is exact.
+- They end at the town's methods. That the page calls the right one, and shows its answer, is only tested.
+- They cover calls that return. An overflow, or a park with no name left for it, is checked at run time, and panics.
+
+The build also refuses any code that uses the browser's storage. These are only tested:
+
+- That the whole town does what a plain one does, under generated changes. That's site/src/rules/model.tests, which also covers the automatic driver's ties.
+- That everyone on a round is served in the end once people stop coming.
+- That real time drives the town without losing or repeating a second, and when a balloon is sent and lands.
 - That the growing ring and "Compare parks" count each person once.
 - That if nobody else comes and nothing is changed, the vans at a stop serve everyone before its farthest flag, and nobody behind it.
-- How often people come, where a park may be placed, and what the controls change.
+- How often people come, that a park is refused only where it doesn't fit and never on the beach or the dairy, and which round a new stop joins.
 - All that's drawn or written on the page. site/src/app.tests opens it on a software GPU, looks in the picture for the parks, rings, lines, vans, flags, balloons, roads and light, and reads the text. site/src/draw/figures.tests checks that no flag, van or person hides flags that mark the same person. The page hasn't been tried on a real GPU or a real phone.
 
 ## Where the spec was silent
 
 - A van with a fixed number leaves early if the line runs out. It doesn't wait to make up the number.
-- A round is a lap from the dairy and back. Someone who comes to a stop after its visit, or after the van has turned for home, waits for the next lap. Only the automatic driver passes over empty stops.
+- A round is a lap from the dairy and back. Someone who comes to a stop after its visit, or after the van has turned for home, waits for the next lap. Only the automatic driver passes over empty stops, and it gives a tie to the stop that was drawn first.
 - A new rule applies at once, even to a van that's already there. A new round waits until the van has finished its drive or its visit.
-- Leaving for more cones would break a rule, so the dairy sends them by balloon. They count as loaded when they land.
+- Leaving for more cones would break a rule, so the dairy sends them by balloon when a van is down to 45 of its 240. They count as loaded when they land, ten minutes later.
 - Nobody gives up waiting, but a lawn holds 100 people, and anyone who finds it full walks on. Removing a stop sends its line home.
 - Several vans may share a stop, and each adds its own ring. Those that leave in the same second do so in the order of the list of vans.
 - Under a fixed number, each van with a cone still to sell has its flag behind the last person whom the vans now there will serve between them, or at the end of the line if that's nearer. Under the other rules, a flag marks the last person that the rule allows its own van.
 - Flags that mark the same person fan out from one spot, and are drawn in front of the vans.
 - A stop keeps its last twelve rings. The one that's still growing counts everyone served on the visits that are going on there, and everyone in the line.
-- A drive's time depends on the straight distance, however the road curves.
+- A drive's time depends on the straight distance, however the road curves. A van sells its first cone a second after it pulls up.
 - Nothing is saved, so a reload starts over.
 
 ## The code

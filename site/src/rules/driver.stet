@@ -75,6 +75,7 @@ pub spec fn is_next_by_waiting(
   }
 }
 
+// Whether a choice has the real waiting and travel of a stop where someone waits.
 spec fn is_true_to_life(choice: Choice, stops: Map<StopId, Stop>, from: Point, now: Int) -> Bool {
   stops.get(choice.id) is some(stop)
     and stop.line.waiting.size > 0

@@ -75,6 +75,7 @@ spec fn is_at(id: StopId, place: Point, stops: Map<StopId, Stop>, next_id: StopI
   id < next_id and if stops.get(id) is some(park) { park.at == place }
 }
 
+// Whether the clock and the vans have stood still, and no open stop has a new sale or ring.
 spec fn takes_no_time(before: Town, after: Town) -> Bool {
   after.now == before.now
     and (every k, van in before.vans { is_undisturbed(van, after.vans[k]) })

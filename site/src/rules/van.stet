@@ -129,6 +129,7 @@ pub fn Van.step(edit self, edit stops: Map<StopId, Stop>, now: Int) -> Sale? {
       })
   }
 
+  // The people served, at all of the stops together, go up by just the one who got this cone.
   claim stops.values().sum(park => park.line.served)
     == (old stops).values().sum(park => park.line.served) + (if result is none { 0 } else { 1 })
 
