@@ -104,6 +104,23 @@ test "a van drives on from a stop that closes, whether it's there or on its way"
   expect row.sold_at == [0, 2]
 }
 
+test "a van drives on from a stop that was taken off its round while it was on its way" {
+  var busy = street(:until_empty, [5, 5])
+  busy.run(50, gap: 12)
+  busy.van.round = [1]
+  busy.run(1000, gap: 12)
+  expect (busy.sales_at(0), busy.sales_at(1)) == (0, 5)
+  expect busy.stops.get(0)?.rings.size == 0
+}
+
+test "a van finishes its visit to a stop that's taken off its round while it's there" {
+  var row = street(:until_empty, [5, 1])
+  row.run(102)
+  row.van.round = [1]
+  row.run(300)
+  expect row.sold_at == [0, 0, 0, 0, 0, 1]
+}
+
 // What the van is doing, and the second at which it began, for each thing that it does.
 fn Street.timetable(edit self, seconds: Int) -> List<(Int, Text)> {
   var entries = List<(Int, Text)>()
