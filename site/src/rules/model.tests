@@ -76,7 +76,7 @@ fn PlainVan.act(edit self, edit parks: [Park], now: Int) {
       @done = []
       @free_at = now + 60
     }
-    :going_to(id) => if parks[id].is_open {
+    :going_to(id) => if parks[id].is_open and @round.has(id) {
       @errand = :serving(id)
       @present = parks[id].line
     } else {

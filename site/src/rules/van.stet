@@ -171,6 +171,9 @@ pub fn Van.step(edit self, edit stops: Map<StopId, Stop>, now: Int) -> Sale? {
     }
   }
 
+  // It never begins a visit to a stop that isn't on its round.
+  claim if old @activity is not :serving(_) and @activity is :serving(call) { @round.has(call.stop) }
+
   // A drive starts where the van is and leads to its stop, or else to the dairy. It lasts as long
   // as that distance takes, and nothing else moves the van.
   claim if is_free and @activity is :driving(trip) {
