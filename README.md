@@ -20,7 +20,7 @@ These are proved for every state of the town, and are in site/src/rules. Most ar
 
 - **A van follows each stop's rule exactly.** While the rule says that someone is still to be served, the van stays and sells a cone every 15 seconds. When the rule says that nobody is, it leaves as soon as it has finished the cone in its hand. It never serves a latecomer under "only those present", goes past a fixed number, or runs out of cones.
 - **Customers are served in the order they came.** A newcomer joins the back of the line and waits from that second, unless the lawn has 100 people. Each cone goes to the person at the front, from a van that's parked there. While a stop is open, nobody leaves its line without a cone, and nobody stands behind someone who came later.
-- **No driver leaves a waiting stop out of a round.** A van turns for home only when each stop on its round has been visited on this lap or has nobody waiting. It never sets off for a stop that it has already visited on this lap. It loads for one minute at the dairy, and after that it doesn't stay there while someone on its round waits.
+- **No driver leaves a waiting stop out of a round.** A van turns for home only when each stop on its round has been visited on this lap or has nobody waiting. It never sets off for a stop that it has already visited on this lap, or begins a visit to one that isn't on its round. It loads for one minute at the dairy, and after that it doesn't stay there while someone on its round waits.
 - **The automatic driver goes where the most waiting has piled up per minute of travel.** Each time that it sets off, it takes the best of the stops that are still to do and have someone waiting. The waiting is that of everyone in the line, and the travel is from where the van is. Any other driver keeps to the order that was drawn, and passes over no open stop.
 - **A drive takes a second for each two meters, and one more.** It starts where the van is, and ends at its stop or the dairy.
 - **Cones loaded equal cones sold plus those aboard,** for each van, and the town's totals are the sums of all four. The cones sold also equal the people served, counting stops that have since been removed. Cones are loaded only at the dairy or when a balloon lands.
@@ -47,7 +47,7 @@ The build also refuses any code that uses the browser's storage. These are only 
 
 - A van with a fixed number leaves early if the line runs out. It doesn't wait to make up the number.
 - A round is a lap from the dairy and back. Someone who comes to a stop after its visit, or after the van has turned for home, waits for the next lap. Only the automatic driver passes over empty stops, and it gives a tie to the stop that was drawn first.
-- A new rule applies at once, even to a van that's already there. A new round waits until the van has finished its drive or its visit.
+- A new rule applies at once, even to a van that's already there. A new round waits until the van has finished its drive or its visit. If that drive was to a stop that's no longer on the round, the van drives on without serving there.
 - Leaving for more cones would break a rule, so the dairy sends them by balloon when a van is down to 45 of its 240. They count as loaded when they land, ten minutes later.
 - Nobody gives up waiting, but a lawn holds 100 people, and anyone who finds it full walks on. Removing a stop sends its line home.
 - Several vans may share a stop, and each adds its own ring. Those that leave in the same second do so in the order of the list of vans.

@@ -157,10 +157,10 @@ pub fn Van.step(edit self, edit stops: Map<StopId, Stop>, now: Int) -> Sale? {
       })
   }
 
-  // A drive to an open stop ends in a visit that starts at once, and knows who was there at that
-  // moment.
+  // A drive to an open stop that's still on its round ends in a visit that starts at once, and
+  // knows who was there at that moment.
   claim if is_free and old @activity is :driving(trip) and trip.stop is some(id) {
-    if stops.get(id) is some(here) {
+    if @round.has(id) and stops.get(id) is some(here) {
       @activity is :serving(call)
         and call.stop == id
         and @busy_for == 0
@@ -172,7 +172,9 @@ pub fn Van.step(edit self, edit stops: Map<StopId, Stop>, now: Int) -> Sale? {
   }
 
   // It never begins a visit to a stop that isn't on its round.
-  claim if old @activity is not :serving(_) and @activity is :serving(call) { @round.has(call.stop) }
+  claim if old @activity is not :serving(_) and @activity is :serving(call) {
+    @round.has(call.stop)
+  }
 
   // A drive starts where the van is and leads to its stop, or else to the dairy. It lasts as long
   // as that distance takes, and nothing else moves the van.
@@ -197,9 +199,9 @@ pub fn Van.step(edit self, edit stops: Map<StopId, Stop>, now: Int) -> Sale? {
     @activity is :driving(_) or (@activity is :loading and @busy_for == 0)
   }
 
-  // If its stop has closed while it was on the way, it drives on at once.
+  // If its stop has closed or left its round while it was on the way, it drives on at once.
   claim if is_free and old @activity is :driving(trip) and trip.stop is some(id) {
-    stops.has(id) or @activity is :driving(_)
+    (@round.has(id) and stops.has(id)) or @activity is :driving(_)
   }
 
   // Only serving a stop ticks it off, and each lap begins with none ticked off.
@@ -285,7 +287,8 @@ fn Van.arrive(edit self, trip: Trip, stops: Map<StopId, Stop>, now: Int) {
   @at = trip.to
   id = trip.stop else return @begin_lap()
 
-  // The stop may have been closed while the van was on its way.
+  // The stop may have been taken off the round, or closed, while the van was on its way.
+  if not @round.has(id) { return @set_off(stops, now) }
   here = stops.get(id) else return @set_off(stops, now)
   @activity = :serving(Call { stop: id, visit: Visit(here.line), since: now })
 }
