@@ -1,3 +1,4 @@
+import ./opening { Park }
 import ./rules/helpers { busy_town, only_stop }
 
 test "a van never jumps, and is at its stop while it serves" {
@@ -11,6 +12,18 @@ test "a van never jumps, and is at its stop while it serves" {
       if van.stop() is some(id) { expect world.town.stops.get(id)?.at == van.at }
       if van.stop() is not none { expect world.poses[k].on_road.x == F32(van.at.x) }
     }
+  }
+}
+
+test "a van stays where it is when a new round bends its road the other way" {
+  var world = World()
+  world.town.set_round(:mint, [Int(Park.old_fort)])
+  world.advance(2.0, 1)
+  before = copy world.poses[Int(Flavor.mint)]
+  for other in Park.all {
+    world.town.set_round(:mint, [Int(Park.old_fort), Int(other)])
+    world.advance(0.1, 0)
+    expect world.poses[Int(Flavor.mint)].at() == before.at()
   }
 }
 
