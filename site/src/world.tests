@@ -27,6 +27,38 @@ test "a van stays where it is when a new round bends its road the other way" {
   }
 }
 
+type Change = round(Flavor, List<Park>) | automatic(Flavor, Bool) | close(Park) | place(i8, i8)
+
+fn apply(edit town: Town, change: Change) {
+  match change {
+    :round(flavor, parks) => town.set_round(flavor, parks.map(park => Int(park)))
+    :automatic(flavor, is_automatic) => town.set_automatic(flavor, is_automatic)
+    :close(park) => town.close_stop(Int(park))
+    :place(x, y) => _ = town.place_stop(Point { x: Int(x) * 6, y: Int(y) * 3 }) catch _ { return }
+  }
+}
+
+// How far the van that moves most is carried by one frame.
+fn longest_move(edit world: World, speed: Int) -> F32 {
+  before = world.poses.map(pose => pose.at())
+  world.advance(1.0 / 60.0, speed)
+  List.filled_by(4, k => (world.poses[k].at() - before[k]).length()).max() else panic("no vans")
+}
+
+test "whatever is changed, no van moves while the town is paused, or jumps while it runs" (
+  changes: [(Change, u8); 6],
+) {
+  set_time_limit(2m)
+  var world = World()
+  world.town.set_round(:mint, [Int(Park.old_fort)])
+  world.advance(2.0, 1)
+  for (change, frames) in changes {
+    apply(edit world.town, change)
+    expect longest_move(edit world, 0) == 0
+    for _ in 0..frames { expect longest_move(edit world, 1) < 12 }
+  }
+}
+
 test "speed sets how fast the town's clock runs" {
   var world = World()
   start = world.town.now
