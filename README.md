@@ -38,6 +38,7 @@ The build also refuses any code that uses the browser's storage. These are only 
 - That the whole town does what a plain one does, under generated changes. That's site/src/rules/model.tests, which also covers the automatic driver's ties.
 - That everyone on a round is served in the end once people stop coming.
 - That real time drives the town without losing or repeating a second, and when a balloon is sent and lands.
+- That no change makes a van jump in the picture. If its road is bent under it, it veers over.
 - That the growing ring and "Compare parks" count each person once.
 - That if nobody else comes and nothing is changed, the vans at a stop serve everyone before its farthest flag, and nobody behind it.
 - How often people come, that a park is refused only where it doesn't fit and never on the beach or the dairy, and which round a new stop joins.

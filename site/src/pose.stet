@@ -3,11 +3,17 @@
 import shading { Vec2, exp, mix, sign, smoothstep, vec2 }
 import ./draw/paint { place_of }
 import ./layout { Layout }
+import ./road { Road }
 import ./rules/town { Flavor, Town }
 
-// `bay` moves the van aside from its road, to park. `facing` is 1 for east and -1 for west, and
-// passes through 0 as it turns. `tilt` is in radians, and `motion` runs from 0 to 1.
+// An edit can bend a road under its van, which then veers over at this many meters a second.
+const veering_speed: F32 = 2
+
+// `road` is the curve that the van is driving on. `bay` moves it aside from there, to park. `facing`
+// is 1 for east and -1 for west, and passes through 0 as it turns. `tilt` is in radians, and
+// `motion` runs from 0 to 1.
 pub data Pose {
+  road: Road? = none,
   on_road: Vec2 = Vec2.zero(),
   bay: Vec2 = Vec2.zero(),
   facing: F32 = 1,
@@ -35,15 +41,20 @@ pub fn Pose.follow(
   }
 
   if van.activity is :driving(trip) {
-    road = layout.road(town, flavor, trip.from, trip.to)
+    var road = layout.road(town, flavor, trip.from, trip.to)
+    if @road is some(last) and (last.from, last.to) == (road.from, road.to) {
+      road = last.bent_toward(road, elapsed * veering_speed)
+    }
+
     progress = 1 - (F32(van.busy_for) - fraction) / F32(trip.from.seconds_to(trip.to))
     along = mix(progress, smoothstep(0, 1, progress), 0.6)
     heading = road.heading(along)
     facing = sign(heading.x + goal.facing * 0.1)
-    goal = Pose { on_road: road.at(along), facing, tilt: heading.y * facing * 0.4, motion: 1 }
+    goal = Pose { road, on_road: road.at(along), facing, tilt: heading.y * facing * 0.4, motion: 1 }
   }
 
   ease = 1 - exp(elapsed / -9)
+  @road = goal.road
   @on_road = goal.on_road
   @bay = @bay.mix(goal.bay, ease)
   @facing = mix(@facing, goal.facing, ease)

@@ -22,6 +22,14 @@ pub fn Road.heading(self, along: F32) -> Vec2 {
   (@handle - @from).mix(@to - @handle, along).normalize_or_zero()
 }
 
+// Bends it to be more like another road with the same ends, moving no part by more than `meters`.
+pub fn Road.bent_toward(self, other: Road, meters: F32) -> Road {
+  // A road's middle moves half as far as its handle.
+  pull = other.handle - @handle
+  if pull.length() <= 2 * meters { return other }
+  Road { ..self, handle: @handle + pull.normalize_or_zero() * (2 * meters) }
+}
+
 // Points along it, including both ends.
 pub fn Road.points(self) -> List<Vec2> { List.filled_by(21, k => @at(F32(k) / 20)) }
 

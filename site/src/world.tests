@@ -27,6 +27,19 @@ test "a van stays where it is when a new round bends its road the other way" {
   }
 }
 
+test "a van veers over to a road that has been bent under it" {
+  var world = World()
+  world.town.set_round(:mint, [Int(Park.old_fort)])
+  world.advance(1.0, 1)
+  :driving(trip) = world.town.van(:mint).activity else panic("it's on its way")
+  old_road = world.layout.road(world.town, :mint, trip.from, trip.to)
+  world.town.set_round(:mint, [Int(Park.old_fort), Int(Park.bowling_green)])
+  for _ in 0..120 { world.advance(1.0 / 60.0, 1) }
+
+  new_road = world.layout.road(world.town, :mint, trip.from, trip.to)
+  expect new_road != old_road and world.poses[Int(Flavor.mint)].road == new_road
+}
+
 type Change = round(Flavor, List<Park>) | automatic(Flavor, Bool) | close(Park) | place(i8, i8)
 
 fn apply(edit town: Town, change: Change) {
@@ -48,7 +61,6 @@ fn longest_move(edit world: World, speed: Int) -> F32 {
 test "whatever is changed, no van moves while the town is paused, or jumps while it runs" (
   changes: [(Change, u8); 6],
 ) {
-  set_time_limit(2m)
   var world = World()
   world.town.set_round(:mint, [Int(Park.old_fort)])
   world.advance(2.0, 1)
