@@ -1,3 +1,4 @@
+import shading { vec2 }
 import ./opening { Park }
 import ./rules/helpers { busy_town, only_stop }
 
@@ -69,6 +70,13 @@ test "whatever is changed, no van moves while the town is paused, or jumps while
     expect longest_move(edit world, 0) == 0
     for _ in 0..frames { expect longest_move(edit world, 1) < 12 }
   }
+}
+
+test "on an island that's cleared while paused, each van is in its own bay" {
+  var world = World.empty()
+  world.advance(1.0, 0)
+  expect world.poses.map(pose => pose.at())
+    == [vec2(-34, 22), vec2(34, 22), vec2(-34, 48), vec2(34, 48)]
 }
 
 test "speed sets how fast the town's clock runs" {
