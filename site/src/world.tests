@@ -1,6 +1,6 @@
 import shading { vec2 }
 import ./opening { Park }
-import ./rules/helpers { busy_town, only_stop }
+import ./rules/helpers { busy_town, only_stop, run_until }
 
 test "a van never jumps, and is at its stop while it serves" {
   var world = World()
@@ -77,6 +77,25 @@ test "on an island that's cleared while paused, each van is in its own bay" {
   world.advance(1.0, 0)
   expect world.poses.map(pose => pose.at())
     == [vec2(-34, 22), vec2(34, 22), vec2(-34, 48), vec2(34, 48)]
+}
+
+// This is long enough for a whole lap.
+type Seconds = Int where 0 <= it < 900
+
+test "whatever town a world begins with, no parked van hides another before time has passed" (
+  gaps: [u8; 4],
+  seconds: Seconds,
+) {
+  var town = busy_town(:fixed(9), 80, gaps)
+  run_until(edit town, town.now + seconds)
+  var world = World.around(town, Crowds(1))
+  world.advance(1.0, 0)
+  parked = Flavor.all
+    .filter(flavor => town.van(flavor).activity is not :driving(_))
+    .map(flavor => world.poses[Int(flavor)].at())
+  for k, place in parked {
+    expect parked[..k].all(other => (other - place).length() > 20)
+  }
 }
 
 test "speed sets how fast the town's clock runs" {
