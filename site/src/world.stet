@@ -39,7 +39,9 @@ pub fn World.new() -> World {
 pub fn World.empty() -> World { World.around(Town(), Crowds(1)) }
 
 fn World.around(take town: Town, take crowds: Crowds) -> World {
-  World { town, crowds, layout: Layout(town), poses: Flavor.all.map(_ => Pose {}) }
+  layout = Layout(town)
+  poses = Flavor.all.map(flavor => Pose(town, layout, flavor))
+  World { town, crowds, layout, poses }
 }
 
 // Lets some real seconds pass. A speed of 0 holds the town still.
