@@ -14,3 +14,10 @@ test "any other driver has its whole round paved, and no tracks" {
     == [vec2(-150, -320), vec2(200, -320), vec2(0, 0)]
   expect open_choices(world, :blueberry).is_empty() and paved_roads(world, :mint).is_empty()
 }
+
+test "an automatic driver who's heading home has a track from the dairy to each of its stops" {
+  var world = World()
+  while not world.town.van(:mango).is_going_home() { world.advance(0.1, 1) }
+  expect open_choices(world, :mango).map(road => (road.from, road.to))
+    == [vec2(560, -210), vec2(650, 130), vec2(350, 300)].map(to => (vec2(0, 0), to))
+}
