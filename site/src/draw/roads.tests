@@ -21,3 +21,28 @@ test "an automatic driver who's heading home has a track from the dairy to each 
   expect open_choices(world, :mango).map(road => (road.from, road.to))
     == [vec2(560, -210), vec2(650, 130), vec2(350, 300)].map(to => (vec2(0, 0), to))
 }
+
+// How popular each of Mango's three parks is. A quiet one is often passed over.
+test "the stop that an automatic driver chooses has had a track ever since its last choice" (
+  popularities: [u8; 3],
+) {
+  var world = World()
+  for k, id in copy world.town.van(:mango).round {
+    world.town.set_popularity(id, Int(popularities[k]) / 4)
+  }
+
+  // These are the places that have had a track all along.
+  var dotted = open_choices(world, :mango).map(road => road.to)
+  for _ in 0..400 {
+    before = copy world.town.van(:mango).activity
+    world.advance(0.125, 1)
+    (activity, tracks) =
+      (world.town.van(:mango).activity, open_choices(world, :mango).map(road => road.to))
+    if activity != before and activity is :driving(trip) {
+      expect trip.stop is none or dotted.has(paint.place_of(trip.to))
+      dotted = tracks
+    } else {
+      dotted.retain(place => tracks.has(place))
+    }
+  }
+}
