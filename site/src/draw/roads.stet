@@ -37,8 +37,11 @@ fn paved_roads(world: World, flavor: Flavor) -> List<Road> {
 fn open_choices(world: World, flavor: Flavor) -> List<Road> {
   (town, van) = (world.town, world.town.van(flavor))
   if not van.is_automatic { return [] }
+
+  // A van that's going home makes its next choice on a new lap.
   from = van.next_start()
-  places = town.places_on(van.round.filter(id => not van.visited.has(id))).filter(to => to != from)
+  to_do = van.round.filter(id => van.is_going_home() or not van.visited.has(id))
+  places = town.places_on(to_do).filter(to => to != from)
   if places.is_empty() and from != point.dairy {
     return [world.layout.road(town, flavor, from, point.dairy)]
   }
