@@ -423,6 +423,15 @@ test "on a phone, the panels fit the window and keep clear of each other" {
   }
 }
 
+test "on a tablet, a stop's card leaves the controls showing" {
+  set_time_limit(5m)
+  tab = open_island()
+  tab.resize(768, 1024)
+  wait(200ms)
+  tab.click("Sort it out")
+  expect not tab.bounding_box(css(".details")).overlaps(tab.bounding_box(css(".controls")))
+}
+
 test "the town is still there after the GPU is lost and found" {
   set_time_limit(5m)
   tab = open_island()
