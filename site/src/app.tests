@@ -432,6 +432,45 @@ test "on a tablet, a stop's card leaves the controls showing" {
   expect not tab.bounding_box(css(".details")).overlaps(tab.bounding_box(css(".controls")))
 }
 
+// Common phones and tablets, both ways up, and each side of each width where the layout changes.
+const windows: [(Int, Int); _] = [
+  (320, 568), (360, 640), (390, 664), (390, 720), (412, 915), (600, 800), (601, 800), (640, 360),
+  (768, 1024), (844, 390), (860, 600), (861, 600), (932, 430), (1000, 700), (1001, 700),
+  (1280, 720),
+]
+
+fn do_panels_fit(tab: BrowserTab, width: Int, height: Int) -> Bool {
+  panels = tab.bounding_boxes(css(".panel"))
+  for k, panel in panels {
+    is_inside =
+      0.0 <= panel.x <= F64(width) - panel.width and 0.0 <= panel.y <= F64(height) - panel.height
+    if not is_inside or panels[..k].any(other => other.overlaps(panel)) { return false }
+  }
+
+  true
+}
+
+test "in a window of any size, whatever is open, the panels fit and keep clear of each other" {
+  set_time_limit(10m)
+  tab = open_island()
+  tab.click("Pause")
+  var misfits = List<Text>()
+
+  // The first two open cards on opposite sides, and the last leaves the news showing.
+  for control in ["The Lido", "Mango van", "Draw a round", "Place a stop", "Place a stop"] {
+    tab.resize(1200, 800)
+    wait(100ms)
+    tab.click(control)
+    for (width, height) in windows {
+      tab.resize(width, height)
+      wait(100ms)
+      if not do_panels_fit(tab, width, height) { misfits.push("{control} in {width}x{height}") }
+    }
+  }
+
+  expect misfits.join(", ") == ""
+}
+
 test "the town is still there after the GPU is lost and found" {
   set_time_limit(5m)
   tab = open_island()
