@@ -12,3 +12,12 @@
 @media (min-width: 1001px) {
   .dock > .news { position: fixed; left: 12px; bottom: 82px; display: grid; justify-items: start; gap: 6px; width: 240px; padding: 10px 14px; }
 }
+
+/* In a small window, the controls on the right reach down this far. */
+@media (max-width: 860px) and (max-height: 480px) {
+  .hint, .news { margin-inline: 52px; }
+}
+
+@media (max-width: 380px) {
+  .tools button { padding-inline: 6px; font-size: 12px; }
+}
