@@ -393,6 +393,13 @@ test "the keys hurry, zoom, pan, and open the ledger and the help" {
   }
 }
 
+test "a stop can be placed with the keys" {
+  set_time_limit(5m)
+  tab = open_island()
+  for key in ["s", "down", "enter"] { tab.press(key) }
+  expect tab.texts(css("h2")) == ["The Maze"] and tab.count(css(".label")) == 9
+}
+
 test "the island can be cleared, and then started over" {
   set_time_limit(5m)
   tab = open_island()
