@@ -400,6 +400,48 @@ test "a stop can be placed with the keys" {
   expect tab.texts(css("h2")) == ["The Maze"] and tab.count(css(".label")) == 9
 }
 
+// Presses Tab until a control has the focus, and then presses these keys.
+fn tab_to(tab: BrowserTab, control: Str, keys: [Str]) {
+  for _ in 0..40 {
+    if not tab.is_focused(control) { tab.press("tab") }
+  }
+
+  expect tab.is_focused(control)
+  for key in keys { tab.press(key) }
+}
+
+test "each change that a pointer can make to the town can be made with the keys alone" {
+  set_time_limit(10m)
+  tab = open_island()
+  for key in ["p", "?"] { tab.press(key) }
+  tab_to(tab, "Clear the island", ["enter"])
+  for way in ["left", "right"] { tab_to(tab, "Place a stop", ["enter", way, way, "enter"]) }
+
+  expect tab.texts(css(".label b")) == ["The Lido", "Bandstand"]
+
+  tab_to(tab, "only those present on arrival", ["down"])
+  tab_to(tab, "Cones at each visit", ["right"])
+  tab_to(tab, "Popularity", ["home"])
+  expect tab.is_visible("0 people an hour, at the peak")
+
+  tab_to(tab, role(:checkbox, "Strawberry"), ["space"])
+  tab_to(tab, "Send 30 more", ["enter", "p"])
+  wait(1s)
+  expect label_of(tab, "Bandstand") == "Bandstand 30 16 at a time"
+
+  tab_to(tab, "Strawberry van", ["enter"])
+  tab_to(tab, "Automatic driver", ["space"])
+  expect tab.is_checked("Automatic driver")
+  [first, second] = tab.texts(css(".call b")) else panic("both stops are on its round")
+  tab_to(tab, "Move {first}", ["space", "down", "space"])
+  wait(500ms)
+  expect tab.texts(css(".call b")) == [second, first]
+
+  tab_to(tab, "The Lido", ["enter"])
+  tab_to(tab, "Remove stop", ["enter"])
+  expect tab.texts(css(".label b")) == ["Bandstand"]
+}
+
 test "the island can be cleared, and then started over" {
   set_time_limit(5m)
   tab = open_island()
