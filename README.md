@@ -3,7 +3,7 @@
 Four ice cream vans circle an island of parks, where the queues curl into pastel spirals. Each stop has a rule for when a van may drive on, and that rule decides who waits all afternoon. When you arrive, the strawberry van is serving the Lido until it's empty, which won't be before evening.
 
 - **Tap a park** to choose its rule (until it's empty, only those present on arrival, or a fixed number), make it busier, or send it a crowd.
-- **Draw a round** by dragging through parks, and **place a stop** wherever there's room.
+- **Draw a round** by dragging through parks, and **place a stop** on the dotted grass. With a keyboard, tick a van on each stop's card, and choose a spot with the arrows and Enter.
 - **Tap a van** to reorder its stops, or to give it the automatic driver, which goes where the most waiting has piled up per minute of travel.
 - **Read the rings.** Each visit adds one around the park, wider and darker for a longer mean wait. A flag stands behind the last person who'll be served, and "Compare parks" ranks the waits.
 - Drag to pan, and scroll or pinch to zoom. A day lasts about seven minutes. Help lists the keys, and can clear the island.
@@ -42,6 +42,7 @@ The build also refuses any code that uses the browser's storage. These are only 
 - That the growing ring and "Compare parks" count each person once.
 - That if nobody else comes and nothing is changed, the vans at a stop serve everyone before its farthest flag, and nobody behind it.
 - How often people come, that a park is refused only where it doesn't fit and never on the beach or the dairy, and which round a new stop joins.
+- That the keys alone can make each change that a pointer can, and reach every free spot.
 - All that's drawn or written on the page. site/src/app.tests opens it on a software GPU, looks in the picture for the parks, rings, lines, vans, flags, balloons, roads and light, reads the text, and checks that the panels fit windows from 320 pixels wide and 360 high. site/src/draw/figures.tests checks that no flag, van or person hides flags that mark the same person. The page hasn't been tried on a real GPU or a real phone.
 
 ## Where the spec was silent

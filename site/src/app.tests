@@ -363,7 +363,8 @@ test "the keys pick up a tool, put it down and pause" {
   set_time_limit(5m)
   tab = open_island()
   tab.press("s")
-  expect tab.texts(css(".hint")) == ["Choose a spot on the dotted grass."]
+  expect tab.texts(css(".hint"))
+    == ["Choose a spot on the dotted grass. Or use the arrows and Enter."]
   tab.press("escape")
   expect tab.count(css(".hint")) == 0
   tab.press("p")

@@ -45,3 +45,9 @@ pub fn Camera.carry(edit self, from: Vec2, to: Vec2, growth: F32) {
   @wanted_scale = @scale() * growth
   @wanted_center = held - (to - @window / 2) / @scale()
 }
+
+// Pans just far enough to have a place in the middle half of the window, if the island allows.
+pub fn Camera.look_toward(edit self, place: Vec2) {
+  pixel = @to_window(place)
+  @carry(pixel, pixel.max(@window * 0.25).min(@window * 0.75), 1)
+}

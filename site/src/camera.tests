@@ -14,3 +14,17 @@ test "the island can't be lost" (moves: [(i16, i16, u8)]) {
     expect middle.x.abs() < 900 and middle.y.abs() < 575 and 0.69 < camera.scale() <= 4
   }
 }
+
+test "looking toward a place on the island brings it into the window, at any zoom" (
+  x: i8,
+  y: i8,
+  growth: u8,
+) {
+  var camera = Camera()
+  camera.window = vec2(390, 800)
+  camera.carry(vec2(0, 0), vec2(0, 0), F32(growth) / 32)
+  (place, scale) = (vec2(F32(x) * 6, F32(y) * 3), camera.scale())
+  camera.look_toward(place)
+  pixel = camera.to_window(place)
+  expect 0 < pixel.x < 390 and 0 < pixel.y < 800 and camera.scale() == scale
+}

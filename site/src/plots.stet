@@ -23,3 +23,20 @@ pub fn nearest(plots: [Point], to: Point) -> Point? {
   plot = try plots.min_by(plot => plot.distance_to(to))
   if plot.distance_to(to) <= reach { plot } else { none }
 }
+
+pub table Way | east: Int | south: Int {
+  left        | -1        | 0
+  right       | 1         | 0
+  up          | 0         | -1
+  down        | 0         | 1
+}
+
+// The nearest plot that lies this way, or no more than 45 degrees off it.
+pub fn next(plots: [Point], from: Point, way: Way) -> Point? {
+  plots.filter(plot => lies_toward(plot, from, way)).min_by(plot => plot.distance_to(from))
+}
+
+fn lies_toward(plot: Point, from: Point, way: Way) -> Bool {
+  (east, south) = (plot.x - from.x, plot.y - from.y)
+  plot != from and east * way.east + south * way.south >= max(east.abs(), south.abs())
+}

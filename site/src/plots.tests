@@ -11,3 +11,26 @@ test "the opening town has room for a few more parks, and a near miss finds it" 
 
   expect town.stops.size == 11
 }
+
+test "a step goes to the nearest plot that lies that way, and nowhere if there's none" {
+  (near, far, aside) = (Point { x: 90, y: -80 }, Point { x: 300, y: 0 }, Point { x: 10, y: 20 })
+  expect Way.all.map(way => next([far, aside, near], point.dairy, way)) == [none, near, none, aside]
+}
+
+test "however the parks stand, steps can reach every free plot" (wishes: [(i8, i8); 3]) {
+  var crowds = Crowds(1), town = opening.town(edit crowds)
+  for (x, y) in wishes {
+    _ = town.place_stop(Point { x: Int(x) * 6, y: Int(y) * 3 }) catch _ { continue }
+  }
+
+  plots = free_plots(town)
+  var reached = Set<Point>(), to_leave: List<Point> = [point.dairy]
+  while to_leave.pop() is some(from) {
+    for plot in Way.all.filter_map(way => next(plots, from, way)) {
+      if not reached.has(plot) { to_leave.push(plot) }
+      reached.add(plot)
+    }
+  }
+
+  expect reached.size == plots.size
+}

@@ -1,6 +1,7 @@
 // The keyboard's shortcuts, and the dialogs that they open.
 import extra/gestures
 import widgets/shortcuts { Command }
+import ../plots { Way }
 import ./session
 import ./tools
 
@@ -38,8 +39,24 @@ pub fn press(event: KeyEvent) {
   }
 }
 
-// The arrows pan, and + and - zoom.
+// On the island, the arrows pan, and + and - zoom. While a stop is being placed, the arrows go from
+// plot to plot instead, and Enter takes one.
 pub fn steer(event: KeyEvent) {
+  if tools.tool == :place and not (event.ctrl or event.alt or event.meta) {
+    if way_of(event.key) is some(way) { return tools.mark_next_plot(way) }
+
+    // A held Enter is the one that pressed "Place a stop".
+    if event.key == "Enter" and not event.repeat { return tools.place_on_marked_plot() }
+  }
+
   size = session.camera.window
   if gestures.key(event, F64(size.x), F64(size.y)) is some(motion) { session.move_camera(motion) }
+}
+
+table way_of(key: Str) -> Way? {
+  "ArrowLeft"  => :left
+  "ArrowRight" => :right
+  "ArrowUp"    => :up
+  "ArrowDown"  => :down
+  else         => none
 }

@@ -35,6 +35,10 @@ pub view Help(on.close) {
       <li><b>"Balloons"</b> " bring cones to a van that's running low."</li>
     </ul>
     <shortcuts.Sheet class="wide-only" commands={commands.all}/>
+    <p class="wide-only">
+      "While the island has the focus, the arrow keys pan, and + and - zoom. To place a stop, choose "
+      "a spot with the arrows and press Enter."
+    </p>
     <div class="row">
       <button on.click={start_again(false)}>"Start over"</button>
       <button on.click={start_again(true)}>"Clear the island"</button>

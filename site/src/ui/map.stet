@@ -24,6 +24,7 @@ pub view IslandMap() {
       role="img"
       aria-label="An island of parks, where ice cream vans drive between spiral queues."
       tabindex="0"
+      autofocus={tools.tool == :place}
       on.keydown={commands.steer(event)}
       on.mount={@screen = element}
       on.pointerdown={tools.press(event)}

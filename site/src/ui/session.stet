@@ -33,6 +33,10 @@ pub fn move_camera(motion: Motion) {
   @camera.carry(to - vec2(F32(motion.dx), F32(motion.dy)), to, F32(motion.scale))
 }
 
+pub fn look_toward(at: Point) { @camera.look_toward(place_of(at)) }
+
+pub fn middle_of_window() -> Point { point_of(@camera.to_island(@camera.window / 2)) }
+
 pub fn is_right_of_middle(at: Point) -> Bool {
   @camera.to_window(place_of(at)).x > @camera.window.x * 0.6
 }

@@ -42,6 +42,7 @@ view Hint() {
         "The island is full. Remove a stop to make room."
       } else {
         "Choose a spot on the dotted grass."
+        <small class="wide-only">"Or use the arrows and Enter."</small>
       }
     </p>
     :draw(chosen) => <div class="panel hint">

@@ -1,11 +1,12 @@
-// What the pointer does on the island: look around, place a stop, or draw a round.
+// What the pointer does on the island: look around, place a stop, or draw a round. The keys can
+// place a stop too.
 import shading { Rgb, Vec2, vec2 }
 import extra/gestures
 import widgets/toasts
 import ../draw/marks
 import ../draw/paint { cocoa, color_of, cream, place_of, point_of }
 import ../draw/strokes { Stroke }
-import ../plots
+import ../plots { Way }
 import ../rules/point { Point }
 import ../rules/stop { StopId }
 import ../rules/town { Flavor }
@@ -89,6 +90,22 @@ fn finish_sketch(flavor: Flavor) {
   pick_up(:look)
 }
 
+// ## The keys
+
+// The plot that the pointer is near, or that the arrows have led to.
+fn marked_plot() -> Point? { plots.nearest(@free_plots, point_of(try @hovered)) }
+
+pub fn mark_next_plot(way: Way) {
+  from = marked_plot() else session.middle_of_window()
+  plot = plots.next(@free_plots, from, way) else return
+  @hovered = place_of(plot)
+  session.look_toward(plot)
+}
+
+pub fn place_on_marked_plot() {
+  if marked_plot() is some(plot) { place_stop(place_of(plot)) }
+}
+
 // ## What the tool shows
 
 pub fn marks_to_show() -> List<Stroke> {
@@ -117,7 +134,7 @@ fn selection_marks() -> List<Stroke> {
 
 fn plot_marks() -> List<Stroke> {
   dots = @free_plots.map(plot => strokes.dot(place_of(plot), 4.5, cream))
-  plot = plots.nearest(@free_plots, point_of(@hovered else return dots)) else return dots
+  plot = marked_plot() else return dots
   dots + halo(place_of(plot), cocoa)
 }
 
