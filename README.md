@@ -23,7 +23,7 @@ These are proved for every state of the town, and are in site/src/rules. Most ar
 - **No driver leaves a waiting stop out of a round.** A van turns for home only when each stop on its round has been visited on this lap or has nobody waiting. It never sets off for a stop that it has already visited on this lap, or begins a visit to one that isn't on its round. It loads for one minute at the dairy, and after that it doesn't stay there while someone on its round waits.
 - **The automatic driver goes where the most waiting has piled up per minute of travel.** Each time that it sets off, it takes the best of the stops that are still to do and have someone waiting. The waiting is that of everyone in the line, and the travel is from where the van is. Any other driver keeps to the order that was drawn, and passes over no open stop.
 - **A drive takes a second for each two meters, and one more.** It starts where the van is, and ends at its stop or the dairy.
-- **Cones loaded equal cones sold plus those aboard,** for each van, and the town's totals are the sums of all four. The cones sold also equal the people served, counting stops that have since been removed. Cones are loaded only at the dairy or when a balloon lands.
+- **Cones loaded equal cones sold plus those aboard,** for each van, and the town's totals are the sums of all four. The cones sold also equal the people served, counting stops that have since been removed. Cones are loaded only at the dairy or when a balloon lands, which is ten minutes after a sale has left the van with 45 or fewer.
 - **A ring records one visit.** A visit counts just the people whom its van serves, and each one's wait from coming to being served. When the van leaves an open stop, it adds one ring of those, even if that's nobody. A stop's rings change in no other way, except that the oldest makes room.
 - **Each change does what it says.** Setting a rule, a popularity, a round or a driver, or placing or removing a stop, has that result and leaves the other stops alone. None of them moves a van or the clock. A round has only open stops, once each, and no two parks are less than 280 meters apart.
 
@@ -37,7 +37,7 @@ The build also refuses any code that uses the browser's storage. These are only 
 
 - That the whole town does what a plain one does, under generated changes. That's site/src/rules/model.tests, which also covers the automatic driver's ties.
 - That everyone on a round is served in the end once people stop coming.
-- That real time drives the town without losing or repeating a second, and when a balloon is sent and lands.
+- That real time drives the town without losing or repeating a second.
 - That no change makes a van jump in the picture. If its road is bent under it, it veers over.
 - That the growing ring and "Compare parks" count each person once.
 - That if nobody else comes and nothing is changed, the vans at a stop serve everyone before its farthest flag, and nobody behind it.

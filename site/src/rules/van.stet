@@ -90,6 +90,12 @@ pub fn Van.step(edit self, edit stops: Map<StopId, Stop>, now: Int) -> Sale? {
     @cones.loaded == old @cones.loaded
   }
 
+  // A balloon is sent only by the sale that leaves 45 cones or fewer, and takes ten minutes.
+  claim @balloon_in == match old @balloon_in {
+    some(seconds) if seconds > 1 => some(seconds - 1)
+    else => if result is not none and @cones.aboard <= 45 { some(600) } else { none }
+  }
+
   // It neither leaves early nor lingers, and it keeps a true count of the visit.
   claim if old @activity is :serving(call) {
     if is_free and not was_held {
