@@ -1,4 +1,8 @@
+import math { tau }
+import shading { direction }
 import ./crowds { Crowds }
+import ./draw/ground
+import ./draw/paint { place_of }
 import ./opening
 
 test "the opening town has room for a few more parks, and a near miss finds it" {
@@ -33,4 +37,13 @@ test "however the parks stand, steps can reach every free plot" (wishes: [(i8, i
   }
 
   expect reached.size == plots.size
+}
+
+test "no plot's park reaches the beach that's drawn" {
+  for plot in free_plots(Town()) {
+    for k in 0..64 {
+      edge = place_of(plot) + direction(F32(k) * tau / 64) * island.park_radius
+      expect ground.beyond_grass(edge) < 0
+    }
+  }
 }
