@@ -14,6 +14,14 @@ It's written in Stet, and needs a browser with WebGPU.
     stet prove    # proves the claims
     stet test     # runs the tests, some of them in Chromium
 
+## Open questions
+
+The spec doesn't settle these, so each is as it was first built.
+
+- **Should drawing a round start a new lap?** It doesn't, so either driver passes over a stop that it has served on this lap, even if that's first on the new round and people have waited there for hours. If a round means the one that was just drawn, then the automatic driver has left a waiting stop out of it.
+- **Should those who find a lawn full count in its waits?** They're only in "Found it full" on the stop's card, and in no ring or ranking. That flatters the parks that fare worst: when you arrive, the Bandstand has served 134 people and turned away 118.
+- **Should an island be saved, or a change be undoable?** A reload, "Start over" and "Clear the island" each lose everything without asking. "Remove stop" loses that stop's line and rings, and one tap with the pen replaces a whole round.
+
 ## The rules, and what's proved
 
 These are proved for every state of the town, and are in site/src/rules. Most are claims on one van's step, and it's also proved that a second of the town is one step of each van, in the order of the list, and nothing else.
@@ -41,7 +49,7 @@ The build also refuses any code that uses the browser's storage. These are only 
 - That no change makes a van jump in the picture. If its road is bent under it, it veers over.
 - That the growing ring and "Compare parks" count each person once.
 - That if nobody else comes and nothing is changed, the vans at a stop serve everyone before its farthest flag, and nobody behind it.
-- How often people come, that a park is refused only where it doesn't fit and never on the beach or the dairy, and which round a new stop joins.
+- How often people come, that the town refuses a park only where it doesn't fit, that none is on the beach or the dairy, and which round a new stop joins.
 - That the keys alone can make each change that a pointer can, and reach every free spot.
 - All that's drawn or written on the page. site/src/app.tests opens it on a software GPU, looks in the picture for the parks, rings, lines, vans, flags, balloons, roads and light, reads the text, and checks that the panels fit windows from 320 pixels wide and 360 high. site/src/draw/figures.tests checks that no flag, van or person hides flags that mark the same person. The page hasn't been tried on a real GPU or a real phone.
 
@@ -55,7 +63,8 @@ The build also refuses any code that uses the browser's storage. These are only 
 - Several vans may share a stop, and each adds its own ring. Those that leave in the same second do so in the order of the list of vans.
 - Under a fixed number, each van with a cone still to sell has its flag behind the last person whom the vans now there will serve between them, or at the end of the line if that's nearer. Under the other rules, a flag marks the last person that the rule allows its own van.
 - Flags that mark the same person fan out from one spot, and are drawn in front of the vans.
-- A stop keeps its last twelve rings. The one that's still growing counts everyone served on the visits that are going on there, and everyone in the line.
+- A stop keeps its last twelve rings. The oldest of twelve shrinks out of sight to make room, but still counts in "Compare parks". The one that's still growing counts everyone served on the visits that are going on there, and everyone in the line.
+- The spots that are offered for a stop are 14 meters apart, so the page may call the island full while a park could still be squeezed in between them.
 - A drive's time depends on the straight distance, however the road curves. A van sells its first cone a second after it pulls up.
 - Nothing is saved, so a reload starts over.
 
