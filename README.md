@@ -14,14 +14,6 @@ It's written in Stet, and needs a browser with WebGPU.
     stet prove    # proves the claims
     stet test     # runs the tests, some of them in Chromium
 
-## Open questions
-
-The spec doesn't settle these, so each is as it was first built.
-
-- **Should drawing a round start a new lap?** It doesn't, so either driver passes over a stop that it has served on this lap, even if that's first on the new round and people have waited there for hours. If a round means the one that was just drawn, then the automatic driver has left a waiting stop out of it.
-- **Should those who find a lawn full count in its waits?** They're only in "Found it full" on the stop's card, and in no ring or ranking. That flatters the parks that fare worst: when you arrive, the Bandstand has served 134 people and turned away 118.
-- **Should an island be saved, or a change be undoable?** A reload, "Start over" and "Clear the island" each lose everything without asking. "Remove stop" loses that stop's line and rings, and one tap with the pen replaces a whole round.
-
 ## The rules, and what's proved
 
 These are proved for every state of the town, and are in site/src/rules. Most are claims on one van's step, and it's also proved that a second of the town is one step of each van, in the order of the list, and nothing else.
@@ -58,15 +50,18 @@ The build also refuses any code that uses the browser's storage. These are only 
 - A van with a fixed number leaves early if the line runs out. It doesn't wait to make up the number.
 - A round is a lap from the dairy and back. Someone who comes to a stop after its visit, or after the van has turned for home, waits for the next lap. Only the automatic driver passes over empty stops, and it gives a tie to the stop that was drawn first.
 - A new rule applies at once, even to a van that's already there. A new round waits until the van has finished its drive or its visit. If that drive was to a stop that's no longer on the round, the van drives on without serving there.
+- Drawing a round makes every stop on it still to do, even if it's the round that the van had. That sends no van to the dairy and loads no cones. A visit that's going on, or that ends the van's drive, counts as its call there, and a van that's heading home still gets there. Someone who keeps redrawing can keep a van from its last stops.
+- Ticking a van on a stop's card makes just that stop still to do. Reordering, switching the driver, unticking, and placing or removing a stop leave the other stops done or to do, as they were, and a reordered stop keeps its state too. Other vans are never affected.
 - Leaving for more cones would break a rule, so the dairy sends them by balloon when a van is down to 45 of its 240. They count as loaded when they land, ten minutes later.
-- Nobody gives up waiting, but a lawn holds 100 people, and anyone who finds it full walks on. Removing a stop sends its line home.
+- Nobody gives up waiting, but a lawn holds 100 people, and anyone who finds it full walks on. They're counted in "Found it full", on the stop's card and in "Compare parks", but in no wait and no ring. Removing a stop sends its line home.
 - Several vans may share a stop, and each adds its own ring. Those that leave in the same second do so in the order of the list of vans.
 - Under a fixed number, each van with a cone still to sell has its flag behind the last person whom the vans now there will serve between them, or at the end of the line if that's nearer. Under the other rules, a flag marks the last person that the rule allows its own van.
 - Flags that mark the same person fan out from one spot, and are drawn in front of the vans.
 - A stop keeps its last twelve rings. The oldest of twelve shrinks out of sight to make room, but still counts in "Compare parks". The one that's still growing counts everyone served on the visits that are going on there, and everyone in the line.
 - The spots that are offered for a stop are 14 meters apart, so the page may call the island full while a park could still be squeezed in between them.
 - A drive's time depends on the straight distance, however the road curves. A van sells its first cone a second after it pulls up.
-- Nothing is saved, so a reload starts over.
+- "Remove stop", "Start over" and "Clear the island" each ask first, and say what will be lost. The town keeps its pace meanwhile.
+- Nothing is saved, so a reload starts over. There's no undo, and the pen replaces a round without asking.
 
 ## The code
 
