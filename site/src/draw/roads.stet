@@ -28,7 +28,7 @@ fn paved_roads(world: World, flavor: Flavor) -> List<Road> {
     return world.layout.legs.filter(leg => leg.flavor == flavor).map(leg => leg.road)
   }
 
-  var places = [point.dairy] + town.places_on(van.visited)
+  var places = [point.dairy] + town.places_on(van.done)
   if places.last() != van.at { places.push(van.at) }
   if van.activity is :driving(trip) { places.push(trip.to) }
   List.filled_by(places.size - 1, k => world.layout.road(town, flavor, places[k], places[k + 1]))
@@ -40,7 +40,7 @@ fn open_choices(world: World, flavor: Flavor) -> List<Road> {
 
   // A van that's going home makes its next choice on a new lap.
   from = van.next_start()
-  to_do = van.round.filter(id => van.is_going_home() or not van.visited.has(id))
+  to_do = van.round.filter(id => van.is_going_home() or not van.done.has(id))
   places = town.places_on(to_do).filter(to => to != from)
   if places.is_empty() and from != point.dairy {
     return [world.layout.road(town, flavor, from, point.dairy)]

@@ -1,4 +1,4 @@
-// Which stop a van goes to next. A lap begins and ends at the dairy, and `visited` has the stops
+// Which stop a van goes to next. A lap begins and ends at the dairy, and `done` has the stops
 // that the van has finished with on this one. An answer of none sends it home.
 import ./point { Point }
 import ./stop { Stop, StopId }
@@ -11,22 +11,22 @@ pub spec fn has_people_waiting(id: StopId, stops: Map<StopId, Stop>) -> Bool {
 pub spec fn is_next_as_drawn(
   chosen: StopId,
   round: [StopId],
-  visited: [StopId],
+  done: [StopId],
   stops: Map<StopId, Stop>,
 ) -> Bool {
   stops.has(chosen)
-    and not visited.has(chosen)
+    and not done.has(chosen)
     and round.find(chosen) is some(place)
-    and every id in round[..place] { visited.has(id) or not stops.has(id) }
+    and every id in round[..place] { done.has(id) or not stops.has(id) }
 }
 
 // A driver who follows the round as it was drawn calls at every stop, even an empty one. A stop
 // that has been closed is passed over.
-pub fn next_as_drawn(round: [StopId], visited: [StopId], stops: Map<StopId, Stop>) -> StopId? {
-  claim (result is none) == (every id in round { visited.has(id) or not stops.has(id) })
-  claim if result is some(chosen) { is_next_as_drawn(chosen, round, visited, stops) }
+pub fn next_as_drawn(round: [StopId], done: [StopId], stops: Map<StopId, Stop>) -> StopId? {
+  claim (result is none) == (every id in round { done.has(id) or not stops.has(id) })
+  claim if result is some(chosen) { is_next_as_drawn(chosen, round, done, stops) }
 
-  round.first_where(id => stops.has(id) and not visited.has(id))
+  round.first_where(id => stops.has(id) and not done.has(id))
 }
 
 // A stop that could be next, the waiting that has piled up there, and how long it takes to drive
@@ -62,13 +62,13 @@ spec fn waiting_at(stop: Stop, now: Int) -> Int {
 pub spec fn is_next_by_waiting(
   chosen: StopId,
   round: [StopId],
-  visited: [StopId],
+  done: [StopId],
   stops: Map<StopId, Stop>,
   from: Point,
   now: Int,
 ) -> Bool {
   stops.get(chosen) is some(best) and best.line.waiting.size > 0 and every id in round {
-    if not visited.has(id) and stops.get(id) is some(other) and other.line.waiting.size > 0 {
+    if not done.has(id) and stops.get(id) is some(other) and other.line.waiting.size > 0 {
       waiting_at(best, now) * from.seconds_to(other.at)
         >= waiting_at(other, now) * from.seconds_to(best.at)
     }
@@ -88,36 +88,34 @@ spec fn is_true_to_life(choice: Choice, stops: Map<StopId, Stop>, from: Point, n
 // that was drawn first.
 pub fn next_by_waiting(
   round: [StopId],
-  visited: [StopId],
+  done: [StopId],
   stops: Map<StopId, Stop>,
   from: Point,
   now: Int,
 ) -> StopId? {
   // It goes home exactly when nobody is waiting at a stop that it hasn't been to.
   claim (result is none)
-    == (every id in round { visited.has(id) or not has_people_waiting(id, stops) })
+    == (every id in round { done.has(id) or not has_people_waiting(id, stops) })
   claim if result is some(chosen) {
-    round.has(chosen) and not visited.has(chosen) and has_people_waiting(chosen, stops)
+    round.has(chosen) and not done.has(chosen) and has_people_waiting(chosen, stops)
   }
 
-  claim if result is some(chosen) { is_next_by_waiting(chosen, round, visited, stops, from, now) }
+  claim if result is some(chosen) { is_next_by_waiting(chosen, round, done, stops, from, now) }
 
   var choices = List<Choice>()
   for place, id in round {
     invariant every choice in choices {
-      round.has(choice.id)
-        and not visited.has(choice.id)
-        and is_true_to_life(choice, stops, from, now)
+      round.has(choice.id) and not done.has(choice.id) and is_true_to_life(choice, stops, from, now)
     }
 
     invariant every seen in round[..place] {
-      visited.has(seen)
+      done.has(seen)
         or not has_people_waiting(seen, stops)
         or any choice in choices { choice.id == seen }
     }
 
     stop = stops.get(id) else continue
-    if visited.has(id) or stop.line.waiting.is_empty() { continue }
+    if done.has(id) or stop.line.waiting.is_empty() { continue }
     choices.push(Choice {
       id,
       waiting: stop.line.total_wait(now),

@@ -29,12 +29,12 @@ pub type Van {
   pub readonly activity: Activity = :loading,
   pub readonly at: Point = point.dairy,
   pub readonly busy_for: Int = 0,
-  pub readonly visited: List<StopId> = [],
+  pub readonly done: List<StopId> = [],
   pub readonly cones: Freezer,
   pub readonly balloon_in: Int? = none,
 }
   claim @busy_for >= 0
-  claim if @activity is :loading { @visited.is_empty() }
+  claim if @activity is :loading { @done.is_empty() }
   // The cones aboard always last until more come, with one to spare.
   claim @cones.aboard > 0
   claim match @balloon_in {
@@ -99,7 +99,7 @@ pub fn Van.step(edit self, edit stops: Map<StopId, Stop>, now: Int) -> Sale? {
   // It neither leaves early nor lingers, and it keeps a true count of the visit.
   claim if old @activity is :serving(call) {
     if is_free and not was_held {
-      @activity is :driving(_) and @visited == old @visited + [call.stop]
+      @activity is :driving(_) and @done == old @done + [call.stop]
     } else {
       @activity is :serving(same)
         and same.stop == call.stop
@@ -212,18 +212,18 @@ pub fn Van.step(edit self, edit stops: Map<StopId, Stop>, now: Int) -> Sale? {
 
   // Only serving a stop ticks it off, and each lap begins with none ticked off.
   claim if old @activity is not :serving(_) {
-    @visited == (if is_free and old @is_going_home() { [] } else { old @visited })
+    @done == (if is_free and old @is_going_home() { [] } else { old @done })
   }
 
   // It never turns for home while someone waits at a stop that it hasn't served on this lap.
   claim if @is_going_home() and not old @is_going_home() {
-    every id in @round { @visited.has(id) or not has_people_waiting(id, stops) }
+    every id in @round { @done.has(id) or not has_people_waiting(id, stops) }
   }
 
   // Each drive is to a stop that's still to do, so a lap can't go in circles. Nor can the van idle
   // at the dairy while someone waits.
   claim if is_free and @activity is :driving(trip) and trip.stop is some(id) {
-    @round.has(id) and not @visited.has(id)
+    @round.has(id) and not @done.has(id)
   }
 
   claim if is_free and old @activity is :loading and @activity is not :driving(_) {
@@ -233,16 +233,16 @@ pub fn Van.step(edit self, edit stops: Map<StopId, Stop>, now: Int) -> Sale? {
   // Each time that it sets off, its own driver chooses, from where the van is at that moment.
   claim if is_free and @activity is :driving(trip) and trip.stop is some(id) {
     if @is_automatic {
-      is_next_by_waiting(id, @round, @visited, stops, @at, now)
+      is_next_by_waiting(id, @round, @done, stops, @at, now)
     } else {
-      is_next_as_drawn(id, @round, @visited, stops)
+      is_next_as_drawn(id, @round, @done, stops)
     }
   }
 
   // A driver who isn't automatic passes over no open stop, even an empty one.
   claim if is_free and not @is_automatic {
     if @is_going_home() or (old @activity is :loading and @activity is :loading) {
-      every id in @round { @visited.has(id) or not stops.has(id) }
+      every id in @round { @done.has(id) or not stops.has(id) }
     }
   }
 
@@ -276,9 +276,9 @@ fn Van.count_down(edit self) {
 
 fn Van.next_stop(self, stops: Map<StopId, Stop>, now: Int) -> StopId? {
   if @is_automatic {
-    driver.next_by_waiting(@round, @visited, stops, @at, now)
+    driver.next_by_waiting(@round, @done, stops, @at, now)
   } else {
-    driver.next_as_drawn(@round, @visited, stops)
+    driver.next_as_drawn(@round, @done, stops)
   }
 }
 
@@ -301,7 +301,7 @@ fn Van.arrive(edit self, trip: Trip, stops: Map<StopId, Stop>, now: Int) {
 
 fn Van.begin_lap(edit self) {
   @cones.fill()
-  @visited.clear()
+  @done.clear()
   @activity = :loading
   @busy_for += seconds_to_load
 }
@@ -328,7 +328,7 @@ fn Van.serve_or_leave(
     here.add_ring(call.visit, now)
   }
 
-  @visited.push(call.stop)
+  @done.push(call.stop)
   @set_off(stops, now)
   none
 }

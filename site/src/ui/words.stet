@@ -46,7 +46,7 @@ pub fn call_status(town: Town, flavor: Flavor, id: StopId) -> Text {
   stop = town.stops.get(id) else return ""
   if van.stop() == id { return "serving" }
   if van.activity is :driving(trip) and trip.stop == id { return "on its way" }
-  if van.visited.has(id) { return "done" }
+  if van.done.has(id) { return "done" }
   if not van.is_automatic { return "{stop.line.waiting.size} waiting" }
   "{stop.line.total_wait(town.now) / van.next_start().seconds_to(stop.at)} per minute"
 }
