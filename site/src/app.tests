@@ -1,7 +1,8 @@
 import shading { Vec2, vec2 }
 import test_tabs { BrowserTab, css, open_tab, role, wait }
 import ./helpers {
-  color_at, draw_through, is_near, label_of, look, open_island, point_at, round_of, tap,
+  color_at, draw_through, is_near, label_of, look, open_island, open_paused_island, point_at,
+  round_of, tap,
 }
 
 with test_tabs
@@ -281,6 +282,81 @@ test "a round is drawn for the van whose card or swatch was chosen, and replaces
   draw_through(tab, [bandstand, duck_pond])
   expect round_of(tab, "Mango") == ["Bandstand", "Duck Pond"]
   expect round_of(tab, "Mint") == []
+}
+
+// What Strawberry does next, leaving out its visits, until it has turned for home.
+fn drives_until_home(tab: BrowserTab) -> List<Text> {
+  var drives = List<Text>()
+  tab.click("Play")
+  while drives.last() != "heading home" {
+    wait(500ms)
+    status = tab.texts(css(".van.flavor-strawberry span")).join("")
+    if not status.contains(" at ") and drives.last() != status { drives.push(status) }
+  }
+
+  drives
+}
+
+fn free_the_lido(tab: BrowserTab) {
+  tab.click("The Lido")
+  tab.click("only those present on arrival")
+}
+
+// Draws a round for Strawberry, and leaves its card open.
+fn draw_for_strawberry(tab: BrowserTab, parks: [Vec2]) {
+  tab.click("Strawberry van")
+  tab.click("Draw its round")
+  draw_through(tab, parks)
+  tab.click("Strawberry van")
+}
+
+test "an automatic driver serves each park on a round that's just been drawn, and then goes home" {
+  set_time_limit(5m)
+  tab = open_paused_island()
+  for control in ["Strawberry van", "Automatic driver"] { tab.click(control) }
+  free_the_lido(tab)
+  draw_for_strawberry(tab, [duck_pond, bandstand])
+  expect tab.texts(css(".call b")) == ["Duck Pond", "Bandstand"]
+  expect tab.count(css(".call"), showing: "per minute") == 2
+  expect drives_until_home(tab) == ["off to Bandstand", "off to Duck Pond", "heading home"]
+}
+
+test "the ordinary driver goes straight to the first park on a round that's just been drawn" {
+  set_time_limit(5m)
+  tab = open_paused_island()
+  free_the_lido(tab)
+  draw_for_strawberry(tab, [duck_pond, bandstand])
+  expect tab.texts(css(".call")) == ["Duck Pond 39 waiting", "Bandstand 56 waiting"]
+  expect drives_until_home(tab) == ["off to Duck Pond", "off to Bandstand", "heading home"]
+}
+
+test "drawing the same round again loads no cones, and the visit that's going on counts" {
+  set_time_limit(5m)
+  tab = open_paused_island()
+  tab.click("Strawberry van")
+  cones = tab.texts(css(".facts dd"))
+  draw_for_strawberry(tab, [duck_pond, lido, bandstand])
+  expect tab.texts(css(".facts dd")) == cones
+  expect tab.texts(css(".call"))
+    == ["Duck Pond 39 waiting", "The Lido serving", "Bandstand 56 waiting"]
+
+  free_the_lido(tab)
+  expect drives_until_home(tab) == ["off to Duck Pond", "off to Bandstand", "heading home"]
+}
+
+test "a stop stays done when it's moved or the driver is switched, but not when it's ticked again" {
+  set_time_limit(5m)
+  tab = open_paused_island()
+  tab.click("Strawberry van")
+  tab_to(tab, "Move Duck Pond", ["space", "down", "down", "space"])
+  wait(500ms)
+  for _ in 0..2 { tab.click("Automatic driver") }
+  expect tab.texts(css(".call")) == ["The Lido serving", "Bandstand 56 waiting", "Duck Pond done"]
+
+  tab.click("Duck Pond")
+  for _ in 0..2 { tab.click(role(:checkbox, "Strawberry")) }
+  tab.click("Strawberry van")
+  expect tab.texts(css(".call", showing: "Duck Pond")) == ["Duck Pond 39 waiting"]
 }
 
 test "the vans' cards each balance, and add up to the cones in the title" {

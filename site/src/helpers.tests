@@ -17,6 +17,13 @@ pub fn open_island() -> BrowserTab {
   tab
 }
 
+// The town is as a visitor finds it, and held still.
+pub fn open_paused_island() -> BrowserTab {
+  tab = open_island()
+  tab.click("Pause")
+  tab
+}
+
 // Draws a frame for `color_at` to read.
 pub fn look(tab: BrowserTab) {
   tab.set_frame_rate(10)
