@@ -25,3 +25,52 @@ test "a new stop joins the round that passes nearest, unless a van has nothing t
   find_van_for(edit town, other)
   expect town.van(:blueberry).round == [other]
 }
+
+// ## Nobody is left out
+
+type Slot = Int where 0 <= it < 3
+type Change = draw(List<Slot>) | tick_again(Slot) | switch_driver | crowd(Slot)
+
+// `served_since` says whether Mint has finished a visit to each stop since it left the dairy, and
+// since that stop was last drawn or ticked.
+fn watch_a_second(edit town: Town, edit served_since: [Bool]) {
+  before = copy town.van(:mint)
+  _ = town.tick()
+  van = town.van(:mint)
+  if before.activity is :loading { served_since.fill(false) }
+  if before.stop() is some(id) and van.stop() is none { served_since[id] = true }
+  if van.is_going_home() and not before.is_going_home() {
+    for id in van.round { expect served_since[id] or town.stops.get(id)?.line.waiting.size == 0 }
+  }
+}
+
+test "no driver turns for home while people wait at a stop that's been asked for since its visit" (
+  changes: [(Change, u8)],
+) {
+  var town = Town(), served_since = [false; 3]
+  for (x, y) in [(250, 0), (-250, 0), (0, 250)] {
+    id = town.place_stop(Point { x, y })
+    town.set_rule(id, :fixed(1))
+    town.admit(id)
+    add_call(edit town, :mint, id)
+  }
+
+  for (change, seconds) in changes {
+    for _ in 0..Int(seconds) * 2 { watch_a_second(edit town, edit served_since) }
+    match change {
+      :draw(ids) => {
+        town.draw_round(:mint, ids.map(id => Int(id)))
+        for id in ids { served_since[id] = false }
+      }
+      :tick_again(id) => {
+        drop_call(edit town, :mint, id)
+        add_call(edit town, :mint, id)
+        served_since[id] = false
+      }
+      :switch_driver => town.set_automatic(:mint, not town.van(:mint).is_automatic)
+      :crowd(id) => for _ in 0..20 { town.admit(id) }
+    }
+  }
+
+  for _ in 0..900 { watch_a_second(edit town, edit served_since) }
+}

@@ -19,14 +19,15 @@ data Park {
 
 type Errand = at_dairy | going_home | going_to(Int) | serving(Int)
 
-// `at` is where it is or will next pull up. `present` and `waits` are about its visit.
+// `at` is where it is or will next pull up, and `owed` has the stops that are still to do.
+// `present` and `waits` are about its visit.
 data PlainVan {
   round: List<Int> = [],
   is_automatic: Bool = false,
   errand: Errand = :at_dairy,
   at: Point = Point { x: 0, y: 0 },
   free_at: Int = 0,
-  done: List<Int> = [],
+  owed: List<Int> = [],
   present: List<Person> = [],
   waits: List<Int> = [],
 }
@@ -36,7 +37,7 @@ fn drive_time(from: Point, to: Point) -> Int {
 }
 
 fn PlainVan.choose(self, parks: [Park], now: Int) -> Int? {
-  to_do = @round.filter(id => parks[id].is_open and not @done.has(id))
+  to_do = @round.filter(id => parks[id].is_open and @owed.has(id))
   if not @is_automatic { return to_do.first() }
 
   waiting = parks.map(park => park.line.sum(person => now - person.came_at))
@@ -73,7 +74,7 @@ fn PlainVan.act(edit self, edit parks: [Park], now: Int) {
     :at_dairy => if @choose(parks, now) is not none { @drive_on(parks, now) }
     :going_home => {
       @errand = :at_dairy
-      @done = []
+      @owed = @round
       @free_at = now + 60
     }
     :going_to(id) => if parks[id].is_open and @round.has(id) {
@@ -87,7 +88,7 @@ fn PlainVan.act(edit self, edit parks: [Park], now: Int) {
       @free_at = now + 15
     } else {
       parks[id].rings.push(replace(edit @waits, []))
-      @done.push(id)
+      @owed.retain(other => other != id)
       @drive_on(parks, now)
     }
   }
@@ -108,7 +109,9 @@ type Plot = Int where 0 <= it < 4
 type Change =
   | crowd(Plot, u8)
   | rule(Plot, Rule)
-  | round(Flavor, List<Plot>)
+  | draw(Flavor, List<Plot>)
+  | reverse_round(Flavor)
+  | tick_or_untick(Flavor, Plot)
   | automatic(Flavor, Bool)
   | close_or_open(Plot)
 
@@ -140,10 +143,27 @@ fn Both.apply(edit self, change: Change) {
       @town.set_rule(@ids[plot], rule)
       @parks[@ids[plot]].rule = rule
     }
-    :round(flavor, drawn) => {
+    :draw(flavor, drawn) => {
       round = drawn.map(plot => @ids[plot])
-      @town.set_round(flavor, round)
+      @town.draw_round(flavor, round)
       @vans[Int(flavor)].round = round
+      @vans[Int(flavor)].owed = round
+    }
+    :reverse_round(flavor) => {
+      @vans[Int(flavor)].round.reverse()
+      @town.set_round(flavor, @vans[Int(flavor)].round)
+    }
+    :tick_or_untick(flavor, plot) => {
+      id = @ids[plot]
+      edit van = @vans[Int(flavor)]
+      if van.round.has(id) {
+        van.round.retain(other => other != id)
+      } else {
+        van.round.push(id)
+        van.owed.push(id)
+      }
+
+      @town.set_round(flavor, van.round)
     }
     :automatic(flavor, is_automatic) => {
       @town.set_automatic(flavor, is_automatic)
@@ -198,7 +218,7 @@ fn busy_island(crowds: [u8; 4]) -> Both {
   }
 
   for k, flavor in Flavor.all {
-    both.apply(:round(flavor, [k % 4, (k + 1) % 4, (k + 2) % 4, (k + 3) % 4]))
+    both.apply(:draw(flavor, [k % 4, (k + 1) % 4, (k + 2) % 4, (k + 3) % 4]))
     both.apply(:automatic(flavor, k % 2 == 1))
   }
 

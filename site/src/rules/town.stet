@@ -46,6 +46,8 @@ pub type Town {
   claim every method { keeps_places(old self, self) }
   // Only the passing of time moves a van, sells a cone or adds a ring.
   claim every method except [tick] { takes_no_time(old self, self) }
+  // No change but drawing alters what's done on a round, and a stop that joins one is still to do.
+  claim every method except [tick, draw_round] { keeps_progress(old self, self) }
 
 // Whether, at each stop that's still open, everyone who hasn't been served has moved up by just the
 // number who have, and anyone new is behind them and came just now.
@@ -84,6 +86,15 @@ spec fn takes_no_time(before: Town, after: Town) -> Bool {
         park.line.served == was.line.served and park.rings == was.rings
       }
     }
+}
+
+// Whether the stops that are done on each round are just those that were on it, and done, before.
+spec fn keeps_progress(before: Town, after: Town) -> Bool {
+  every k, was in before.vans {
+    every id in after.vans[k].round {
+      after.vans[k].done.has(id) == (was.round.has(id) and was.done.has(id))
+    }
+  }
 }
 
 pub fn Town.new() -> Town { Town { vans: [Van(), Van(), Van(), Van()] } }
@@ -302,6 +313,16 @@ pub fn Town.set_round(edit self, flavor: Flavor, ids: [StopId]) {
   }
 
   @vans[Int(flavor)].round = round
+}
+
+// A round that's drawn is driven in full, even if it's the one that the van had.
+pub fn Town.draw_round(edit self, flavor: Flavor, ids: [StopId]) {
+  claim @van(flavor).round == open_stops_among(ids, @stops)
+  claim every id in @van(flavor).round { not @van(flavor).done.has(id) }
+  claim @van(flavor).is_automatic == old @van(flavor).is_automatic
+  claim changes_only_van(flavor, old self, self)
+
+  @set_round(flavor, ids)
 }
 
 pub fn Town.set_automatic(edit self, flavor: Flavor, is_automatic: Bool) {

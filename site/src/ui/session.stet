@@ -71,6 +71,8 @@ pub fn place_stop(at: Point) {
   @selection = :stop(id)
 }
 
+pub fn draw_round(flavor: Flavor, ids: [StopId]) { @world.town.draw_round(flavor, ids) }
+
 pub fn set_round(flavor: Flavor, ids: [StopId]) { @world.town.set_round(flavor, ids) }
 
 pub fn set_automatic(flavor: Flavor, is_automatic: Bool) {

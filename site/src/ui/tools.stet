@@ -86,7 +86,7 @@ fn finish_sketch(flavor: Flavor) {
     return toasts.show("A round has to cross at least one park.")
   }
 
-  session.set_round(flavor, drawn.stops)
+  session.draw_round(flavor, drawn.stops)
   pick_up(:look)
 }
 
