@@ -20,12 +20,12 @@ These are proved for every state of the town, and are in site/src/rules. Most ar
 
 - **A van follows each stop's rule exactly.** While the rule says that someone is still to be served, the van stays and sells a cone every 15 seconds. When the rule says that nobody is, it leaves as soon as it has finished the cone in its hand. It never serves a latecomer under "only those present", goes past a fixed number, or runs out of cones.
 - **Customers are served in the order they came.** A newcomer joins the back of the line and waits from that second, unless the lawn has 100 people. Each cone goes to the person at the front, from a van that's parked there. While a stop is open, nobody leaves its line without a cone, and nobody stands behind someone who came later.
-- **No driver leaves a waiting stop out of a round.** A van turns for home only when each stop on its round has been visited on this lap or has nobody waiting. It never sets off for a stop that it has already visited on this lap, or begins a visit to one that isn't on its round. It loads for one minute at the dairy, and after that it doesn't stay there while someone on its round waits.
+- **No driver leaves a waiting stop out of a round.** A van turns for home only when each stop on its round is done or has nobody waiting. A stop is done only if the van has finished a visit there since it left the dairy, and since that stop was last drawn or ticked onto the round. It never sets off for a stop that's done, or begins a visit to one that isn't on its round. It loads for one minute at the dairy, and after that it doesn't stay there while someone on its round waits.
 - **The automatic driver goes where the most waiting has piled up per minute of travel.** Each time that it sets off, it takes the best of the stops that are still to do and have someone waiting. The waiting is that of everyone in the line, and the travel is from where the van is. Any other driver keeps to the order that was drawn, and passes over no open stop.
 - **A drive takes a second for each two meters, and one more.** It starts where the van is, and ends at its stop or the dairy.
 - **Cones loaded equal cones sold plus those aboard,** for each van, and the town's totals are the sums of all four. The cones sold also equal the people served, counting stops that have since been removed. Cones are loaded only at the dairy or when a balloon lands, which is ten minutes after a sale has left the van with 45 or fewer.
 - **A ring records one visit.** A visit counts just the people whom its van serves, and each one's wait from coming to being served. When the van leaves an open stop, it adds one ring of those, even if that's nobody. A stop's rings change in no other way, except that the oldest makes room.
-- **Each change does what it says.** Setting a rule, a popularity, a round or a driver, or placing or removing a stop, has that result and leaves the other stops alone. None of them moves a van or the clock. A round has only open stops, once each, and no two parks are less than 280 meters apart.
+- **Each change does what it says.** Setting a rule, a popularity, a round or a driver, or placing or removing a stop, has that result and leaves the other stops alone. None of them moves a van or the clock. Drawing a round or ticking a van never cuts a visit short, or changes a line, a ring, a count of cones or another van. Drawing makes each stop on the round still to do, and so does joining one. No other change alters what's done on a round. A round has only open stops, once each, and no two parks are less than 280 meters apart.
 
 Where the proofs stop:
 
@@ -48,7 +48,7 @@ The build also refuses any code that uses the browser's storage. These are only 
 ## Where the spec was silent
 
 - A van with a fixed number leaves early if the line runs out. It doesn't wait to make up the number.
-- A round is a lap from the dairy and back. Someone who comes to a stop after its visit, or after the van has turned for home, waits for the next lap. Only the automatic driver passes over empty stops, and it gives a tie to the stop that was drawn first.
+- A round is a lap from the dairy and back. Someone who comes to a stop after its visit, or after the van has turned for home, waits for the next lap, unless that stop is drawn or ticked again in time. Only the automatic driver passes over empty stops, and it gives a tie to the stop that was drawn first.
 - A new rule applies at once, even to a van that's already there. A new round waits until the van has finished its drive or its visit. If that drive was to a stop that's no longer on the round, the van drives on without serving there.
 - Drawing a round makes every stop on it still to do, even if it's the round that the van had. That sends no van to the dairy and loads no cones. A visit that's going on, or that ends the van's drive, counts as its call there, and a van that's heading home still gets there. Someone who keeps redrawing can keep a van from its last stops.
 - Ticking a van on a stop's card makes just that stop still to do. Reordering, switching the driver, unticking, and placing or removing a stop leave the other stops done or to do, as they were, and a reordered stop keeps its state too. Other vans are never affected.

@@ -284,17 +284,18 @@ test "a round is drawn for the van whose card or swatch was chosen, and replaces
   expect round_of(tab, "Mint") == []
 }
 
-// What Strawberry does next, leaving out its visits, until it has turned for home.
-fn drives_until_home(tab: BrowserTab) -> List<Text> {
-  var drives = List<Text>()
+// Plays until Strawberry has turned for home, and returns each drive and visit on the way.
+fn errands_until_home(tab: BrowserTab) -> List<Text> {
+  var errands = List<Text>()
   tab.click("Play")
-  while drives.last() != "heading home" {
+  while errands.last() != "heading home" {
     wait(500ms)
     status = tab.texts(css(".van.flavor-strawberry span")).join("")
-    if not status.contains(" at ") and drives.last() != status { drives.push(status) }
+    errand: Text = if status.cut_text(" at ").1 is some(park) { "at {park}" } else { status }
+    if errands.last() != errand { errands.push(errand) }
   }
 
-  drives
+  errands
 }
 
 fn free_the_lido(tab: BrowserTab) {
@@ -318,7 +319,8 @@ test "an automatic driver serves each park on a round that's just been drawn, an
   draw_for_strawberry(tab, [duck_pond, bandstand])
   expect tab.texts(css(".call b")) == ["Duck Pond", "Bandstand"]
   expect tab.count(css(".call"), showing: "per minute") == 2
-  expect drives_until_home(tab) == ["off to Bandstand", "off to Duck Pond", "heading home"]
+  expect errands_until_home(tab)
+    == ["off to Bandstand", "at Bandstand", "off to Duck Pond", "at Duck Pond", "heading home"]
 }
 
 test "the ordinary driver goes straight to the first park on a round that's just been drawn" {
@@ -327,7 +329,8 @@ test "the ordinary driver goes straight to the first park on a round that's just
   free_the_lido(tab)
   draw_for_strawberry(tab, [duck_pond, bandstand])
   expect tab.texts(css(".call")) == ["Duck Pond 39 waiting", "Bandstand 56 waiting"]
-  expect drives_until_home(tab) == ["off to Duck Pond", "off to Bandstand", "heading home"]
+  expect errands_until_home(tab)
+    == ["off to Duck Pond", "at Duck Pond", "off to Bandstand", "at Bandstand", "heading home"]
 }
 
 test "drawing the same round again loads no cones, and the visit that's going on counts" {
@@ -341,7 +344,8 @@ test "drawing the same round again loads no cones, and the visit that's going on
     == ["Duck Pond 39 waiting", "The Lido serving", "Bandstand 56 waiting"]
 
   free_the_lido(tab)
-  expect drives_until_home(tab) == ["off to Duck Pond", "off to Bandstand", "heading home"]
+  expect errands_until_home(tab)
+    == ["off to Duck Pond", "at Duck Pond", "off to Bandstand", "at Bandstand", "heading home"]
 }
 
 test "a stop stays done when it's moved or the driver is switched, but not when it's ticked again" {

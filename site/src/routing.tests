@@ -40,7 +40,9 @@ fn watch_a_second(edit town: Town, edit served_since: [Bool]) {
   if before.activity is :loading { served_since.fill(false) }
   if before.stop() is some(id) and van.stop() is none { served_since[id] = true }
   if van.is_going_home() and not before.is_going_home() {
-    for id in van.round { expect served_since[id] or town.stops.get(id)?.line.waiting.size == 0 }
+    for id in van.round {
+      expect served_since[id] or town.stops.get(id)?.line.waiting.size == 0
+    }
   }
 }
 

@@ -1,7 +1,7 @@
 // Each round is a candy-striped road in its van's color. The automatic driver paves its road as
 // it goes, and has a dotted track to each place that it could choose next.
 import ../road { Road }
-import ../rules/point
+import ../rules/point { Point }
 import ../rules/town { Flavor }
 import ../world { World }
 import ./paint { color_of, cream }
@@ -28,8 +28,12 @@ fn paved_roads(world: World, flavor: Flavor) -> List<Road> {
     return world.layout.legs.filter(leg => leg.flavor == flavor).map(leg => leg.road)
   }
 
-  var places = [point.dairy] + town.places_on(van.done)
-  if places.last() != van.at { places.push(van.at) }
+  // A stop that was drawn again may come twice in a row.
+  var places: List<Point> = [point.dairy]
+  for place in town.places_on(van.trail) + [van.at] {
+    if places.last() != place { places.push(place) }
+  }
+
   if van.activity is :driving(trip) { places.push(trip.to) }
   List.filled_by(places.size - 1, k => world.layout.road(town, flavor, places[k], places[k + 1]))
 }

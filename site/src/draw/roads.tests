@@ -8,6 +8,15 @@ test "the automatic driver has paved its way so far, and has a track to each sto
     == [(bowling_green, vec2(560, -210)), (bowling_green, vec2(650, 130))]
 }
 
+test "drawing a round again leaves the paved way as it was, and dots a track to each stop" {
+  var world = World()
+  world.town.set_automatic(:strawberry, true)
+  world.town.draw_round(:strawberry, copy world.town.van(:strawberry).round)
+  (duck_pond, lido, bandstand) = (vec2(-480, -230), vec2(-660, 80), vec2(-400, 290))
+  expect paved_roads(world, :strawberry).map(road => road.to) == [duck_pond, lido]
+  expect open_choices(world, :strawberry).map(road => road.to) == [duck_pond, bandstand]
+}
+
 test "any other driver has its whole round paved, and no tracks" {
   world = World()
   expect paved_roads(world, :blueberry).map(road => road.to)

@@ -1,5 +1,6 @@
 // Which stop a van goes to next. A lap begins and ends at the dairy, and `done` has the stops
-// that the van has finished with on this one. An answer of none sends it home.
+// that the van has finished with on this one, unless they've been drawn or ticked again since. An
+// answer of none sends it home.
 import ./point { Point }
 import ./stop { Stop, StopId }
 
@@ -7,7 +8,7 @@ pub spec fn has_people_waiting(id: StopId, stops: Map<StopId, Stop>) -> Bool {
   stops.get(id) is some(stop) and stop.line.waiting.size > 0
 }
 
-// Whether this is the first open stop in the round that the van hasn't been to.
+// Whether this is the first open stop in the round that's still to do.
 pub spec fn is_next_as_drawn(
   chosen: StopId,
   round: [StopId],
@@ -93,7 +94,7 @@ pub fn next_by_waiting(
   from: Point,
   now: Int,
 ) -> StopId? {
-  // It goes home exactly when nobody is waiting at a stop that it hasn't been to.
+  // It goes home exactly when nobody is waiting at a stop that's still to do.
   claim (result is none)
     == (every id in round { done.has(id) or not has_people_waiting(id, stops) })
   claim if result is some(chosen) {

@@ -258,6 +258,7 @@ pub fn Town.close_stop(edit self, id: StopId) {
   claim every k, van in old @vans {
     @vans[k].round == van.round.filter(other => other != id)
       and @vans[k].is_automatic == van.is_automatic
+      and @vans[k].done == van.done
       and is_undisturbed(van, @vans[k])
   }
 
@@ -285,7 +286,7 @@ pub fn Town.set_popularity(edit self, id: StopId, people_an_hour: Int) {
 
 // ## Changing the rounds
 
-// Whether everything but this one van's round and driver is as it was.
+// Whether everything but this one van's round, what's done on it, and its driver is as it was.
 spec fn changes_only_van(flavor: Flavor, before: Town, after: Town) -> Bool {
   identical(after, Town { ..before, vans: after.vans })
     and is_undisturbed(before.van(flavor), after.van(flavor))
@@ -300,7 +301,8 @@ spec fn open_stops_among(ids: [StopId], stops: Map<StopId, Stop>) -> [StopId] {
 }
 
 // A round has each stop once, so repeats are dropped. The van first finishes the drive or the visit
-// that it's on.
+// that it's on. Stops that were on the round already stay done or to do, so this is for reordering,
+// ticking and unticking.
 pub fn Town.set_round(edit self, flavor: Flavor, ids: [StopId]) {
   claim @van(flavor).round == open_stops_among(ids, @stops)
   claim every id in ids { @van(flavor).round.has(id) == @stops.has(id) }
@@ -312,7 +314,9 @@ pub fn Town.set_round(edit self, flavor: Flavor, ids: [StopId]) {
     if @stops.has(id) and not round.has(id) { round.push(id) }
   }
 
-  @vans[Int(flavor)].round = round
+  edit van = @vans[Int(flavor)]
+  van.mark_to_do(round.filter(id => not van.round.has(id)))
+  van.round = round
 }
 
 // A round that's drawn is driven in full, even if it's the one that the van had.
@@ -323,10 +327,12 @@ pub fn Town.draw_round(edit self, flavor: Flavor, ids: [StopId]) {
   claim changes_only_van(flavor, old self, self)
 
   @set_round(flavor, ids)
+  @vans[Int(flavor)].mark_to_do(ids)
 }
 
 pub fn Town.set_automatic(edit self, flavor: Flavor, is_automatic: Bool) {
   claim @van(flavor).is_automatic == is_automatic and @van(flavor).round == old @van(flavor).round
+  claim @van(flavor).done == old @van(flavor).done
   claim changes_only_van(flavor, old self, self)
 
   @vans[Int(flavor)].is_automatic = is_automatic

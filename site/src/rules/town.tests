@@ -56,6 +56,30 @@ test "a round has each open stop once, and loses one that closes" {
   expect town.van(:mint).round == [first]
 }
 
+// Mint has served the east stop, and is on its way to the west one.
+fn halfway_town() -> Town {
+  var town = Town()
+  town.draw_round(:mint, [east, west].map(at => town.place_stop(at) catch _ { panic("it's free") }))
+  run_until(edit town, 300)
+  expect town.van(:mint).done == [0] and town.van(:mint).next_start() == west
+  town
+}
+
+test "the visit that ends a van's drive counts as its call on a round that's drawn meanwhile" {
+  var town = halfway_town()
+  town.draw_round(:mint, [0, 1])
+  while not town.van(:mint).is_going_home() { _ = town.tick() }
+  expect town.van(:mint).trail == [0, 1, 0]
+}
+
+test "a van that's heading home gets there before it starts on a round that's drawn meanwhile" {
+  var town = halfway_town()
+  while not town.van(:mint).is_going_home() { _ = town.tick() }
+  town.draw_round(:mint, [1, 0])
+  while town.van(:mint).is_going_home() { _ = town.tick() }
+  expect town.van(:mint).activity is :loading and town.van(:mint).at == point.dairy
+}
+
 test "a van whose automatic driver is turned off goes back to the order that was drawn" {
   var town = Town()
   (empty, busy) = (town.place_stop(east), town.place_stop(west))

@@ -22,13 +22,15 @@ pub type Activity = loading | driving(Trip) | serving(Call)
 pub data Sale { stop: StopId, customer: Customer }
 
 // `at` is where it last pulled up, `busy_for` counts down to its next decision, and `balloon_in`
-// counts down to a delivery.
+// counts down to a delivery. `trail` has each visit of this lap in order, and `done` has the stops
+// among those that haven't been drawn or ticked since.
 pub type Van {
   pub round: List<StopId> = [],
   pub is_automatic: Bool = false,
   pub readonly activity: Activity = :loading,
   pub readonly at: Point = point.dairy,
   pub readonly busy_for: Int = 0,
+  pub readonly trail: List<StopId> = [],
   pub readonly done: List<StopId> = [],
   pub readonly cones: Freezer,
   pub readonly balloon_in: Int? = none,
@@ -62,9 +64,12 @@ pub fn Van.next_start(self) -> Point {
 
 pub fn Van.is_going_home(self) -> Bool { @activity is :driving(trip) and trip.stop is none }
 
-// Whether nothing differs but what a person may choose, which is the round and the driver.
+pub fn Van.mark_to_do(edit self, ids: [StopId]) { @done.retain(id => not ids.has(id)) }
+
+// Whether nothing differs but what a person may choose, which is the round, what's still to do on
+// it, and the driver.
 pub spec fn is_undisturbed(before: Van, after: Van) -> Bool {
-  after == Van { ..before, round: after.round, is_automatic: after.is_automatic }
+  after == Van { ..before, round: after.round, done: after.done, is_automatic: after.is_automatic }
 }
 
 // Whether it's at a stop whose rule says that there's someone still to serve.
@@ -101,7 +106,8 @@ pub fn Van.step(edit self, edit stops: Map<StopId, Stop>, now: Int) -> Sale? {
     if is_free and not was_held {
       @activity is :driving(_) and @done == old @done + [call.stop]
     } else {
-      @activity is :serving(same)
+      @done == old @done
+        and @activity is :serving(same)
         and same.stop == call.stop
         and same.since == call.since
         and same.visit.first_latecomer == call.visit.first_latecomer
@@ -210,12 +216,12 @@ pub fn Van.step(edit self, edit stops: Map<StopId, Stop>, now: Int) -> Sale? {
     (@round.has(id) and stops.has(id)) or @activity is :driving(_)
   }
 
-  // Only serving a stop ticks it off, and each lap begins with none ticked off.
+  // Only serving a stop makes it done, and each lap begins with none done.
   claim if old @activity is not :serving(_) {
     @done == (if is_free and old @is_going_home() { [] } else { old @done })
   }
 
-  // It never turns for home while someone waits at a stop that it hasn't served on this lap.
+  // It never turns for home while someone waits at a stop that's still to do.
   claim if @is_going_home() and not old @is_going_home() {
     every id in @round { @done.has(id) or not has_people_waiting(id, stops) }
   }
@@ -301,6 +307,7 @@ fn Van.arrive(edit self, trip: Trip, stops: Map<StopId, Stop>, now: Int) {
 
 fn Van.begin_lap(edit self) {
   @cones.fill()
+  @trail.clear()
   @done.clear()
   @activity = :loading
   @busy_for += seconds_to_load
@@ -328,6 +335,7 @@ fn Van.serve_or_leave(
     here.add_ring(call.visit, now)
   }
 
+  @trail.push(call.stop)
   @done.push(call.stop)
   @set_off(stops, now)
   none
