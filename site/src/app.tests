@@ -426,8 +426,8 @@ test "the ledger ranks the parks by their waits, and can give them all one rule"
   tab = open_island()
   tab.click("Compare parks")
   rows = tab.texts(css("tbody tr"))
-  expect rows.size == 8 and rows[0] == "Duck Pond until empty 39 133 183"
-  expect rows[7] == "Rose Walk those present 21 663 10"
+  expect rows.size == 8 and rows[0] == "Duck Pond until empty 39 133 64 183"
+  expect rows[7] == "Rose Walk those present 21 663 0 10"
 
   for rule in ["until empty", "those present"] {
     tab.click(role(:button, rule))
@@ -437,6 +437,25 @@ test "the ledger ranks the parks by their waits, and can give them all one rule"
   tab.click(role(:button, "15 at a time"))
   tab.click("Done")
   expect tab.count(css(".label"), showing: "15 at a time") == 8
+}
+
+// What's in one of the ledger's columns, from the top down.
+fn column_of(tab: BrowserTab, heading: Str) -> List<Text> {
+  place = tab.texts(css("thead th")).find(heading) else panic("there's no such column")
+  tab.texts(css("tbody tr > :nth-child({place + 1})"))
+}
+
+test "the ledger counts those who found each lawn full, as its card does, and can sort by that" {
+  set_time_limit(5m)
+  tab = open_paused_island()
+  tab.click("Bandstand")
+  expect tab.texts(css(".facts dd")).last() == "118"
+
+  tab.click("Compare parks")
+  expect column_of(tab, "Park")[0] == "Duck Pond"
+  for _ in 0..2 { tab.click(role(:button, "Found it full")) }
+  expect column_of(tab, "Park")[..4] == ["Bandstand", "Duck Pond", "Kite Hill", "The Lido"]
+  expect column_of(tab, "Found it full") == ["118", "64", "37", "26", "0", "0", "0", "0"]
 }
 
 test "the keys pick up a tool, put it down and pause" {

@@ -13,3 +13,11 @@ test "each person counts once, whether their van has left, is still there or has
   [row] = rows_of(town) else panic("there's one park")
   expect (row.waiting, row.served, row.minutes) == (5, 5, (22_254 + 7451 + 200) / 10 / 60)
 }
+
+test "those who find a lawn full are counted, but not in its wait" {
+  var town = one_stop_town(:those_present, 100)
+  run_until(edit town, 600)
+  bring(edit town, 30)
+  [row] = rows_of(town) else panic("there's one park")
+  expect (row.waiting, row.walked_on, row.minutes) == (100, 30, 10)
+}
