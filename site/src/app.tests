@@ -458,6 +458,28 @@ test "the ledger counts those who found each lawn full, as its card does, and ca
   expect column_of(tab, "Found it full") == ["118", "64", "37", "26", "0", "0", "0", "0"]
 }
 
+// Whether all of a column, with its heading, is across the part of the table that shows.
+fn is_column_in_view(tab: BrowserTab, heading: Str) -> Bool {
+  place = tab.texts(css("thead th")).find(heading) else panic("there's no such column")
+  (frame, dialog) = (tab.bounding_box(css(":has(> table)")), tab.bounding_box(css("dialog")))
+  (left, right) = (max(frame.x, dialog.x), min(frame.x + frame.width, dialog.x + dialog.width))
+  tab.bounding_boxes(css("tr > :nth-child({place + 1})"))
+    .all(cell => cell.width > 0.0 and left - 1.0 <= cell.x <= right + 1.0 - cell.width)
+}
+
+const main_columns: [Str; _] = ["Park", "Recent wait, min", "Found it full"]
+
+test "on a phone, the ledger shows the waits that it's ranked by" {
+  set_time_limit(5m)
+  tab = open_paused_island()
+  tab.click("Compare parks")
+  for (width, height) in [(1400, 900), (390, 844), (320, 568)] {
+    tab.resize(width, height)
+    wait(100ms)
+    for heading in main_columns { expect is_column_in_view(tab, heading) }
+  }
+}
+
 test "the keys pick up a tool, put it down and pause" {
   set_time_limit(5m)
   tab = open_island()
