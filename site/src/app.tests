@@ -458,10 +458,12 @@ test "the ledger counts those who found each lawn full, as its card does, and ca
   expect column_of(tab, "Found it full") == ["118", "64", "37", "26", "0", "0", "0", "0"]
 }
 
+const table_frame = css(":has(> table)")
+
 // Whether all of a column, with its heading, is across the part of the table that shows.
 fn is_column_in_view(tab: BrowserTab, heading: Str) -> Bool {
   place = tab.texts(css("thead th")).find(heading) else panic("there's no such column")
-  (frame, dialog) = (tab.bounding_box(css(":has(> table)")), tab.bounding_box(css("dialog")))
+  (frame, dialog) = (tab.bounding_box(table_frame), tab.bounding_box(css("dialog")))
   (left, right) = (max(frame.x, dialog.x), min(frame.x + frame.width, dialog.x + dialog.width))
   tab.bounding_boxes(css("tr > :nth-child({place + 1})"))
     .all(cell => cell.width > 0.0 and left - 1.0 <= cell.x <= right + 1.0 - cell.width)
@@ -636,6 +638,36 @@ test "in a window of any size, whatever is open, the panels fit and keep clear o
       tab.resize(width, height)
       wait(100ms)
       if not do_panels_fit(tab, width, height) { misfits.push("{control} in {width}x{height}") }
+    }
+  }
+
+  expect misfits.join(", ") == ""
+}
+
+test "in a window of any size, the ledger's main columns show, and the rest can be reached" {
+  set_time_limit(10m)
+  tab = open_paused_island()
+  tab.click("Compare parks")
+  var misfits = List<Text>()
+  for (width, height) in windows {
+    tab.resize(width, height)
+    wait(100ms)
+    dialog = tab.bounding_box(css("dialog"))
+    expect 0.0 <= dialog.x <= F64(width) - dialog.width
+
+    tab.scroll_by(table_frame, -1000.0, 0.0)
+    for heading in main_columns {
+      if not is_column_in_view(tab, heading) { misfits.push("{heading} in {width}x{height}") }
+    }
+
+    for heading in ["Rule", "Waiting", "Served"] {
+      for _ in 0..10 {
+        if is_column_in_view(tab, heading) { break }
+        expect tab.is_visible("Scroll sideways for more columns.")
+        tab.scroll_by(table_frame, 50.0, 0.0)
+      }
+
+      expect is_column_in_view(tab, heading)
     }
   }
 
