@@ -57,6 +57,7 @@ The build also refuses any code that uses the browser's storage. These are only 
 - Several vans may share a stop, and each adds its own ring. Those that leave in the same second do so in the order of the list of vans.
 - Under a fixed number, each van with a cone still to sell has its flag behind the last person whom the vans now there will serve between them, or at the end of the line if that's nearer. Under the other rules, a flag marks the last person that the rule allows its own van.
 - Flags that mark the same person fan out from one spot, and are drawn in front of the vans.
+- "Compare parks" opens with the longest recent wait first. In any window from 320 pixels wide, it shows each park's name, wait and "Found it full", and a narrow one scrolls sideways to the rest.
 - A stop keeps its last twelve rings. The oldest of twelve shrinks out of sight to make room, but still counts in "Compare parks". The one that's still growing counts everyone served on the visits that are going on there, and everyone in the line.
 - The spots that are offered for a stop are 14 meters apart, so the page may call the island full while a park could still be squeezed in between them.
 - A drive's time depends on the straight distance, however the road curves. A van sells its first cone a second after it pulls up.

@@ -426,8 +426,8 @@ test "the ledger ranks the parks by their waits, and can give them all one rule"
   tab = open_island()
   tab.click("Compare parks")
   rows = tab.texts(css("tbody tr"))
-  expect rows.size == 8 and rows[0] == "Duck Pond until empty 39 133 64 183"
-  expect rows[7] == "Rose Walk those present 21 663 0 10"
+  expect rows.size == 8 and rows[0] == "Duck Pond 183 64 until empty 39 133"
+  expect rows[7] == "Rose Walk 10 0 those present 21 663"
 
   for rule in ["until empty", "those present"] {
     tab.click(role(:button, rule))
@@ -607,9 +607,9 @@ test "on a tablet, a stop's card leaves the controls showing" {
 
 // Common phones and tablets, both ways up, and each side of each width where the layout changes.
 const windows: [(Int, Int); _] = [
-  (320, 568), (360, 640), (390, 664), (390, 720), (412, 915), (600, 800), (601, 800), (640, 360),
-  (768, 1024), (844, 390), (860, 600), (861, 600), (932, 430), (1000, 700), (1001, 700),
-  (1280, 720),
+  (320, 568), (360, 640), (390, 664), (390, 720), (412, 915), (584, 800), (585, 800), (600, 800),
+  (601, 800), (640, 360), (768, 1024), (800, 600), (801, 600), (844, 390), (860, 600), (861, 600),
+  (932, 430), (1000, 700), (1001, 700), (1280, 720),
 ]
 
 fn do_panels_fit(tab: BrowserTab, width: Int, height: Int) -> Bool {

@@ -37,18 +37,21 @@ const rules: [Rule; _] = [:until_empty, :those_present, :fixed(words.usual_quota
 
 pub view Ledger(on.close) {
   live rows = rows_of(session.world.town)
+
+  // A phone has room for only the first three.
   live columns = [
     column("park", "Park"),
+    column("minutes", "Recent wait, min", numeric: true),
+    column("walked_on", "Found it full", numeric: true),
     column("rule", "Rule"),
     column("waiting", "Waiting", numeric: true),
     column("served", "Served", numeric: true),
-    column("walked_on", "Found it full", numeric: true),
-    column("minutes", "Recent wait, min", numeric: true),
   ]
   live table = data_table.table(@rows, row => row.park, @columns, default_sort: "-minutes")
 
   <Dialog class="ledger" aria-label="Who waits longest" on.close={on.close()}>
     <h2>"Who waits longest"</h2>
+    <p class="more">"Scroll sideways for more columns."</p>
     <data_table.Table table={@table} label="Parks" empty="There are no parks yet." cards={false}/>
     <div class="row">
       "Have every stop serve"
