@@ -1,5 +1,5 @@
 import shading { Vec2, vec2 }
-import test_tabs { BrowserTab, css, open_tab, role, wait }
+import test_tabs { BoundingBox, BrowserTab, css, open_tab, role, wait }
 import ./helpers {
   color_at, draw_through, is_near, label_of, look, open_island, open_paused_island, point_at,
   round_of, tap,
@@ -534,6 +534,38 @@ fn tab_to(tab: BrowserTab, control: Str, keys: [Str]) {
   for key in keys { tab.press(key) }
 }
 
+fn is_in_window(box: BoundingBox, width: Int, height: Int) -> Bool {
+  0.0 <= box.x <= F64(width) - box.width and 0.0 <= box.y <= F64(height) - box.height
+}
+
+// How far the Old Fort's label is to the right of the Lido's, which only the zoom changes.
+fn span_of_labels(tab: BrowserTab) -> F64 {
+  tab.bounding_box("Old Fort").x - tab.bounding_box("The Lido").x
+}
+
+test "Tab pans to a label that's off the screen, at the same zoom" {
+  set_time_limit(5m)
+  tab = open_paused_island()
+  tab.resize(390, 844)
+  wait(100ms)
+  span = span_of_labels(tab)
+  tab_to(tab, "Old Fort", [])
+  expect is_in_window(tab.bounding_box("Old Fort"), 390, 844)
+  expect (span_of_labels(tab) - span).abs() <= 1.0
+}
+
+test "with the whole island in view, tabbing through the labels moves nothing" {
+  set_time_limit(5m)
+  tab = open_paused_island()
+  tab.resize(1400, 900)
+  wait(100ms)
+  start = tab.bounding_boxes(css(".label"))
+  for park in tab.texts(css(".label b")) {
+    tab_to(tab, park, [])
+    expect tab.bounding_boxes(css(".label")) == start
+  }
+}
+
 test "each change that a pointer can make to the town can be made with the keys alone" {
   set_time_limit(10m)
   tab = open_island()
@@ -615,9 +647,8 @@ const windows: [(Int, Int); _] = [
 fn do_panels_fit(tab: BrowserTab, width: Int, height: Int) -> Bool {
   panels = tab.bounding_boxes(css(".panel"))
   for k, panel in panels {
-    is_inside =
-      0.0 <= panel.x <= F64(width) - panel.width and 0.0 <= panel.y <= F64(height) - panel.height
-    if not is_inside or panels[..k].any(other => other.overlaps(panel)) { return false }
+    if not is_in_window(panel, width, height) { return false }
+    if panels[..k].any(other => other.overlaps(panel)) { return false }
   }
 
   true
