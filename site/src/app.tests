@@ -2,7 +2,7 @@ import shading { Vec2, vec2 }
 import test_tabs { BoundingBox, BrowserTab, css, open_tab, role, wait }
 import ./helpers {
   color_at, draw_through, is_near, label_of, look, open_island, open_paused_island, point_at,
-  round_of, tap,
+  remove_stop, round_of, tap,
 }
 
 with test_tabs
@@ -566,6 +566,68 @@ test "with the whole island in view, tabbing through the labels moves nothing" {
   }
 }
 
+// Presses a key that gives this label the focus. The island may pan only if it has to.
+fn check_move_to(tab: BrowserTab, key: Str, park: Str, width: Int, height: Int) {
+  (before, span) = (tab.bounding_box(park), span_of_labels(tab))
+  tab.press(key)
+  after = tab.bounding_box(park)
+  expect tab.is_focused(park) and is_in_window(after, width, height)
+  expect (span_of_labels(tab) - span).abs() <= 1.0
+  if is_in_window(before, width, height) { expect after == before }
+}
+
+test "in any window and at any zoom, the label that the keys reach is wholly in the window" {
+  set_time_limit(10m)
+  tab = open_paused_island()
+
+  // This leaves a long name as near to the island's edge as a park can be.
+  for park in ["Paddling Pool", "Old Fort"] { remove_stop(tab, park) }
+  for place in [vec2(700, 0), vec2(-24, 322)] {
+    tab.click("Place a stop")
+    tap(tab, place)
+  }
+
+  tab.press("escape")
+  parks = tab.texts(css(".label b"))
+  for (width, height) in [(320, 568), (844, 390), (1280, 720)] {
+    tab.resize(width, height)
+    wait(100ms)
+
+    // These go as far out as it can, part of the way in, and then all the way.
+    for (key, presses) in [("-", 16), ("+", 4), ("+", 12)] {
+      for _ in 0..presses { tab.press_in(css("canvas"), key) }
+      for park in parks { check_move_to(tab, "tab", park, width, height) }
+      for park in reverse parks[..parks.size - 1] {
+        check_move_to(tab, "shift+tab", park, width, height)
+      }
+    }
+  }
+}
+
+test "a click or a tap on a label that's half off the screen opens its card, and moves nothing" {
+  set_time_limit(5m)
+  tab = open_paused_island()
+  tab.resize(390, 844)
+  wait(100ms)
+  tab.point_at(css("canvas"), 200.0, 400.0)
+  tab.pointer_down()
+  tab.point_at(css("canvas"), 100.0, 400.0)
+  tab.pointer_up()
+  label = css(".label", showing: "The Lido")
+  start = tab.bounding_box(label)
+  expect start.x < -20.0
+
+  tab.point_at(label, start.width - 20.0, 15.0)
+  tab.pointer_down()
+  tab.pointer_up()
+  expect tab.texts(css("h2")) == ["The Lido"] and tab.bounding_box(label) == start
+
+  tab.press_in("Close", "enter")
+  tab.finger_down(label, start.width - 20.0, 15.0)
+  tab.finger_up()
+  expect tab.texts(css("h2")) == ["The Lido"] and tab.bounding_box(label) == start
+}
+
 test "each change that a pointer can make to the town can be made with the keys alone" {
   set_time_limit(10m)
   tab = open_island()
@@ -708,8 +770,7 @@ test "in a window of any size, the ledger's main columns show, and the rest can 
 test "the town is still there after the GPU is lost and found" {
   set_time_limit(5m)
   tab = open_island()
-  tab.click("Duck Pond")
-  tab.click("Remove stop")
+  remove_stop(tab, "Duck Pond")
   tab.lose_gpu()
   wait(8s)
   look(tab)

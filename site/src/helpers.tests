@@ -70,3 +70,8 @@ pub fn round_of(tab: BrowserTab, van: Str) -> List<Text> {
   tab.click("{van} van")
   tab.texts(css(".call b"))
 }
+
+pub fn remove_stop(tab: BrowserTab, park: Str) {
+  tab.click(park)
+  tab.click("Remove stop")
+}
