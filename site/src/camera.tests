@@ -28,3 +28,22 @@ test "looking toward a place on the island brings it into the window, at any zoo
   pixel = camera.to_window(place)
   expect 0 < pixel.x < 390 and 0 < pixel.y < 800 and camera.scale() == scale
 }
+
+test "a label anywhere on the island can be shown whole, in any window and at the same zoom" (
+  window: (u8, u8),
+  growth: u8,
+  labels: [(i8, i8)],
+) {
+  var camera = Camera()
+  camera.window = vec2(320 + F32(window.0) * 6, 360 + F32(window.1) * 3)
+  camera.carry(vec2(0, 0), vec2(0, 0), F32(growth) / 32)
+  (size, scale) = (vec2(170, 36), camera.scale())
+  for (x, y) in labels {
+    place = vec2(F32(x) * 6, F32(y) * 4)
+    camera.show_label(camera.to_window(place) - size / 2, size)
+    top_left = camera.to_window(place) - size / 2
+    expect 0 <= top_left.x <= camera.window.x - size.x
+    expect 0 <= top_left.y <= camera.window.y - size.y
+    expect camera.scale() == scale
+  }
+}

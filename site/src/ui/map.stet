@@ -1,6 +1,7 @@
 // The canvas, and a label for each park.
 import browser
 import icons { Icon }
+import page
 import shading { vec2 }
 import extra/gestures
 import ../draw/paint { place_of }
@@ -37,6 +38,12 @@ pub view IslandMap() {
   </div>
 }
 
+// A tap gives a label the focus too, but only the keys make that visible.
+fn follow_keys() {
+  box = page.rect(".label:focus-visible") else return
+  session.show_label(vec2(F32(box.x), F32(box.y)), vec2(F32(box.width), F32(box.height)))
+}
+
 // A label is on the side of its park that faces away from the dairy, where there are fewer roads.
 view Label(id: StopId, stop: Stop) {
   live side: F32 = if stop.at.y < 0 { -1 } else { 1 }
@@ -47,6 +54,7 @@ view Label(id: StopId, stop: Stop) {
     aria-label={stop.name}
     disabled={tools.tool != :look}
     on.click={session.select(:stop(id))}
+    on.focus={follow_keys()}
     class.above={@side < 0}
     style.left="{@at.x.round()}px"
     style.top="{@at.y.round()}px"

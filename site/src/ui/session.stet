@@ -35,6 +35,8 @@ pub fn move_camera(motion: Motion) {
 
 pub fn look_toward(at: Point) { @camera.look_toward(place_of(at)) }
 
+pub fn show_label(top_left: Vec2, size: Vec2) { @camera.show_label(top_left, size) }
+
 pub fn middle_of_window() -> Point { point_of(@camera.to_island(@camera.window / 2)) }
 
 pub fn is_right_of_middle(at: Point) -> Bool {
