@@ -33,7 +33,7 @@ Where the proofs stop:
 - They end at the town's methods. That the page calls the right one, and shows its answer, is only tested.
 - They cover calls that return. An overflow, or a park with no name left for it, is checked at run time, and panics.
 
-The build also refuses any code that uses the browser's storage. These are only tested:
+The build also refuses any code that uses the browser's storage, and any control that calls the page's `close_stop` or `start_again` except through `agree`, which answers a question. These are only tested:
 
 - That the whole town does what a plain one does, under generated changes. That's site/src/rules/model.tests, which also covers the automatic driver's ties.
 - That everyone on a round is served in the end once people stop coming.
@@ -43,6 +43,8 @@ The build also refuses any code that uses the browser's storage. These are only 
 - That if nobody else comes and nothing is changed, the vans at a stop serve everyone before its farthest flag, and nobody behind it.
 - How often people come, that the town refuses a park only where it doesn't fit, that none is on the beach or the dairy, and which round a new stop joins.
 - That the keys alone can make each change that a pointer can, and reach every free spot.
+- That each question shows first, and only its "Yes" agrees.
+- That the label which the keys reach is in the window, and that "Compare parks" fits.
 - All that's drawn or written on the page. site/src/app.tests opens it on a software GPU, looks in the picture for the parks, rings, lines, vans, flags, balloons, roads and light, reads the text, and checks that the panels fit windows from 320 pixels wide and 360 high. site/src/draw/figures.tests checks that no flag, van or person hides flags that mark the same person. The page hasn't been tried on a real GPU or a real phone.
 
 ## Where the spec was silent
@@ -62,11 +64,11 @@ The build also refuses any code that uses the browser's storage. These are only 
 - When the keys give the focus to a label that isn't wholly in the window, the island pans to it at the same zoom, and aims for the middle half of the window. It doesn't move for a tap, or for a label that's in the window but behind a panel.
 - The spots that are offered for a stop are 14 meters apart, so the page may call the island full while a park could still be squeezed in between them.
 - A drive's time depends on the straight distance, however the road curves. A van sells its first cone a second after it pulls up.
-- "Remove stop", "Start over" and "Clear the island" each ask first, and say what will be lost. The town keeps its pace meanwhile.
+- "Remove stop", "Start over" and "Clear the island" each ask first, and say what will be lost. Cancel has the focus, and Cancel or Escape changes nothing. The town keeps its pace meanwhile, and the question's count of people waiting keeps up.
 - Nothing is saved, so a reload starts over. There's no undo, and the pen replaces a round without asking.
 
 ## The code
 
 In site/src, rules/ is the town in whole numbers. crowds.stet brings the people, world.stet runs the town in real time, draw/ has the shaders, starting from picture.stet, and ui/ has the panels and the tools. There are no images: each shape is cut out of a quad by its distance from the pixel.
 
-The page uses Stet's look, icons, dialog, toasts, tooltips, shortcuts, data_table, sortable and gestures. It leaves out extra/zoomable, which scales markup, because the canvas has to be drawn again at each zoom to stay sharp. extra/gestures moves its camera instead.
+The page uses Stet's look, icons, dialog, toasts, tooltips, shortcuts, data_table, sortable and gestures. It leaves out extra/zoomable, which scales markup, because the canvas has to be drawn again at each zoom to stay sharp. extra/gestures moves its camera instead. The questions use dialog's AlertDialog and not its `confirm`, whose words can't change while it shows.

@@ -12,10 +12,15 @@ import ./ui/help { Help }
 import ./ui/ledger { Ledger }
 import ./ui/map { IslandMap }
 import ./ui/panels
+import ./ui/questions { Asking }
 import ./ui/session
 import ./ui/stop_card { StopCard }
 import ./ui/toolbar { Toolbar }
 import ./ui/tools
+
+// No control removes a stop or replaces the island, except by way of the answer to a question.
+claim never uses session.close_stop except [questions.agree]
+claim never uses session.start_again except [questions.agree]
 
 var has_gpu: Bool? = none
 
@@ -63,6 +68,7 @@ view Page() {
     }
     if commands.sheet == :ledger { <Ledger on.close={commands.show(none)}/> }
     if commands.sheet == :help { <Help on.close={commands.show(none)}/> }
+    if questions.asked is some(question) { <Asking question={question}/> }
     <ToastList/>
     <Tooltips/>
   </main>

@@ -231,6 +231,7 @@ test "a stop's card sends a party, changes who calls there, and removes the stop
   expect is_near(color_at(tab, duck_pond + vec2(0, -1)), mint)
 
   tab.click("Remove stop")
+  tab.click("Yes, remove it")
   expect tab.count(css(".label")) == 7 and tab.count(css("h2")) == 0
 }
 
@@ -632,7 +633,7 @@ test "each change that a pointer can make to the town can be made with the keys 
   set_time_limit(10m)
   tab = open_island()
   for key in ["p", "?"] { tab.press(key) }
-  tab_to(tab, "Clear the island", ["enter"])
+  tab_to(tab, "Clear the island", ["enter", "tab", "enter"])
   for way in ["left", "right"] { tab_to(tab, "Place a stop", ["enter", way, way, "enter"]) }
 
   expect tab.texts(css(".label b")) == ["The Lido", "Bandstand"]
@@ -656,7 +657,7 @@ test "each change that a pointer can make to the town can be made with the keys 
   expect tab.texts(css(".call b")) == [second, first]
 
   tab_to(tab, "The Lido", ["enter"])
-  tab_to(tab, "Remove stop", ["enter"])
+  tab_to(tab, "Remove stop", ["enter", "tab", "enter"])
   expect tab.texts(css(".label b")) == ["Bandstand"]
 }
 
@@ -665,6 +666,7 @@ test "the island can be cleared, and then started over" {
   tab = open_island()
   tab.click("Help")
   tab.click("Clear the island")
+  tab.click("Yes, clear it")
   expect tab.texts(css(".news p")) == ["The island is empty. Place a stop to begin."]
   look(tab)
 
@@ -673,7 +675,103 @@ test "the island can be cleared, and then started over" {
 
   tab.click("Help")
   tab.click("Start over")
+  tab.click("Yes, start over")
   expect tab.count(css(".label")) == 8
+}
+
+// The title of the question that's showing, and what it says will be lost.
+fn question_in(tab: BrowserTab) -> List<Text> { tab.texts(css(".question :is(h2, p)")) }
+
+test "removing a stop asks first, and Escape or Cancel changes nothing" {
+  set_time_limit(5m)
+  tab = open_paused_island()
+  tab.click("Bandstand")
+  tab.click("Compare parks")
+  ledger = tab.texts(css("tbody tr"))
+  tab.click("Done")
+  before = tab.screen()
+  for key in ["escape", "enter"] {
+    tab.click("Remove stop")
+    expect question_in(tab) == [
+      "Remove Bandstand?",
+      "56 people are waiting there. Its line, its rings and its rule will be lost.",
+    ]
+    expect tab.is_focused("Cancel")
+    tab.press(key)
+    expect tab.screen() == before and tab.is_focused("Remove stop")
+  }
+
+  // The ledger's waits come from the rings.
+  tab.click("Compare parks")
+  expect ledger.size == 8 and tab.texts(css("tbody tr")) == ledger
+  tab.click("Done")
+
+  tab.click("Remove stop")
+  tab.click("Yes, remove it")
+  expect tab.count(css(".label")) == 7 and label_of(tab, "Bandstand") == ""
+  expect tab.count(css("dialog")) == 0
+}
+
+test "clearing the island and starting over each ask first" {
+  set_time_limit(5m)
+  tab = open_paused_island()
+  tab.click("Help")
+  before = tab.screen()
+  loss = "8 parks will be lost, with every line, ring and round, the clock and the count of cones."
+  tab.click("Start over")
+  expect question_in(tab) == ["Start over?", "{loss} The island will be as you first found it."]
+  expect tab.is_focused("Cancel")
+  tab.press("escape")
+  expect tab.screen() == before
+
+  tab.click("Clear the island")
+  expect question_in(tab) == ["Clear the island?", loss] and tab.is_focused("Cancel")
+  tab.click("Cancel")
+  expect tab.screen() == before and tab.count(css(".label")) == 8
+
+  tab.click("Clear the island")
+  tab.click("Yes, clear it")
+  expect tab.count(css(".label")) == 0 and tab.count(css("dialog")) == 0
+
+  tab.press("?")
+  tab.click("Start over")
+  expect question_in(tab)[1].starts_with("The clock and the count of cones will be lost.")
+  expect tab.count(css(".label")) == 0
+  tab.click("Yes, start over")
+  expect tab.count(css(".label")) == 8
+}
+
+test "the town keeps its pace while a question shows, and the number waiting keeps up" {
+  set_time_limit(5m)
+  tab = open_island()
+  for control in ["Hurry", "Bandstand", "Remove stop"] { tab.click(control) }
+  wait(3s)
+  expect tab.texts(css(".clock")) == ["Day 2, 3:35 pm"]
+  [waiting, ..] = tab.texts(css(".facts dd")) else panic("the card is open")
+  expect waiting != "56" and question_in(tab)[1].starts_with("{waiting} people are waiting")
+}
+
+test "each question fits a small phone, either way up" {
+  set_time_limit(5m)
+  tab = open_paused_island()
+  for controls in [
+    ["Paddling Pool", "Remove stop"],
+    ["Help", "Start over"],
+    ["Help", "Clear the island"],
+  ] {
+    tab.resize(1200, 800)
+    wait(100ms)
+    for control in controls { tab.click(control) }
+    for (width, height) in [(320, 568), (640, 360)] {
+      tab.resize(width, height)
+      wait(100ms)
+      boxes = tab.bounding_boxes(css(".question, .question :is(h2, p, button)"))
+      expect boxes.size == 5 and boxes.all(box => is_in_window(box, width, height))
+      expect not tab.overflows_horizontally(css(".question"))
+    }
+
+    for _ in 0..2 { tab.press("escape") }
+  }
 }
 
 test "on a phone, the panels fit the window and keep clear of each other" {
@@ -837,6 +935,7 @@ test "two vans that flag the same person both show their colors" {
   tab = open_island()
   tab.click("Help")
   tab.click("Clear the island")
+  tab.click("Yes, clear it")
 
   // The light of dawn would tint them.
   wait(14s)

@@ -74,4 +74,5 @@ pub fn round_of(tab: BrowserTab, van: Str) -> List<Text> {
 pub fn remove_stop(tab: BrowserTab, park: Str) {
   tab.click(park)
   tab.click("Remove stop")
+  tab.click("Yes, remove it")
 }

@@ -2,16 +2,9 @@
 import widgets/dialog { Dialog }
 import widgets/shortcuts
 import ./commands
-import ./session
-import ./tools
+import ./questions
 
 pub view Help(on.close) {
-  fn start_again(is_empty: Bool) {
-    session.start_again(is_empty)
-    tools.pick_up(:look)
-    on.close()
-  }
-
   <Dialog aria-label="Help" on.close={on.close()}>
     <h2>"When should a van drive on?"</h2>
     <p>
@@ -40,8 +33,8 @@ pub view Help(on.close) {
       "a spot with the arrows and press Enter."
     </p>
     <div class="row">
-      <button on.click={start_again(false)}>"Start over"</button>
-      <button on.click={start_again(true)}>"Clear the island"</button>
+      <button on.click={questions.ask(:start_over)}>"Start over"</button>
+      <button on.click={questions.ask(:clear_island)}>"Clear the island"</button>
       <button class="primary end" autofocus on.click={on.close()}>"Done"</button>
     </div>
   </Dialog>

@@ -6,6 +6,7 @@ import ../rules/stop { Stop, StopId }
 import ../rules/town { Flavor }
 import ../rules/visit { Quota, Rule, largest_quota }
 import ./card { Card }
+import ./questions
 import ./session
 import ./words { usual_quota }
 
@@ -38,7 +39,7 @@ pub view StopCard(id: StopId, stop: Stop) {
       <button class="small" on.click={session.send_party(id)}>
         <Icon name={icons.party_popper}/>"Send {party_size} more"
       </button>
-      <button class="small ghost danger end" on.click={session.close_stop(id)}>
+      <button class="small ghost danger end" on.click={questions.ask(:remove_stop(id))}>
         "Remove stop"
       </button>
     </div>

@@ -1,0 +1,1 @@
+.question { width: 400px; }

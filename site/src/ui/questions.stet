@@ -1,0 +1,72 @@
+// The questions that are asked before work is thrown away. They're drawn here, and not by
+// dialog.confirm, because the town goes on meanwhile, and so does the number who are waiting.
+import widgets/dialog { AlertDialog }
+import ../rules/stop { StopId }
+import ../rules/town { Town }
+import ./commands
+import ./session
+import ./tools
+
+pub type Question = remove_stop(StopId) | start_over | clear_island
+
+data Wording { title: Text, loss: Text, yes: Text }
+
+pub var asked: Question? = none
+
+pub fn ask(question: Question) { @asked = question }
+
+pub fn agree(question: Question) {
+  @asked = none
+  if question is :remove_stop(id) { return session.close_stop(id) }
+  session.start_again(question == :clear_island)
+  tools.pick_up(:look)
+  commands.show(none)
+}
+
+fn wording_of(question: Question, town: Town) -> Wording {
+  match question {
+    :remove_stop(id) => {
+      stop = town.stops.get(id) else panic("no stop can close while a question shows")
+      waiting = stop.line.waiting.size.with_noun("person is", "people are")
+      Wording {
+        title: "Remove {stop.name}?",
+        loss: "{waiting} waiting there. Its line, its rings and its rule will be lost.",
+        yes: "Yes, remove it",
+      }
+    }
+    :start_over => Wording {
+      title: "Start over?",
+      loss: "{loss_of_island(town)} The island will be as you first found it.",
+      yes: "Yes, start over",
+    }
+    :clear_island => Wording {
+      title: "Clear the island?",
+      loss: loss_of_island(town),
+      yes: "Yes, clear it",
+    }
+  }
+}
+
+fn loss_of_island(town: Town) -> Text {
+  if town.stops.size == 0 { return "The clock and the count of cones will be lost." }
+  parks = town.stops.size.with_noun("park", "parks")
+  "{parks} will be lost, with every line, ring and round, the clock and the count of cones."
+}
+
+pub view Asking(question: Question) {
+  live wording = wording_of(question, session.world.town)
+
+  <AlertDialog
+    class="confirm question"
+    aria-label={@wording.title}
+    aria-describedby="loss"
+    on.close={@asked = none}
+  >
+    <h2>{@wording.title}</h2>
+    <p id="loss">{@wording.loss}</p>
+    <div class="confirm-buttons">
+      <button autofocus on.click={@asked = none}>"Cancel"</button>
+      <button class="danger" on.click={agree(question)}>{@wording.yes}</button>
+    </div>
+  </AlertDialog>
+}
