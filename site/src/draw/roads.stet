@@ -28,14 +28,17 @@ fn paved_roads(world: World, flavor: Flavor) -> List<Road> {
     return world.layout.legs.filter(leg => leg.flavor == flavor).map(leg => leg.road)
   }
 
-  // A stop that was drawn again may come twice in a row.
-  var places: List<Point> = [point.dairy]
-  for place in town.places_on(van.trail) + [van.at] {
-    if places.last() != place { places.push(place) }
+  var places = [point.dairy] + town.places_on(van.trail) + [van.at]
+  if van.activity is :driving(trip) { places.push(trip.to) }
+
+  // Redrawing can send a van along the same leg any number of times on one lap.
+  var legs = List<(Point, Point)>()
+  for k in 1..places.size {
+    leg = (places[k - 1], places[k])
+    if leg.0 != leg.1 and not legs.has(leg) { legs.push(leg) }
   }
 
-  if van.activity is :driving(trip) { places.push(trip.to) }
-  List.filled_by(places.size - 1, k => world.layout.road(town, flavor, places[k], places[k + 1]))
+  legs.map(((from, to)) => world.layout.road(town, flavor, from, to))
 }
 
 fn open_choices(world: World, flavor: Flavor) -> List<Road> {

@@ -17,6 +17,20 @@ test "drawing a round again leaves the paved way as it was, and dots a track to 
   expect open_choices(world, :strawberry).map(road => road.to) == [duck_pond, bandstand]
 }
 
+test "a van that's kept out by redrawing paves each leg once" {
+  var world = World()
+  round = copy world.town.van(:mango).round
+  while world.town.van(:mango).trail.size < 100 {
+    world.town.draw_round(:mango, round)
+    world.advance(1.0, 1)
+  }
+
+  // There's the leg from the dairy, and one each way between each two of its three stops.
+  ends = paved_roads(world, :mango).map(road => (road.from, road.to))
+  expect 3 <= ends.size <= 7
+  for k, (from, to) in ends { expect from != to and not ends[..k].has((from, to)) }
+}
+
 test "any other driver has its whole round paved, and no tracks" {
   world = World()
   expect paved_roads(world, :blueberry).map(road => road.to)
