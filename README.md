@@ -6,6 +6,7 @@ Four ice cream vans circle an island of parks, where the queues curl into pastel
 - **Draw a round** by dragging through parks, and **place a stop** on the dotted grass. With a keyboard, tick a van on each stop's card, and choose a spot with the arrows and Enter.
 - **Tap a van** to reorder its stops, or to give it the automatic driver, which goes where the most waiting has piled up per minute of travel.
 - **Read the rings.** Each visit adds one around the park, wider and darker for a longer mean wait. A flag stands behind the last person who'll be served, and "Compare parks" ranks the waits.
+- **Try a plan.** "Plans" runs the island's rules, rounds and drivers for a whole day, out of sight, and compares any two plans on the same crowds. "Use this plan" goes back to one.
 - Drag to pan, and scroll or pinch to zoom. A day lasts about seven minutes. Help lists the keys, and can clear the island.
 
 It's written in Stet, and needs a browser with WebGPU.
@@ -66,6 +67,23 @@ The build also refuses any code that uses the browser's storage, and any control
 - A drive's time depends on the straight distance, however the road curves. A van sells its first cone a second after it pulls up.
 - "Remove stop", "Start over" and "Clear the island" each ask first, and say what will be lost. Cancel has the focus, and Cancel or Escape changes nothing. The town keeps its pace meanwhile, and the question's count of people waiting keeps up.
 - Nothing is saved, so a reload starts over. There's no undo, and the pen replaces a round without asking.
+
+## Plans
+
+A plan is every stop's rule, and every van's round and driver. The key for "Plans" is T.
+
+- **A trial is one day,** from 1 pm to 10 pm, with the present parks and popularities, empty lines, and full vans at the dairy. People come as often as usual, but never by "Send 30 more". A stop that's placed again is a new park, even if it gets the old one's name.
+- **Waits count those served, and those still waiting as if served at 10 pm.** The island's mean is over people. Means and longest waits are in minutes, rounded down to a tenth, and a change is the difference between the two numbers that show. With nobody to count, a wait is a dash, and has no bar.
+- **Six results are kept,** and a seventh is refused until one is forgotten. Trying a kept plan with the same parks and popularities just shows it, even when six are kept. Numbers aren't reused until "Start over" or "Clear the island" forgets them all. Their questions mention plans once any has been tried.
+- **A comparison runs from the lower number to the higher.** After a trial, it's of the plan that was tried and the newest other. If one of the two is forgotten, the newest other takes its place. The parks are in order of their change, from those that gained most to those that paid most.
+- **"Use this plan"** sets the rules, rounds and drivers, and leaves out stops that have been removed since. Those placed since keep their rules, and each joins one round as a new stop does, oldest first. A van whose round ends up different counts as having had it drawn, and any other keeps what it has done. The sheet stays open.
+- **It asks first unless the present plan is kept.** Popularities are no part of a plan, so changing one doesn't make it ask. Placing or removing a stop does.
+
+Three rules must always hold:
+
+- A park with the same popularity gets the same people at the same seconds in every trial.
+- In each park and in total, those who came equal those served, plus those who found it full, plus those still waiting.
+- Trying, comparing and forgetting change nothing on the live island, not even who comes next.
 
 ## The code
 
