@@ -32,6 +32,9 @@ pub data Stop {
   walked_on: Int = 0,
 }
 
+// Everyone who has ever come, including those who found the lawn full.
+pub fn Stop.came(self) -> Int { @line.next_ticket() + @walked_on }
+
 pub fn Stop.admit(edit self, now: Int) {
   if @line.is_full() { @walked_on += 1 }
   @line.join(now)

@@ -99,6 +99,37 @@ spec fn keeps_progress(before: Town, after: Town) -> Bool {
 
 pub fn Town.new() -> Town { Town { vans: [Van(), Van(), Van(), Van()] } }
 
+// The same parks, popularities, rules, rounds and drivers, in a town that has only just begun.
+pub fn Town.afresh(self) -> Town {
+  claim result.now == 0
+  claim every id: StopId { result.stops.has(id) == @stops.has(id) }
+  claim every id, park in @stops {
+    result.stops.get(id)
+      == Stop { name: park.name, at: park.at, rule: park.rule, popularity: park.popularity }
+  }
+
+  claim every k, van in result.vans {
+    van.round == @vans[k].round
+      and van.is_automatic == @vans[k].is_automatic
+      and van.activity is :loading
+      and van.at == point.dairy
+      and van.busy_for == 0
+      and van.cones.aboard == 240
+  }
+
+  var stops = Map<StopId, Stop>(), vans = [Van(), Van(), Van(), Van()]
+  for id, park in @stops {
+    stops[id] = Stop { name: park.name, at: park.at, rule: park.rule, popularity: park.popularity }
+  }
+
+  for k, edit van in vans {
+    van.round = @vans[k].round
+    van.is_automatic = @vans[k].is_automatic
+  }
+
+  Town { stops, vans, next_id: @next_id }
+}
+
 pub fn Town.van(self, flavor: Flavor) -> read Van { @vans[Int(flavor)] }
 
 // The stop whose park covers this place.
