@@ -12,6 +12,7 @@ import ./ui/help { Help }
 import ./ui/ledger { Ledger }
 import ./ui/map { IslandMap }
 import ./ui/panels
+import ./ui/plans_sheet { PlansSheet }
 import ./ui/questions { Asking }
 import ./ui/session
 import ./ui/stop_card { StopCard }
@@ -67,6 +68,7 @@ view Page() {
       <SelectedCard/>
     }
     if commands.sheet == :ledger { <Ledger on.close={commands.show(none)}/> }
+    if commands.sheet == :plans { <PlansSheet on.close={commands.show(none)}/> }
     if commands.sheet == :help { <Help on.close={commands.show(none)}/> }
     if questions.asked is some(question) { <Asking question={question}/> }
     <ToastList/>

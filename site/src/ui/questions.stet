@@ -1,9 +1,11 @@
 // The questions that are asked before work is thrown away. They're drawn here, and not by
 // dialog.confirm, because the town goes on meanwhile, and so does the number who are waiting.
 import widgets/dialog { AlertDialog }
+import ../plans/shelf { Shelf }
 import ../rules/stop { StopId }
 import ../rules/town { Town }
 import ./commands
+import ./plans
 import ./session
 import ./tools
 
@@ -23,7 +25,7 @@ pub fn agree(question: Question) {
   commands.show(none)
 }
 
-fn wording_of(question: Question, town: Town) -> Wording {
+fn wording_of(question: Question, town: Town, shelf: Shelf) -> Wording {
   match question {
     :remove_stop(id) => {
       stop = town.stops.get(id) else panic("no stop can close while a question shows")
@@ -36,12 +38,12 @@ fn wording_of(question: Question, town: Town) -> Wording {
     }
     :start_over => Wording {
       title: "Start over?",
-      loss: "{loss_of_island(town)} The island will be as you first found it.",
+      loss: "{loss_of_island(town)}{loss_of_plans(shelf)} The island will be as you first found it.",
       yes: "Yes, start over",
     }
     :clear_island => Wording {
       title: "Clear the island?",
-      loss: loss_of_island(town),
+      loss: loss_of_island(town) + loss_of_plans(shelf),
       yes: "Yes, clear it",
     }
   }
@@ -53,8 +55,19 @@ fn loss_of_island(town: Town) -> Text {
   "{parks} will be lost, with every line, ring and round, the clock and the count of cones."
 }
 
+// A sentence to follow that one, once any plan has been tried.
+fn loss_of_plans(shelf: Shelf) -> Text {
+  if shelf.last_number == 0 { return "" }
+  match shelf.kept.size {
+    0 => " Plans will be numbered from 1 again."
+    1 => " The kept plan will be lost too, and plans will be numbered from 1 again."
+    else =>
+      " The {shelf.kept.size} kept plans will be lost too, and plans will be numbered from 1 again."
+  }
+}
+
 pub view Asking(question: Question) {
-  live wording = wording_of(question, session.world.town)
+  live wording = wording_of(question, session.world.town, plans.shelf)
 
   <AlertDialog
     class="confirm question"

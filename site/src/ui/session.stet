@@ -9,6 +9,7 @@ import ../rules/stop { StopId }
 import ../rules/town { Flavor }
 import ../rules/visit { Rule }
 import ../world { World }
+import ./plans
 
 pub type Selection = nothing | stop(StopId) | van(Flavor)
 
@@ -65,6 +66,7 @@ pub fn select_at(place: Vec2) {
 pub fn start_again(is_empty: Bool) {
   @world = if is_empty { World.empty() } else { World() }
   @selection = :nothing
+  plans.forget_all()
 }
 
 pub fn place_stop(at: Point) {

@@ -18,6 +18,11 @@
   .hint, .news { margin-inline: 52px; }
 }
 
+/* The tools have to fit between the legend and the controls, and then across a phone. */
+@media (max-width: 1100px) {
+  .tools button { gap: 5px; padding-inline: 6px; font-size: 13px; }
+}
+
 @media (max-width: 380px) {
-  .tools button { padding-inline: 6px; font-size: 12px; }
+  .tools button { gap: 3px; font-size: 12px; }
 }

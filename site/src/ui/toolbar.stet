@@ -30,6 +30,9 @@ pub view Toolbar() {
       <button class="ghost" aria-label="Compare parks" on.click={commands.show(:ledger)}>
         <Icon name={icons.table_2}/><span class="wide-only">"Compare parks"</span>
       </button>
+      <button class="ghost" aria-label="Plans" on.click={commands.show(:plans)}>
+        <Icon name={icons.flask_conical}/><span class="wide-only">"Plans"</span>
+      </button>
     </div>
   </div>
 }

@@ -1,5 +1,6 @@
 // How the page words things.
 import ../day { duration_text }
+import ../plans/figures { Tenths }
 import ../rules/stop { StopId }
 import ../rules/town { Flavor, Town }
 import ../rules/van { Van }
@@ -14,6 +15,15 @@ pub fn rule_in_brief(rule: Rule) -> Text {
     :those_present => "those present"
     :fixed(quota) => "{quota} at a time"
   }
+}
+
+// A wait in minutes, or a dash if there was nobody to count.
+pub fn wait(tenths: Tenths?) -> Text {
+  if tenths is some(count) { "{count / 10}.{count % 10}" } else { "–" }
+}
+
+pub fn wait_with_unit(tenths: Tenths?) -> Text {
+  if tenths is none { wait(none) } else { "{wait(tenths)} min" }
 }
 
 pub fn stop_name(town: Town, id: StopId) -> Text { town.stops.get(id)?.name else "a closed stop" }

@@ -1,0 +1,177 @@
+import test_tabs { BrowserTab, css, role, wait }
+import ../helpers { open_island, open_paused_island }
+
+with test_tabs
+
+// Opens the sheet, and leaves it open.
+fn try_plan(tab: BrowserTab) {
+  tab.click("Plans")
+  tab.click("Try this plan")
+}
+
+fn kept_titles(tab: BrowserTab) -> List<Text> { tab.texts(css(".kept h3")) }
+
+fn notice(tab: BrowserTab) -> Text { tab.texts(css(".plans [role=status]")).join("") }
+
+// The rows of a plan's table, with the whole island first.
+fn rows_of(tab: BrowserTab, number: Int) -> List<Text> {
+  tab.texts(css("[aria-label=\"Plan {number}'s day\"] tbody tr"))
+}
+
+// Sets a control on a park's card, with the sheet closed before and after.
+fn set_at(tab: BrowserTab, park: Str, control: Str, value: Int) {
+  tab.click(park)
+  tab.type(control, "{value}")
+  tab.click("Close")
+}
+
+fn click_at(tab: BrowserTab, park: Str, controls: [Str]) {
+  tab.click(park)
+  for control in controls { tab.click(control) }
+  tab.click("Close")
+}
+
+test "a plan is tried and kept, and trying it again later just shows it" {
+  set_time_limit(5m)
+  tab = open_paused_island()
+  tab.click("Plans")
+  expect tab.is_visible("No plan is kept. Try this one, change something, and try again.")
+
+  tab.click("Try this plan")
+  expect notice(tab) == "This plan is kept as Plan 1."
+  expect tab.texts(css(".kept dd")) == ["39.1 min", "257"]
+  expect tab.texts(css("thead th")) == [
+    "Park", "Came", "Served", "Found it full", "Still waiting", "Mean wait, min",
+    "Longest wait, min",
+  ]
+  rows = rows_of(tab, 1)
+  expect rows.size == 9
+    and rows[..4] == [
+      "Whole island 4,289 3,982 257 50 39.1 401.8",
+      "The Lido 1,724 1,653 47 24 18.2 66.4",
+      "Bandstand 252 124 126 2 248.4 374.7",
+      "Duck Pond 185 122 61 2 258.2 401.8",
+    ]
+
+  for control in ["Done", "Hurry"] { tab.click(control) }
+  wait(9s)
+  expect tab.texts(css(".clock")) == ["Day 2, 4:15 pm"]
+
+  click_at(tab, "Kite Hill", ["Send 30 more"])
+  try_plan(tab)
+  expect notice(tab) == "This is Plan 1, which has been tried on these crowds already."
+  expect kept_titles(tab) == ["Plan 1"] and rows_of(tab, 1) == rows
+
+  // This one is really run again.
+  for control in ["Forget Plan 1", "Try this plan"] { tab.click(control) }
+  expect kept_titles(tab) == ["Plan 2"] and rows_of(tab, 2) == rows
+}
+
+// Sends a party, and returns all that the page says about the island at 5 pm.
+fn island_at_five(does_try: Bool) -> List<Text> {
+  tab = open_paused_island()
+  click_at(tab, "Bandstand", ["Send 30 more"])
+  if does_try {
+    try_plan(tab)
+    for control in ["Forget Plan 1", "Done"] { tab.click(control) }
+  }
+
+  tab.click("Hurry")
+  wait(15800ms)
+  tab.click("Pause")
+  expect tab.texts(css(".clock")) == ["Day 2, 5:00 pm"]
+
+  // The ledger's waits come from the rings.
+  tab.click("Compare parks")
+  seen = tab.texts(css(".cones, .label, .van, tbody tr"))
+  tab.close()
+  seen
+}
+
+test "trying and forgetting a plan changes nothing on the live island" {
+  set_time_limit(5m)
+  untried = island_at_five(false)
+  expect untried.size == 21 and island_at_five(true) == untried
+}
+
+test "the town keeps its pace while the sheet is open and a plan is tried" {
+  set_time_limit(5m)
+  tab = open_island()
+  tab.click("Hurry")
+  try_plan(tab)
+  wait(3s)
+  expect tab.texts(css(".clock")) == ["Day 2, 3:35 pm"]
+}
+
+fn try_quota(tab: BrowserTab, quota: Int) {
+  tab.press("escape")
+  set_at(tab, "Kite Hill", "Cones at each visit", quota)
+  try_plan(tab)
+}
+
+test "a seventh plan is refused until one is forgotten, and its number isn't reused" {
+  set_time_limit(5m)
+  tab = open_paused_island()
+  for quota in 20..=26 { try_quota(tab, quota) }
+  expect notice(tab) == "Six plans are kept already. Forget one to make room, and then try again."
+  expect kept_titles(tab) == ["Plan 1", "Plan 2", "Plan 3", "Plan 4", "Plan 5", "Plan 6"]
+
+  try_quota(tab, 22)
+  expect notice(tab) == "This is Plan 3, which has been tried on these crowds already."
+  expect rows_of(tab, 3).size == 9 and tab.texts(css(".kept.shown h3")) == ["Plan 3", "Plan 6"]
+
+  tab.click("Forget Plan 2")
+  expect tab.count(css("dialog")) == 1
+
+  try_quota(tab, 26)
+  expect kept_titles(tab) == ["Plan 1", "Plan 3", "Plan 4", "Plan 5", "Plan 6", "Plan 7"]
+  expect tab.texts(css(".kept.shown h3")) == ["Plan 6", "Plan 7"]
+}
+
+// Presses a button in Help, and returns the last sentence or two of its question.
+fn ask_in_help(tab: BrowserTab, button: Str) -> Text {
+  for control in ["Done", "Help", button] { tab.click(control) }
+  tab.texts(css(".question p")).join("").cut_text("cones").1 else panic("it names the cones")
+}
+
+test "clearing the island or starting over forgets the plans and their numbers, and says so" {
+  set_time_limit(5m)
+  tab = open_paused_island()
+  try_plan(tab)
+  expect ask_in_help(tab, "Clear the island")
+    == ". The kept plan will be lost too, and plans will be numbered from 1 again."
+
+  for control in ["Cancel", "Done", "Plans"] { tab.click(control) }
+  expect kept_titles(tab) == ["Plan 1"]
+
+  _ = ask_in_help(tab, "Clear the island")
+  for control in ["Yes, clear it", "Plans"] { tab.click(control) }
+  expect kept_titles(tab) == []
+
+  tab.click("Try this plan")
+  expect rows_of(tab, 1) == ["Whole island 0 0 0 0 – –"]
+  expect tab.texts(css(".kept dd")) == ["–", "0"]
+
+  tab.click("Forget Plan 1")
+  expect ask_in_help(tab, "Start over").contains(". Plans will be numbered from 1 again. The")
+
+  tab.click("Yes, start over")
+  for quota in 20..=21 { try_quota(tab, quota) }
+  expect kept_titles(tab) == ["Plan 1", "Plan 2"]
+  expect ask_in_help(tab, "Start over").contains(". The 2 kept plans will be lost too, and")
+
+  for control in ["Yes, start over", "Plans"] { tab.click(control) }
+  expect kept_titles(tab) == []
+}
+
+test "no plan outlasts a reload" {
+  set_time_limit(5m)
+  tab = open_paused_island()
+  try_plan(tab)
+  expect kept_titles(tab) == ["Plan 1"]
+
+  tab.reload()
+  wait(200ms)
+  tab.click("Plans")
+  expect kept_titles(tab) == []
+}
