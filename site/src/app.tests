@@ -799,9 +799,9 @@ test "on a tablet, a stop's card leaves the controls showing" {
 
 // Common phones and tablets, both ways up, and each side of each width where the layout changes.
 const windows: [(Int, Int); _] = [
-  (320, 568), (360, 640), (381, 664), (390, 664), (390, 720), (412, 915), (584, 800), (585, 800), (600, 800),
-  (601, 800), (640, 360), (768, 1024), (800, 600), (801, 600), (844, 390), (860, 600), (861, 600),
-  (932, 430), (1000, 700), (1001, 700), (1100, 700), (1101, 700), (1280, 720),
+  (320, 568), (360, 640), (381, 664), (390, 664), (390, 720), (412, 915), (584, 800), (585, 800),
+  (600, 800), (601, 800), (640, 360), (768, 1024), (800, 600), (801, 600), (844, 390), (860, 600),
+  (861, 600), (932, 430), (1000, 700), (1001, 700), (1100, 700), (1101, 700), (1280, 720),
 ]
 
 fn do_panels_fit(tab: BrowserTab, width: Int, height: Int) -> Bool {

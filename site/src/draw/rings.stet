@@ -29,7 +29,7 @@ const scale: [(F32, Rgb); _] = [
   (240, srgb(0x5f4aa0)),
 ]
 
-fn wait_color(minutes: F32) -> Rgb { paint.ramp(scale, minutes) }
+pub fn wait_color(minutes: F32) -> Rgb { paint.ramp(scale, minutes) }
 
 // `edge` is how far a ring reaches beyond the lawn.
 data Band { edge: F32, color: Rgb }

@@ -6,6 +6,7 @@ import ../rules/point { Point }
 import ../rules/stop { StopId }
 import ../rules/town { Flavor, Town }
 import ../rules/visit { Rule }
+import ./shelf { Kept, Shelf }
 
 pub fn opening_town() -> Town {
   var crowds = Crowds(1)
@@ -56,4 +57,12 @@ pub fn town_after(changes: [Change]) -> Town {
   var town = opening_town()
   apply(edit town, changes)
   town
+}
+
+// The opening's plan, and then the one after these changes.
+pub fn kept_before_and_after(changes: [Change]) -> List<Kept> {
+  var shelf = Shelf()
+  for town in [opening_town(), town_after(changes)] { _ = shelf.try_plan(town) }
+
+  shelf.kept
 }

@@ -17,6 +17,13 @@ pub fn try_plan(town: Town) -> Outcome {
   if number > last_number { :tried(number) } else { :already_kept(number) }
 }
 
+// Chooses the first or the second of the two.
+pub fn choose(side: Int, number: Int) {
+  var pair = @shown.map(kept => kept.number)
+  pair[side] = number
+  @chosen = pair
+}
+
 pub fn forget(number: Int) { @shelf.forget(number) }
 
 pub fn forget_all() {

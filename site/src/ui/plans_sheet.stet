@@ -2,6 +2,7 @@
 import icons { Icon }
 import widgets/dialog { Dialog }
 import ../plans/shelf { Kept }
+import ./compare { Comparison }
 import ./plans { Outcome }
 import ./results { Results }
 import ./session
@@ -51,6 +52,7 @@ pub view PlansSheet(on.close) {
         <p class="none">"No plan is kept. Try this one, change something, and try again."</p>
       }
     </div>
+    if not plans.shown.is_empty() { <Comparison/> }
     for kept in plans.shown { <Results kept={kept}/> }
   </Dialog>
 }

@@ -44,6 +44,8 @@ test "a plan is tried and kept, and trying it again later just shows it" {
     "Park", "Came", "Served", "Found it full", "Still waiting", "Mean wait, min",
     "Longest wait, min",
   ]
+  expect tab.count(css(".bar")) == 8
+
   rows = rows_of(tab, 1)
   expect rows.size == 9
     and rows[..4] == [
@@ -125,7 +127,17 @@ test "a seventh plan is refused until one is forgotten, and its number isn't reu
 
   try_quota(tab, 26)
   expect kept_titles(tab) == ["Plan 1", "Plan 3", "Plan 4", "Plan 5", "Plan 6", "Plan 7"]
-  expect tab.texts(css(".kept.shown h3")) == ["Plan 6", "Plan 7"]
+  expect (tab.value("Compare"), tab.value("Compare with")) == ("7", "6")
+  expect tab.texts(css(".comparison h3")) == ["From Plan 6 to Plan 7"]
+
+  // Any two can be compared, and always from the older to the newer.
+  tab.type("Compare", "Plan 1")
+  tab.type("Compare with", "Plan 4")
+  expect tab.texts(css(".comparison h3")) == ["From Plan 1 to Plan 4"]
+  expect rows_of(tab, 1).size == 9 and rows_of(tab, 4).size == 9
+
+  tab.click("Forget Plan 1")
+  expect tab.texts(css(".comparison h3")) == ["From Plan 4 to Plan 7"]
 }
 
 // Presses a button in Help, and returns the last sentence or two of its question.
@@ -150,7 +162,7 @@ test "clearing the island or starting over forgets the plans and their numbers, 
 
   tab.click("Try this plan")
   expect rows_of(tab, 1) == ["Whole island 0 0 0 0 – –"]
-  expect tab.texts(css(".kept dd")) == ["–", "0"]
+  expect tab.texts(css(".kept dd")) == ["–", "0"] and tab.count(css(".bar")) == 0
 
   tab.click("Forget Plan 1")
   expect ask_in_help(tab, "Start over").contains(". Plans will be numbered from 1 again. The")
@@ -174,4 +186,62 @@ test "no plan outlasts a reload" {
   wait(200ms)
   tab.click("Plans")
   expect kept_titles(tab) == []
+}
+
+// ## Comparing
+
+fn free_the_lido_and_compare(tab: BrowserTab) {
+  try_plan(tab)
+  tab.click("Done")
+  click_at(tab, "The Lido", ["only those present on arrival"])
+  try_plan(tab)
+}
+
+test "two plans' bars show who gained and who paid, on one scale and in the rings' colors" {
+  set_time_limit(5m)
+  tab = open_paused_island()
+  free_the_lido_and_compare(tab)
+  expect tab.texts(css(".island dd"))
+    == ["39.1 → 32.6 min", "6.5 min shorter", "257 → 777", "520 more"]
+  expect tab.texts(css(".gained .pair")) == [
+    "Duck Pond 236.4 min shorter Plan 1 258.2 Plan 2 21.8",
+    "Bandstand 225.1 min shorter Plan 1 248.4 Plan 2 23.3",
+  ]
+  expect tab.texts(css(".paid .pair")) == ["The Lido 23.6 min longer Plan 1 18.2 Plan 2 41.8"]
+  expect tab.count(css(".same .pair")) == 5 and rows_of(tab, 1)[4..] == rows_of(tab, 2)[4..]
+
+  bars = tab.bounding_boxes(css(".bar"))
+  minutes = tab.texts(css(".figure")).filter_map(text => text.to_float())
+  expect bars.size == 16 and minutes.size == 16 and bars[0].width > 300.0
+  for k, bar in bars {
+    expect bar.x == bars[0].x and (bar.width - bars[0].width * minutes[k] / 258.2).abs() < 1.0
+  }
+
+  // Over four hours, a ring has the last of the legend's colors, and 21.8 minutes is near its
+  // third.
+  colors = [2, 3].map(line => {
+    tab.attribute(css(".gained li:first-child .line:nth-child({line}) .bar"), "style") else ""
+  })
+
+  expect colors[0].contains("rgb(95, 74, 160)") and colors[1].contains("rgb(255, 190, 160)")
+}
+
+test "from 320 pixels wide, the list and the bars need no scrolling sideways" {
+  set_time_limit(5m)
+  tab = open_paused_island()
+  free_the_lido_and_compare(tab)
+  for width in [320, 390, 600, 601, 740, 741, 801, 1200] {
+    tab.resize(width, 568)
+    wait(100ms)
+    sheet = tab.bounding_box(css("dialog"))
+    expect 0.0 <= sheet.x <= F64(width) - sheet.width and 0.0 <= sheet.y <= 568.0 - sheet.height
+    expect not tab.overflows_horizontally(css("dialog")) and tab.count(css(".bar")) == 16
+    for box in tab.bounding_boxes(css(".kept :is(h3, dd, button), select, .island dd, .pair *")) {
+      expect sheet.x + 16.0 <= box.x <= sheet.x + sheet.width - 16.0 - box.width
+    }
+
+    if tab.overflows_horizontally(css("[aria-label=\"Plan 1's day\"] :has(> table)")) {
+      expect tab.count(css(".more"), showing: "Scroll sideways") == 2
+    }
+  }
 }

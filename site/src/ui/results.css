@@ -7,6 +7,6 @@ h3 { margin: 0 0 4px; font-size: 16px; color: inherit; }
   .results :global(:is(th, td)) { padding-inline: 6px; }
 }
 
-@media (max-width: 680px) {
+@media (max-width: 740px) {
   .more { display: block; }
 }
