@@ -3,6 +3,7 @@ import icons { Icon }
 import ../draw/rings
 import ../plans/comparison { Bar, Fate, Row }
 import ../plans/figures { Figures, Tenths }
+import ./differences { Differences }
 import ./plans
 import ./words
 
@@ -20,6 +21,7 @@ pub view Comparison() {
         <Chooser side={1} label="Compare with"/>
       </div>
       <h3>"From {older.title()} to {newer.title()}"</h3>
+      <Differences older={older} newer={newer}/>
       <Island older={older.island()} newer={newer.island()}/>
       for fate in Fate.all {
         <Group fate={fate} heading={heading_of(fate)} rows={@rows} scale={@scale}/>

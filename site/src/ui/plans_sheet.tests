@@ -201,6 +201,9 @@ test "two plans' bars show who gained and who paid, on one scale and in the ring
   set_time_limit(5m)
   tab = open_paused_island()
   free_the_lido_and_compare(tab)
+  expect tab.texts(css(".differences li"))
+    == ["The Lido's rule went from “until empty” to “those present”."]
+  expect tab.count(css(".crowds")) == 0
   expect tab.texts(css(".island dd"))
     == ["39.1 → 32.6 min", "6.5 min shorter", "257 → 777", "520 more"]
   expect tab.texts(css(".gained .pair")) == [
@@ -226,6 +229,34 @@ test "two plans' bars show who gained and who paid, on one scale and in the ring
   expect colors[0].contains("rgb(95, 74, 160)") and colors[1].contains("rgb(255, 190, 160)")
 }
 
+test "the sheet lists what differs, and warns when the crowds differed too" {
+  set_time_limit(5m)
+  tab = open_paused_island()
+  try_plan(tab)
+  tab.click("Done")
+  click_at(tab, "Kite Hill", [role(:checkbox, "Blueberry")])
+  click_at(tab, "Rose Walk", ["a fixed number"])
+  set_at(tab, "Rose Walk", "Cones at each visit", 1)
+  set_at(tab, "Rose Walk", "Popularity", 300)
+  set_at(tab, "Old Fort", "Popularity", 0)
+  try_plan(tab)
+  expect tab.texts(css(".differences li")) == [
+    "Rose Walk's rule went from “those present” to “1 at a time”.",
+    "Rose Walk's popularity went from 85 to 300 people an hour.",
+    "Old Fort's popularity went from 35 to 0 people an hour.",
+    "Blueberry's round went from “Kite Hill, Rose Walk” to “Rose Walk”.",
+  ]
+  expect tab.count(css(".crowds"), showing: "so the crowds did too") == 1
+
+  rows = rows_of(tab, 2)
+  expect rows[1..4] == rows_of(tab, 1)[1..4]
+  expect rows[4].starts_with("Kite Hill 498 0 398 100 4")
+  expect rows[5].words().list()[3] == "71" and rows[5].words().list()[5] == "100"
+  expect rows[7] == "Old Fort 0 0 0 0 – –"
+  expect tab.texts(css(".unknown .pair")) == ["Old Fort Plan 1 26.8 Plan 2 –"]
+  expect tab.count(css(".unknown .bar")) == 1
+}
+
 test "from 320 pixels wide, the list and the bars need no scrolling sideways" {
   set_time_limit(5m)
   tab = open_paused_island()
@@ -236,7 +267,7 @@ test "from 320 pixels wide, the list and the bars need no scrolling sideways" {
     sheet = tab.bounding_box(css("dialog"))
     expect 0.0 <= sheet.x <= F64(width) - sheet.width and 0.0 <= sheet.y <= 568.0 - sheet.height
     expect not tab.overflows_horizontally(css("dialog")) and tab.count(css(".bar")) == 16
-    for box in tab.bounding_boxes(css(".kept :is(h3, dd, button), select, .island dd, .pair *")) {
+    for box in tab.bounding_boxes(css(".kept :is(h3, dd, button), .comparison *:not(option)")) {
       expect sheet.x + 16.0 <= box.x <= sheet.x + sheet.width - 16.0 - box.width
     }
 
