@@ -76,7 +76,7 @@ A plan is every stop's rule, and every van's round and driver. The key for "Plan
 - **Waits count those served, and those still waiting as if served at 10 pm.** The island's mean is over people. Means and longest waits are in minutes, rounded down to a tenth, and a change is the difference between the two numbers that show. With nobody to count, a wait is a dash, and has no bar.
 - **Six results are kept,** and a seventh is refused until one is forgotten. Trying a kept plan with the same parks and popularities just shows it, even when six are kept. Numbers aren't reused until "Start over" or "Clear the island" forgets them all. Their questions mention plans once any has been tried.
 - **A comparison runs from the lower number to the higher.** After a trial, it's of the plan that was tried and the newest other. If one of the two is forgotten, the newest other takes its place. The parks that gained come first, then those that paid, each with the largest change on top. Two parks with one name are marked "(earlier)" and "(later)". A plan that's kept alone has single bars.
-- **"Use this plan"** sets the rules, rounds and drivers, and leaves out stops that have been removed since. Those placed since keep their rules, and each joins one round as a new stop does, oldest first. A van whose round ends up different counts as having had it drawn, and any other keeps what it has done. The sheet stays open.
+- **"Use this plan"** sets the rules, rounds and drivers, and leaves out stops that have been removed since. Those placed since keep their rules, and each joins one round as a new stop does, oldest first. A van whose round ends up different counts as having had it drawn, and any other keeps what it has done. The sheet then closes, to show the island.
 - **It asks first unless the present plan is kept.** Popularities are no part of a plan, so changing one doesn't make it ask. Placing or removing a stop does.
 
 Three rules must always hold:

@@ -23,6 +23,9 @@ import ./ui/tools
 claim never uses session.close_stop except [questions.agree]
 claim never uses session.start_again except [questions.agree]
 
+// Nor does any put a plan to use, without first seeing whether it has to ask.
+claim never uses session.use_plan except [questions.agree, questions.ask_to_use]
+
 var has_gpu: Bool? = none
 
 // A browser may take its GPU away, as after a long sleep, and then have none for a while.

@@ -2,7 +2,7 @@ import shading { Vec2, vec2 }
 import test_tabs { BoundingBox, BrowserTab, css, open_tab, role, wait }
 import ./helpers {
   color_at, draw_through, is_near, label_of, look, open_island, open_paused_island, point_at,
-  remove_stop, round_of, tap,
+  remove_stop, round_of, tab_to, tap,
 }
 
 with test_tabs
@@ -523,16 +523,6 @@ test "a stop can be placed with the keys" {
   tab = open_island()
   for key in ["s", "down", "enter"] { tab.press(key) }
   expect tab.texts(css("h2")) == ["The Maze"] and tab.count(css(".label")) == 9
-}
-
-// Presses Tab until a control has the focus, and then presses these keys.
-fn tab_to(tab: BrowserTab, control: Str, keys: [Str]) {
-  for _ in 0..40 {
-    if not tab.is_focused(control) { tab.press("tab") }
-  }
-
-  expect tab.is_focused(control)
-  for key in keys { tab.press(key) }
 }
 
 fn is_in_window(box: BoundingBox, width: Int, height: Int) -> Bool {

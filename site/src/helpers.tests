@@ -76,3 +76,13 @@ pub fn remove_stop(tab: BrowserTab, park: Str) {
   tab.click("Remove stop")
   tab.click("Yes, remove it")
 }
+
+// Presses Tab until a control has the focus, and then presses these keys.
+pub fn tab_to(tab: BrowserTab, control: Str, keys: [Str]) {
+  for _ in 0..40 {
+    if not tab.is_focused(control) { tab.press("tab") }
+  }
+
+  expect tab.is_focused(control)
+  for key in keys { tab.press(key) }
+}

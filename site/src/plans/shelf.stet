@@ -79,6 +79,9 @@ pub fn Shelf.try_plan(edit self, town: Town) -> Int? {
   @last_number
 }
 
+// Popularities are no part of a plan, so it may have been tried with others.
+pub fn Shelf.has(self, plan: Plan) -> Bool { @kept.any(one => one.plan == plan) }
+
 pub fn Shelf.forget(edit self, number: Int) {
   claim @kept == (old @kept).filter(one => one.number != number)
 

@@ -40,6 +40,7 @@ test "any change to a rule, a round, a driver, a popularity or a park makes a ne
     expect shelf.try_plan(town) == 1
 
     apply(edit town, [change])
+    expect shelf.has(Plan(town)) == (change is :popularity(_, _))
     expect shelf.try_plan(town) == 2
   }
 }

@@ -4,6 +4,7 @@ import widgets/dialog { Dialog }
 import ../plans/shelf { Kept }
 import ./compare { Comparison }
 import ./plans { Outcome }
+import ./questions
 import ./results { Results }
 import ./session
 import ./words
@@ -67,6 +68,13 @@ view KeptPlan(kept: Kept, on.forget) {
       <div><dt>"Found it full"</dt><dd>{@island.found_full.with_commas()}</dd></div>
     </dl>
     <div class="row">
+      <button
+        class="small"
+        aria-label="Use this plan, {kept.title()}"
+        on.click={questions.ask_to_use(kept)}
+      >
+        "Use this plan"
+      </button>
       <button
         class="small ghost danger end"
         aria-label="Forget {kept.title()}"

@@ -1,5 +1,6 @@
+import shading { vec2 }
 import test_tabs { BrowserTab, css, role, wait }
-import ../helpers { open_island, open_paused_island }
+import ../helpers { label_of, open_island, open_paused_island, remove_stop, round_of, tab_to, tap }
 
 with test_tabs
 
@@ -275,4 +276,65 @@ test "from 320 pixels wide, the list and the bars need no scrolling sideways" {
       expect tab.count(css(".more"), showing: "Scroll sideways") == 2
     }
   }
+}
+
+// ## Going back to a plan
+
+fn use_first_plan(tab: BrowserTab) {
+  tab.click("Plans")
+  tab.click("Use this plan, Plan 1")
+}
+
+test "using a plan asks only if the present one isn't kept, and disturbs no line or visit" {
+  set_time_limit(5m)
+  tab = open_paused_island()
+  island = tab.texts(css(".cones, .label, .van"))
+  try_plan(tab)
+  tab.click("Done")
+  click_at(tab, "The Lido", ["only those present on arrival", role(:checkbox, "Mint")])
+  try_plan(tab)
+  tab.click("Use this plan, Plan 1")
+  expect tab.count(css("dialog")) == 0 and tab.is_visible("The island now follows Plan 1.")
+  expect label_of(tab, "Lido") == "The Lido 65 until empty" and round_of(tab, "Mint") == []
+
+  tab.click("Strawberry van")
+  expect tab.texts(css(".call")) == ["Duck Pond done", "The Lido serving", "Bandstand 56 waiting"]
+
+  tab_to(tab, "Move Duck Pond", ["space", "down", "down", "space"])
+  wait(500ms)
+  use_first_plan(tab)
+  expect tab.texts(css(".question :is(h2, p)")) == [
+    "Use Plan 1?",
+    "The island's present plan isn't kept. Its rules, rounds and drivers will be lost.",
+  ]
+  expect tab.is_focused("Cancel")
+  tab.press("escape")
+  expect tab.texts(css(".call")) == ["The Lido serving", "Bandstand 56 waiting", "Duck Pond done"]
+  expect tab.is_focused("Use this plan, Plan 1")
+
+  for control in ["Use this plan, Plan 1", "Yes, use it"] { tab.click(control) }
+  expect tab.texts(css(".call"))
+    == ["Duck Pond 39 waiting", "The Lido serving", "Bandstand 56 waiting"]
+  expect tab.texts(css(".cones, .label, .van")) == island
+}
+
+test "using a plan leaves out a removed stop, and finds one van for a new one" {
+  set_time_limit(5m)
+  tab = open_paused_island()
+  try_plan(tab)
+  tab.click("Done")
+  remove_stop(tab, "Old Fort")
+  tab.click("Place a stop")
+  tap(tab, vec2(650, 130))
+  for control in ["until it's empty", role(:checkbox, "Blueberry")] { tab.click(control) }
+  tab.type("Popularity", "120")
+  use_first_plan(tab)
+  tab.click("Yes, use it")
+  expect tab.is_checked("until it's empty") and tab.is_visible("120 people an hour, at the peak")
+  expect ["Strawberry", "Blueberry", "Mango", "Mint"].map(van => round_of(tab, van).join(", ")) == [
+    "Duck Pond, The Lido, Bandstand",
+    "Kite Hill, Rose Walk",
+    "Paddling Pool, Bowling Green",
+    "Old Fort",
+  ]
 }

@@ -1,7 +1,9 @@
 // The questions that are asked before work is thrown away. They're drawn here, and not by
 // dialog.confirm, because the town goes on meanwhile, and so does the number who are waiting.
 import widgets/dialog { AlertDialog }
-import ../plans/shelf { Shelf }
+import widgets/toasts
+import ../plans/plan { Plan }
+import ../plans/shelf { Kept, Shelf }
 import ../rules/stop { StopId }
 import ../rules/town { Town }
 import ./commands
@@ -9,7 +11,7 @@ import ./plans
 import ./session
 import ./tools
 
-pub type Question = remove_stop(StopId) | start_over | clear_island
+pub type Question = remove_stop(StopId) | start_over | clear_island | use_plan(Kept)
 
 data Wording { title: Text, loss: Text, yes: Text }
 
@@ -17,9 +19,21 @@ pub var asked: Question? = none
 
 pub fn ask(question: Question) { @asked = question }
 
+// If the island's present plan is kept, nothing will be lost, so there's no need to ask.
+pub fn ask_to_use(kept: Kept) {
+  if plans.shelf.has(Plan(session.world.town)) { use_plan(kept) } else { ask(:use_plan(kept)) }
+}
+
+fn use_plan(kept: Kept) {
+  session.use_plan(kept.plan)
+  commands.show(none)
+  toasts.show("The island now follows {kept.title()}.")
+}
+
 pub fn agree(question: Question) {
   @asked = none
   if question is :remove_stop(id) { return session.close_stop(id) }
+  if question is :use_plan(kept) { return use_plan(kept) }
   session.start_again(question == :clear_island)
   tools.pick_up(:look)
   commands.show(none)
@@ -45,6 +59,11 @@ fn wording_of(question: Question, town: Town, shelf: Shelf) -> Wording {
       title: "Clear the island?",
       loss: loss_of_island(town) + loss_of_plans(shelf),
       yes: "Yes, clear it",
+    }
+    :use_plan(kept) => Wording {
+      title: "Use {kept.title()}?",
+      loss: "The island's present plan isn't kept. Its rules, rounds and drivers will be lost.",
+      yes: "Yes, use it",
     }
   }
 }

@@ -3,6 +3,7 @@ import shading { Vec2, vec2 }
 import extra/gestures { Motion }
 import ../camera { Camera }
 import ../draw/paint { place_of, point_of }
+import ../plans/plan { Plan }
 import ../routing
 import ../rules/point { Point }
 import ../rules/stop { StopId }
@@ -92,6 +93,8 @@ pub fn set_every_rule(rule: Rule) {
 pub fn set_popularity(id: StopId, people_an_hour: Int) {
   @world.town.set_popularity(id, people_an_hour)
 }
+
+pub fn use_plan(plan: Plan) { plan.apply_to(edit @world.town) }
 
 pub fn send_party(id: StopId) { @world.crowds.send_party(id) }
 
