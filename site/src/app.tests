@@ -495,7 +495,7 @@ test "the keys pick up a tool, put it down and pause" {
   expect tab.attribute("Pause", "aria-pressed") == "true"
 }
 
-test "the keys hurry, zoom, pan, and open the ledger and the help" {
+test "the keys hurry, zoom, pan, and open the ledger, the plans and the help" {
   set_time_limit(5m)
   tab = open_island()
   for speed in ["Hurry", "Play"] {
@@ -511,7 +511,11 @@ test "the keys hurry, zoom, pan, and open the ledger and the help" {
   tab.press_in(css("canvas"), "right")
   expect start.x < zoomed.x and tab.bounding_box(label).x < zoomed.x
 
-  for (key, title) in [("c", "Who waits longest"), ("?", "When should a van drive on?")] {
+  for (key, title) in [
+    ("c", "Who waits longest"),
+    ("t", "Plans"),
+    ("?", "When should a van drive on?"),
+  ] {
     tab.press(key)
     expect tab.texts(css("h2")) == [title]
     tab.click("Done")
@@ -746,6 +750,15 @@ test "each question fits a small phone, either way up" {
   tab = open_paused_island()
   for controls in [
     ["Paddling Pool", "Remove stop"],
+    [
+      "Plans",
+      "Try this plan",
+      "Done",
+      "The Lido",
+      "a fixed number",
+      "Plans",
+      "Use this plan, Plan 1",
+    ],
     ["Help", "Start over"],
     ["Help", "Clear the island"],
   ] {
@@ -761,6 +774,20 @@ test "each question fits a small phone, either way up" {
     }
 
     for _ in 0..2 { tab.press("escape") }
+  }
+}
+
+test "in a small window, Help opens at its top, with its buttons showing" {
+  set_time_limit(5m)
+  tab = open_paused_island()
+  for (width, height) in [(320, 568), (640, 360), (1280, 720)] {
+    tab.resize(width, height)
+    wait(100ms)
+    tab.press("?")
+    expect tab.bounding_boxes(css("dialog :is(h2, button)"))
+      .all(box => is_in_window(box, width, height))
+    expect tab.is_focused("Done")
+    tab.press("escape")
   }
 }
 

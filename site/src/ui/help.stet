@@ -1,4 +1,5 @@
 // How to read the island, and how to start again.
+import icons { Icon }
 import widgets/dialog { Dialog }
 import widgets/shortcuts
 import ./commands
@@ -27,6 +28,12 @@ pub view Help(on.close) {
       </li>
       <li><b>"Balloons"</b> " bring cones to a van that's running low."</li>
     </ul>
+    <p>
+      <b><Icon name={icons.flask_conical}/>" Plans"</b>
+      " shows whether a change helped. “Try this plan” runs your rules, rounds and drivers for a "
+      "whole day, out of sight, on the same crowds each time. Change something and try again, to see "
+      "who gained and who paid. Six plans are kept, and “Use this plan” goes back to one."
+    </p>
     <shortcuts.Sheet class="wide-only" commands={commands.all}/>
     <p class="wide-only">
       "While the island has the focus, the arrow keys pan, and + and - zoom. To place a stop, choose "

@@ -338,3 +338,28 @@ test "using a plan leaves out a removed stop, and finds one van for a new one" {
     "Old Fort",
   ]
 }
+
+test "Help explains plans, and the keys alone can try, compare, use and forget them" {
+  set_time_limit(10m)
+  tab = open_island()
+  for key in ["p", "?"] { tab.press(key) }
+  expect tab.count(css("dialog p"), showing: "“Try this plan” runs") == 1
+  expect tab.count(css("dl.shortcuts"), showing: "Plans") == 1
+
+  for key in ["escape", "t", "enter", "escape"] { tab.press(key) }
+  tab_to(tab, "Kite Hill", ["enter"])
+  for _ in 0..2 {
+    tab_to(tab, "Cones at each visit", ["right", "t", "enter", "escape"])
+  }
+
+  tab_to(tab, "Cones at each visit", ["right", "t"])
+  tab_to(tab, "Compare with", ["up"])
+  expect tab.texts(css(".comparison h3")) == ["From Plan 1 to Plan 3"]
+
+  // The focus stays in the sheet when its button goes.
+  tab_to(tab, "Forget Plan 2", ["enter"])
+  expect kept_titles(tab) == ["Plan 1", "Plan 3"] and tab.is_focused(css(".shelf"))
+
+  tab_to(tab, "Use this plan, Plan 1", ["enter", "tab", "enter"])
+  expect label_of(tab, "Kite Hill") == "Kite Hill 45 20 at a time"
+}
