@@ -88,7 +88,7 @@ table heading_of(fate: Fate) -> Str {
   :gained  => "Who gained"
   :paid    => "Who paid"
   :same    => "No change"
-  :unknown => "Nothing to compare"
+  :unknown => "Not compared"
 }
 
 view Group(fate: Fate, heading: Str, rows: List<Row>, scale: Tenths) {

@@ -62,8 +62,8 @@ pub view Differences(older: Kept, newer: Kept) {
   </ul>
   if older.parks != newer.parks {
     <p class="alert warning crowds">
-      "The parks or popularities differ, so the crowds did too. Not every change here is the "
-      "plan's doing."
+      "The parks or popularities differ, so the crowds did too. That may explain some of "
+      "the change."
     </p>
   }
 }
