@@ -2,12 +2,17 @@
 import ../routing
 import ../rules/stop { Stop, StopId }
 import ../rules/town { Flavor, Town }
-import ../rules/van { is_undisturbed }
+import ../rules/van { Van, is_undisturbed }
 import ../rules/visit { Rule }
 
 pub data Orders { round: List<StopId>, is_automatic: Bool }
 
-pub data Plan { rules: Map<StopId, Rule>, vans: List<Orders> } where vans.size == Flavor.all.size
+pub type Plan { pub readonly rules: Map<StopId, Rule>, pub readonly vans: List<Orders> }
+  where vans.size == Flavor.all.size
+  // A round has only the plan's own stops, and each of them once.
+  claim every van in @vans {
+    every place, id in van.round { @rules.has(id) and not van.round[..place].has(id) }
+  }
 
 pub fn Plan.new(town: Town) -> Plan {
   claim every id: StopId { result.rules.get(id) == town.stops.get(id)?.rule }
@@ -21,6 +26,25 @@ pub fn Plan.new(town: Town) -> Plan {
   Plan {
     rules,
     vans: town.vans.map(van => Orders { round: van.round, is_automatic: van.is_automatic }),
+  }
+}
+
+// Whether the plan's stops that are still open are on just the plan's rounds, and in its order.
+spec fn follows_rounds(plan: Plan, town: Town) -> Bool {
+  every k, van in town.vans {
+    van.round.filter(id => plan.rules.has(id))
+      == plan.vans[k].round.filter(id => town.stops.has(id))
+  }
+}
+
+spec fn vans_calling_at(id: StopId, town: Town) -> Int { town.vans.count(van => van.round.has(id)) }
+
+// A round that ends up different is all still to do. Any other van keeps what it has done.
+spec fn is_drawn_if_changed(was: Van, van: Van) -> Bool {
+  if van.round == was.round {
+    van.done == was.done
+  } else {
+    every id in van.round { not van.done.has(id) }
   }
 }
 
@@ -39,21 +63,30 @@ pub fn Plan.apply_to(self, edit town: Town) {
 
   claim every k, van in town.vans { van.is_automatic == @vans[k].is_automatic }
 
-  // A round that ends up different is all still to do. Any other van keeps what it has done.
-  claim every k, was in (old town).vans {
-    van = town.vans[k]
-    if van.round == was.round {
-      van.done == was.done
-    } else {
-      every id in van.round { not van.done.has(id) }
+  claim follows_rounds(self, town)
+  claim every id, _ in town.stops { @rules.has(id) or vans_calling_at(id, town) == 1 }
+  claim every k, was in (old town).vans { is_drawn_if_changed(was, town.vans[k]) }
+
+  for id, rule in @rules {
+    invariant every other, was in (old town).stops {
+      town.stops.get(other) == Stop {
+        ..was,
+        rule: if _rest.has(other) { was.rule } else { @rules.get(other) else was.rule },
+      }
     }
+
+    town.set_rule(id, rule)
   }
 
-  for id, rule in @rules { town.set_rule(id, rule) }
-
   draft = @with_rounds(town)
-  for flavor in Flavor.all {
-    town.set_automatic(flavor, @vans[Int(flavor)].is_automatic)
+  for k, flavor in Flavor.all {
+    invariant every later in k..4 { town.vans[later] == (old town).vans[later] }
+    invariant every done in 0..k {
+      town.vans[done].round == draft.vans[done].round
+        and is_drawn_if_changed((old town).vans[done], town.vans[done])
+    }
+
+    town.set_automatic(flavor, @vans[k].is_automatic)
     round = draft.van(flavor).round
     if round != town.van(flavor).round { town.draw_round(flavor, round) }
   }
@@ -62,12 +95,48 @@ pub fn Plan.apply_to(self, edit town: Town) {
 // The rounds are worked out on a copy, so that a van whose round ends up as it was doesn't lose
 // what it has done on the way there.
 fn Plan.with_rounds(self, take town: Town) -> Town {
-  for flavor in Flavor.all { town.set_round(flavor, @vans[Int(flavor)].round) }
+  claim follows_rounds(self, result) and identical(result.stops, (old town).stops)
+  claim every id, _ in result.stops { @rules.has(id) or vans_calling_at(id, result) == 1 }
+
+  for k, flavor in Flavor.all {
+    invariant every done in 0..k {
+      town.vans[done].round == @vans[done].round.filter(id => town.stops.has(id))
+    }
+
+    town.set_round(flavor, @vans[k].round)
+  }
 
   // An older stop has a lower id.
-  for id in town.stops.keys().sorted() {
-    if not @rules.has(id) { routing.find_van_for(edit town, id) }
+  ids = town.stops.keys().sorted()
+  for place, id in ids {
+    invariant identical(town.stops, (old town).stops) and follows_rounds(self, town)
+    invariant every other: StopId {
+      @rules.has(other)
+        or vans_calling_at(other, town) == (if ids[..place].has(other) { 1 } else { 0 })
+    }
+
+    if not @rules.has(id) {
+      spec before = town
+      prove not ids[..place].has(id)
+      prove every van in town.vans { not van.round.has(id) }
+      routing.find_van_for(edit town, id)
+      proof joining_moves_no_other(self, id, before, town)
+    }
   }
 
   town
+}
+
+proof fn joining_moves_no_other(plan: Plan, id: StopId, before: Town, after: Town) {
+  require not plan.rules.has(id) and every van in before.vans { not van.round.has(id) }
+  require any flavor: Flavor { routing.has_joined(flavor, id, before, after) }
+  claim every k, van in before.vans {
+    after.vans[k].round.filter(other => plan.rules.has(other))
+      == van.round.filter(other => plan.rules.has(other))
+  }
+
+  claim vans_calling_at(id, after) == 1
+  claim every other: StopId {
+    other == id or vans_calling_at(other, after) == vans_calling_at(other, before)
+  }
 }

@@ -65,7 +65,9 @@ pub fn Shelf.try_plan(edit self, town: Town) -> Int? {
   claim if is_kept or result is none {
     identical(self, old self)
   } else {
-    result == old @last_number + 1 and @kept[..@kept.size - 1] == old @kept
+    result == old @last_number + 1
+      and @kept[..@kept.size - 1] == old @kept
+      and @kept.last()?.results == trial.run(town)
   }
 
   (plan, parks) = (Plan(town), parks_of(town))

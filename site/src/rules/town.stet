@@ -204,6 +204,15 @@ pub fn Town.tick(edit self) -> List<Sale> {
         == result.filter(sale => sale.stop == id).map(sale => sale.customer) + after.line.waiting
   }
 
+  // Nobody comes to a park, or is lost from its count, and its popularity stays as it was.
+  claim every id: StopId { @stops.has(id) == (old @stops).has(id) }
+  claim every id, before in old @stops {
+    @stops.get(id) is some(after)
+      and after.came() == before.came()
+      and after.line.served == before.line.served + result.count(sale => sale.stop == id)
+      and after.popularity == before.popularity
+  }
+
   // No wait that goes into a ring is negative.
   claim every sale in result { sale.customer.came_at < @now }
 
@@ -331,15 +340,29 @@ spec fn open_stops_among(ids: [StopId], stops: Map<StopId, Stop>) -> [StopId] {
   open_stops_among(earlier, stops) + (if stops.has(id) and not earlier.has(id) { [id] } else { [] })
 }
 
+pub spec fn has_no_repeats(ids: [StopId]) -> Bool {
+  every place, id in ids { not ids[..place].has(id) }
+}
+
+proof fn only_closed_stops_drop_out(ids: [StopId], stops: Map<StopId, Stop>) {
+  claim if has_no_repeats(ids) {
+    open_stops_among(ids, stops) == ids.filter(id => stops.has(id))
+  }
+
+  if ids.size > 0 { only_closed_stops_drop_out(ids[..ids.size - 1], stops) }
+}
+
 // A round has each stop once, so repeats are dropped. The van first finishes the drive or the visit
 // that it's on. Stops that were on the round already stay done or to do, so this is for reordering,
 // ticking and unticking.
 pub fn Town.set_round(edit self, flavor: Flavor, ids: [StopId]) {
   claim @van(flavor).round == open_stops_among(ids, @stops)
+  claim if has_no_repeats(ids) { @van(flavor).round == ids.filter(id => @stops.has(id)) }
   claim every id in ids { @van(flavor).round.has(id) == @stops.has(id) }
   claim @van(flavor).is_automatic == old @van(flavor).is_automatic
   claim changes_only_van(flavor, old self, self)
 
+  proof only_closed_stops_drop_out(ids, @stops)
   var round = List<StopId>()
   for id in ids {
     if @stops.has(id) and not round.has(id) { round.push(id) }
@@ -353,6 +376,7 @@ pub fn Town.set_round(edit self, flavor: Flavor, ids: [StopId]) {
 // A round that's drawn is driven in full, even if it's the one that the van had.
 pub fn Town.draw_round(edit self, flavor: Flavor, ids: [StopId]) {
   claim @van(flavor).round == open_stops_among(ids, @stops)
+  claim if has_no_repeats(ids) { @van(flavor).round == ids.filter(id => @stops.has(id)) }
   claim every id in @van(flavor).round { not @van(flavor).done.has(id) }
   claim @van(flavor).is_automatic == old @van(flavor).is_automatic
   claim changes_only_van(flavor, old self, self)
