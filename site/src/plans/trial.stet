@@ -68,9 +68,6 @@ fn Trial.pass_second(edit self) {
   }
 
   let_in_crowds(edit @town)
-  prove every id, park in @town.stops {
-    park.came() == crowd_before(@town.now + 1, id, park.popularity)
-  }
 
   spec before = @town
   sales = @town.tick()

@@ -222,6 +222,11 @@ pub fn Town.tick(edit self) -> List<Sale> {
     invariant identical(@stops, if k == 0 { old @stops } else { turns[k - 1].stops })
     invariant every done in 0..k { identical(@vans[done], turns[done].van) }
     invariant sales == turns[..k].filter_map(turn => turn.sale)
+    invariant every _, park in @stops {
+      every customer in park.line.waiting { customer.came_at < @now }
+    }
+
+    invariant every sale in sales { sale.customer.came_at < @now }
 
     if van.step(edit @stops, @now) is some(sale) { sales.push(sale) }
   }
@@ -364,7 +369,9 @@ pub fn Town.set_round(edit self, flavor: Flavor, ids: [StopId]) {
 
   proof only_closed_stops_drop_out(ids, @stops)
   var round = List<StopId>()
-  for id in ids {
+  for place, id in ids {
+    invariant round == open_stops_among(ids[..place], @stops)
+
     if @stops.has(id) and not round.has(id) { round.push(id) }
   }
 
