@@ -75,18 +75,23 @@ A plan is every stop's rule, and every van's round and driver. The key for "Plan
 - **A trial is one day,** from 1 pm to 10 pm, with the present parks and popularities, empty lines, and full vans at the dairy. People come as often as usual, but never by "Send 30 more". A stop that's placed again is a new park, even if it gets the old one's name.
 - **Waits count those served, and those still waiting as if served at 10 pm.** The island's mean is over people. Means and longest waits are in minutes, rounded down to a tenth, and a change is the difference between the two numbers that show. With nobody to count, a wait is a dash, and has no bar.
 - **Six results are kept,** and a seventh is refused until one is forgotten. Trying a kept plan with the same parks and popularities just shows it, even when six are kept. Numbers aren't reused until "Start over" or "Clear the island" forgets them all. Their questions mention plans once any has been tried.
-- **A comparison runs from the lower number to the higher.** After a trial, it's of the plan that was tried and the newest other. If one of the two is forgotten, the newest other takes its place. The parks that gained come first, then those that paid, each with the largest change on top. Two parks with one name are marked "(earlier)" and "(later)". A plan that's kept alone has single bars.
+- **A comparison runs from the lower number to the higher.** After a trial, it's of the plan that was tried and the newest other. If one of the two is forgotten, the newest other takes its place. The parks that gained come first, then those that paid, each with the largest change on top. Two parks with one name are marked "(earlier)" and "(later)". A plan that's kept alone has single bars. Each plan's full figures are in a table below them, which scrolls sideways in a narrow window.
 - **"Use this plan"** sets the rules, rounds and drivers, and leaves out stops that have been removed since. Those placed since keep their rules, and each joins one round as a new stop does, oldest first. A van whose round ends up different counts as having had it drawn, and any other keeps what it has done. The sheet then closes, to show the island.
 - **It asks first unless the present plan is kept.** Popularities are no part of a plan, so changing one doesn't make it ask. Placing or removing a stop does.
 
-Three rules must always hold:
+These are proved, in site/src/plans, within the same limits as the town's rules:
 
-- A park with the same popularity gets the same people at the same seconds in every trial.
-- In each park and in total, those who came equal those served, plus those who found it full, plus those still waiting.
-- Trying, comparing and forgetting change nothing on the live island, not even who comes next.
+- **A park with the same popularity gets the same people at the same seconds in every trial.** At each second, how many have come to it depends only on which park it is and its popularity.
+- **Those who came equal those served, plus those who found it full, plus those still waiting,** in each park and in total. "Came" is also the number that the park drew in the nine hours. The island's counts and waiting are the sums of its parks', and a mean is rounded down to a tenth.
+- **At most six plans are kept, and no number is reused.** A trial is refused only if it's new and six are kept. It drops nothing, adds no plan twice for the same crowds, and keeps the figures of the town that it was given. "Forget" drops just the one.
+- **Using a plan changes only rules, rounds and drivers.** The plan's open stops get its rules, and its rounds in its order. A newer stop keeps its rule, and ends up on just one round. A round that ends up different is all still to do, and any other van keeps what it has done. No popularity, line, ring or count of cones changes, and no van moves.
+
+**Trying, comparing and forgetting change nothing on the live island, not even who comes next.** The code for them is only lent the town to read, and never sees the live crowds. That the sheet's controls call nothing else is tested. The build refuses any control that calls the page's `use_plan` except through `ask_to_use` or `agree`.
+
+These are only tested: that a trial's waits are right, which is checked against a plain count of each line at each second; that its people come as often as the live town's; which round a newer stop joins; when "Use this plan" asks; that starting again forgets the plans; and all that the sheet shows, including the bars and the differences.
 
 ## The code
 
-In site/src, rules/ is the town in whole numbers. crowds.stet brings the people, world.stet runs the town in real time, draw/ has the shaders, starting from picture.stet, and ui/ has the panels and the tools. There are no images: each shape is cut out of a quad by its distance from the pixel.
+In site/src, rules/ is the town in whole numbers. crowds.stet brings the people, world.stet runs the town in real time, plans/ tries, keeps and compares plans, draw/ has the shaders, starting from picture.stet, and ui/ has the panels and the tools. There are no images: each shape is cut out of a quad by its distance from the pixel.
 
-The page uses Stet's look, icons, dialog, toasts, tooltips, shortcuts, data_table, sortable and gestures. It leaves out extra/zoomable, which scales markup, because the canvas has to be drawn again at each zoom to stay sharp. extra/gestures moves its camera instead. The questions use dialog's AlertDialog and not its `confirm`, whose words can't change while it shows.
+The page uses Stet's look, icons, dialog, toasts, tooltips, shortcuts, data_table, sortable and gestures. It leaves out extra/zoomable, which scales markup, because the canvas has to be drawn again at each zoom to stay sharp. extra/gestures moves its camera instead. The questions use dialog's AlertDialog and not its `confirm`, whose words can't change while it shows. The bars in "Plans" are plain markup, since Stet has no part for charts. A trial runs on the page's own thread, where it takes about a twentieth of a second.
