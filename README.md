@@ -4,7 +4,7 @@ Four ice cream vans circle an island of parks, where the queues curl into pastel
 
 - **Tap a park** to choose its rule (until it's empty, only those present on arrival, or a fixed number), make it busier, or send it a crowd.
 - **Draw a round** by dragging through parks, and **place a stop** on the dotted grass. With a keyboard, tick a van on each stop's card, and choose a spot with the arrows and Enter.
-- **Tap a van** to reorder its stops, or to give it the automatic driver, which goes where the most waiting has piled up per minute of travel.
+- **Tap a van** to reorder its stops, or to give it the automatic driver, which goes where the most waiting has piled up per minute of travel, and leaves a park to a van that already has it.
 - **Read the rings.** Each visit adds one around the park, wider and darker for a longer mean wait. A flag stands behind the last person who'll be served, and "Compare parks" ranks the waits.
 - **Try a plan.** "Plans" runs the island's rules, rounds and drivers for a whole day, out of sight, and compares any two plans on the same crowds. "Use this plan" goes back to one.
 - Drag to pan, and scroll or pinch to zoom. A day lasts about seven minutes. Help lists the keys, and can clear the island.
@@ -67,6 +67,19 @@ The build also refuses any code that uses the browser's storage, and any control
 - A drive's time depends on the straight distance, however the road curves. A van sells its first cone a second after it pulls up.
 - "Remove stop", "Start over" and "Clear the island" each ask first, and say what will be lost. Cancel has the focus, and Cancel or Escape changes nothing. The town keeps its pace meanwhile, and the question's count of people waiting keeps up.
 - Nothing is saved, so a reload starts over. There's no undo, and the pen replaces a round without asking.
+
+## Stops that are taken
+
+A stop is taken while another van is serving there or driving to it, whichever driver that van has. A drive to a stop that's no longer on the van's round doesn't count, but a visit that's going on does.
+
+- **Each time that an automatic driver sets off, it passes over the stops that are taken,** and chooses among the others by waiting per minute of travel, with the same ties. It doesn't turn back if another van makes for the same stop. Vans that set off in the same second choose in the order of the list, and each sees what those before it chose. It's the same in a trial.
+- **If the only stops that are still to do and have someone waiting are taken, it goes to the best of those.** Passing over them all would send it home, or keep it at the dairy, while people on its round wait, and SPEC.md's rule that it never leaves a waiting stop out of a round comes first. So automatic vans can still meet at the end of a lap, or when they outnumber the parks where people wait.
+- **Its card names the van that has a stop,** as in "Blueberry has it", in place of the figure per minute. If several have it, that's the first in the list. "Serving", "on its way" and "done" come before that.
+
+Two rules must always hold:
+
+- Passing over a stop never makes it done, and never takes it off the round.
+- An ordinary driver takes no notice of other vans, and nor does an automatic one whose stops no other van has.
 
 ## Plans
 
