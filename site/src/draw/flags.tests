@@ -99,7 +99,7 @@ fn still_to_be_served(town: Town) -> Int {
   while not vans.is_empty() {
     now += 1
     for edit van in vans {
-      if van.step(edit stops, now) is not none { served += 1 }
+      if van.step(edit stops, [], now) is not none { served += 1 }
     }
 
     vans.retain(van => van.stop() == only_stop)

@@ -126,3 +126,37 @@ pub fn next_by_waiting(
 
   most_urgent(choices)?.id
 }
+
+// Whether this is the best of the stops that aren't taken, or else, if nobody waits at any of those
+// that are still to do, the best of all.
+pub spec fn is_next_around_others(
+  chosen: StopId,
+  round: [StopId],
+  done: [StopId],
+  taken: [StopId],
+  stops: Map<StopId, Stop>,
+  from: Point,
+  now: Int,
+) -> Bool {
+  if any id in round {
+    not taken.has(id) and not done.has(id) and has_people_waiting(id, stops)
+  } {
+    not taken.has(chosen) and is_next_by_waiting(chosen, round, done + taken, stops, from, now)
+  } else {
+    is_next_by_waiting(chosen, round, done, stops, from, now)
+  }
+}
+
+// The automatic driver leaves the stops that are taken to the vans that have them. But it may not
+// leave a waiting stop out of its round, so once only those are left, it goes to one anyway.
+pub fn next_around_others(
+  round: [StopId],
+  done: [StopId],
+  taken: [StopId],
+  stops: Map<StopId, Stop>,
+  from: Point,
+  now: Int,
+) -> StopId? {
+  free = round.filter(id => not taken.has(id))
+  next_by_waiting(free, done, stops, from, now) else next_by_waiting(round, done, stops, from, now)
+}

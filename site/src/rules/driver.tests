@@ -43,3 +43,17 @@ test "a tie goes to the stop that was drawn first" {
   stops = numbered([stop_at(300, [0]), stop_at(-300, [0])])
   expect next_by_waiting([1, 0], [], stops, point.dairy, 60) == 1
 }
+
+test "the automatic driver passes over a stop that's taken, and ties among the rest go as before" {
+  stops =
+    numbered([stop_at(100, [0, 0]), stop_at(300, [0]), stop_at(-300, [0]), stop_at(900, [60])])
+  for (taken, chosen) in [([7], 0), ([0], 2), ([0, 2], 1), ([2, 1, 0], 3)] {
+    expect next_around_others([3, 2, 1, 0], [], taken, stops, point.dairy, 60) == chosen
+  }
+}
+
+test "when people wait only at stops that are taken, the automatic driver goes to the best one" {
+  stops = numbered([stop_at(100, []), stop_at(100, [0]), stop_at(300, [0]), stop_at(200, [0])])
+  expect next_around_others([0, 1, 2, 3], [1], [2, 3], stops, point.dairy, 60) == 3
+  expect next_around_others([0, 1, 2, 3], [1, 2, 3], [0, 2], stops, point.dairy, 60) is none
+}

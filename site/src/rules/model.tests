@@ -36,20 +36,28 @@ fn drive_time(from: Point, to: Point) -> Int {
   ((to.x - from.x).pow(2) + (to.y - from.y).pow(2)).isqrt() / 2 + 1
 }
 
-fn PlainVan.choose(self, parks: [Park], now: Int) -> Int? {
+fn PlainVan.has(self, id: Int) -> Bool {
+  @errand == :serving(id) or (@errand == :going_to(id) and @round.has(id))
+}
+
+fn PlainVan.choose(self, parks: [Park], others: [PlainVan], now: Int) -> Int? {
   to_do = @round.filter(id => parks[id].is_open and @owed.has(id))
   if not @is_automatic { return to_do.first() }
 
   waiting = parks.map(park => park.line.sum(person => now - person.came_at))
   travel = parks.map(park => drive_time(@at, park.at))
-  wanted = to_do.filter(id => not parks[id].line.is_empty())
+  var wanted = to_do.filter(id => not parks[id].line.is_empty())
+  if wanted.any(id => others.all(other => not other.has(id))) {
+    for other in others { wanted.retain(id => not other.has(id)) }
+  }
+
   wanted.first_where(
     id => wanted.all(other => waiting[id] * travel[other] >= waiting[other] * travel[id])
   )
 }
 
-fn PlainVan.drive_on(edit self, parks: [Park], now: Int) {
-  (errand, to) = match @choose(parks, now) {
+fn PlainVan.drive_on(edit self, parks: [Park], others: [PlainVan], now: Int) {
+  (errand, to) = match @choose(parks, others, now) {
     some(id) => (Errand.going_to(id), parks[id].at)
     none => (Errand.going_home, Point { x: 0, y: 0 })
   }
@@ -68,10 +76,9 @@ fn PlainVan.has_another_customer(self, park: Park) -> Bool {
   }
 }
 
-fn PlainVan.act(edit self, edit parks: [Park], now: Int) {
-  if now < @free_at { return }
+fn PlainVan.act(edit self, edit parks: [Park], others: [PlainVan], now: Int) {
   match @errand {
-    :at_dairy => if @choose(parks, now) is not none { @drive_on(parks, now) }
+    :at_dairy => if @choose(parks, others, now) is not none { @drive_on(parks, others, now) }
     :going_home => {
       @errand = :at_dairy
       @owed = @round
@@ -81,7 +88,7 @@ fn PlainVan.act(edit self, edit parks: [Park], now: Int) {
       @errand = :serving(id)
       @present = parks[id].line
     } else {
-      @drive_on(parks, now)
+      @drive_on(parks, others, now)
     }
     :serving(id) => if parks[id].is_open and @has_another_customer(parks[id]) {
       @waits.push(now - parks[id].line.remove(0).came_at)
@@ -89,7 +96,7 @@ fn PlainVan.act(edit self, edit parks: [Park], now: Int) {
     } else {
       parks[id].rings.push(replace(edit @waits, []))
       @owed.retain(other => other != id)
-      @drive_on(parks, now)
+      @drive_on(parks, others, now)
     }
   }
 }
@@ -182,9 +189,14 @@ fn Both.run(edit self, seconds: Int) {
   for _ in 0..seconds {
     _ = @town.tick()
     @now += 1
-    for k, edit van in @vans {
-      van.act(edit @parks, @now)
-      expect van.errand == errand_of(@town.vans[k].activity)
+    for k in 0..4 {
+      // Copying the others is slow, so it's only done for a van that has something to decide.
+      if @now >= @vans[k].free_at {
+        others = @vans[..k] + @vans[k + 1..]
+        @vans[k].act(edit @parks, others, @now)
+      }
+
+      expect @vans[k].errand == errand_of(@town.vans[k].activity)
     }
   }
 

@@ -173,21 +173,33 @@ pub fn Town.cones(self) -> Cones {
   total
 }
 
+// The stops that are taken, as the van in this place in the list sees them.
+fn taken_for(place: Int, vans: [Van]) -> List<StopId> {
+  var taken = List<StopId>()
+  for k, van in vans {
+    if k != place and van.taken_stop() is some(id) { taken.push(id) }
+  }
+
+  taken
+}
+
 // A van and the stops after it has taken one step, and what it sold.
 data Turn { van: Van, stops: Map<StopId, Stop>, sale: Sale? }
 
 // A claim can't call Van.step, which edits its arguments, so it calls this.
-fn turn_of(take van: Van, take stops: Map<StopId, Stop>, now: Int) -> Turn {
-  sale = van.step(edit stops, now)
+fn turn_of(place: Int, vans: [Van; 4], take stops: Map<StopId, Stop>, now: Int) -> Turn {
+  var van = vans[place]
+  sale = van.step(edit stops, taken_for(place, vans), now)
   Turn { van, stops, sale }
 }
 
 // Lets a second pass, and returns the cones that were sold in it.
 pub fn Town.tick(edit self) -> List<Sale> {
-  spec first = turn_of(old @vans[0], old @stops, old @now + 1)
-  spec second = turn_of(old @vans[1], first.stops, old @now + 1)
-  spec third = turn_of(old @vans[2], second.stops, old @now + 1)
-  spec fourth = turn_of(old @vans[3], third.stops, old @now + 1)
+  spec was = old @vans
+  spec first = turn_of(0, [was[0], was[1], was[2], was[3]], old @stops, old @now + 1)
+  spec second = turn_of(1, [first.van, was[1], was[2], was[3]], first.stops, old @now + 1)
+  spec third = turn_of(2, [first.van, second.van, was[2], was[3]], second.stops, old @now + 1)
+  spec fourth = turn_of(3, [first.van, second.van, third.van, was[3]], third.stops, old @now + 1)
   spec turns = [first, second, third, fourth]
 
   // Each van takes exactly one step, in the order of the list, and nothing else happens. So all
@@ -218,7 +230,7 @@ pub fn Town.tick(edit self) -> List<Sale> {
 
   @now += 1
   var sales = List<Sale>()
-  for k, edit van in @vans {
+  for k in 0..@vans.size {
     invariant identical(@stops, if k == 0 { old @stops } else { turns[k - 1].stops })
     invariant every done in 0..k { identical(@vans[done], turns[done].van) }
     invariant sales == turns[..k].filter_map(turn => turn.sale)
@@ -228,7 +240,10 @@ pub fn Town.tick(edit self) -> List<Sale> {
 
     invariant every sale in sales { sale.customer.came_at < @now }
 
-    if van.step(edit @stops, @now) is some(sale) { sales.push(sale) }
+    // Looking at the others for every van in every second would double the work of a trial.
+    may_choose = @vans[k].is_automatic and @vans[k].busy_for <= 1
+    taken: List<StopId> = if may_choose { taken_for(k, @vans) } else { [] }
+    if @vans[k].step(edit @stops, taken, @now) is some(sale) { sales.push(sale) }
   }
 
   sales

@@ -275,3 +275,76 @@ test "a stop's visits are those of the vans that have reached it" {
   expect town.visits_at(only_stop).map(visit => visit.sold) == [8, 2]
   expect town.visits_at(other).map(visit => visit.sold) == [2]
 }
+
+// ## Stops that are taken
+
+const north = Point { x: 0, y: -300 }
+
+// The east stop is the most urgent from the dairy, then the west, and then the north.
+fn town_with_rounds(automatic: [Flavor], round: [StopId]) -> Town {
+  var town = Town()
+  for (at, people) in [(east, 60), (west, 30), (north, 2)] {
+    id = town.place_stop(at) catch _ { panic("it's free") }
+    for _ in 0..people { town.admit(id) }
+  }
+
+  run_until(edit town, 60)
+  for flavor in automatic {
+    town.set_round(flavor, round)
+    town.set_automatic(flavor, true)
+  }
+
+  town
+}
+
+// Where each van is or is bound for, a second from now.
+fn next_places(edit town: Town) -> List<Point> {
+  _ = town.tick()
+  town.vans.map(van => van.next_start())
+}
+
+test "vans that set off in the same second choose in the order of the list, and then double up" {
+  var town = town_with_rounds(Flavor.all, [2, 1, 0])
+  expect next_places(edit town) == [east, west, north, east]
+  expect town.vans.all(van => van.round == [2, 1, 0] and van.done.is_empty())
+}
+
+test "a van doesn't see the choice of one that's after it in the list, and doesn't turn back" {
+  var town = town_with_rounds([:strawberry], [0, 1])
+  town.set_round(:mint, [0, 1])
+  expect next_places(edit town) == [east, point.dairy, point.dairy, east]
+
+  run_until(edit town, 262)
+  expect town.visits_at(0).size == 2
+}
+
+test "a drive to a stop that has left the van's round doesn't take it, but a visit does" (
+  is_there: Bool,
+  is_still_on_round: Bool,
+) {
+  var town = town_with_rounds([], [])
+  town.set_round(:mint, [0])
+  run_until(edit town, if is_there { 270 } else { 100 })
+  if not is_still_on_round { town.set_round(:mint, [2]) }
+  town.set_round(:strawberry, [0, 1])
+  town.set_automatic(:strawberry, true)
+  expect next_places(edit town)[0] == (if is_there or is_still_on_round { west } else { east })
+}
+
+test "a van passes over a taken stop when it drives on from one that has left its round" {
+  var town = town_with_rounds([:mint], [2])
+  run_until(edit town, 100)
+  town.set_round(:mint, [0, 1])
+  town.set_round(:mango, [0])
+  run_until(edit town, 211)
+  expect town.van(:mint).next_start() == north and next_places(edit town)[3] == west
+}
+
+test "a stop that's taken for a whole lap is passed over until last, but isn't left out" {
+  var town = town_with_rounds([:mint], [0, 1, 2])
+  town.set_rule(0, :until_empty)
+  town.set_rule(1, :fixed(1))
+  town.set_round(:strawberry, [0])
+  while not town.van(:mint).is_going_home() { _ = town.tick() }
+  expect town.van(:mint).trail == [1, 2, 0] and town.van(:mint).cones.sold > 3
+}

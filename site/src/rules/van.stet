@@ -1,5 +1,5 @@
 // A van, one second at a time. It loads at the dairy, drives, and serves.
-import ./driver { has_people_waiting, is_next_as_drawn, is_next_by_waiting }
+import ./driver { has_people_waiting, is_next_around_others, is_next_as_drawn }
 import ./freezer { Freezer }
 import ./point { Point }
 import ./queue { Customer }
@@ -57,6 +57,16 @@ pub fn Van.stop(self) -> StopId? {
   if @activity is :serving(call) { call.stop } else { none }
 }
 
+// The stop that it has, as the other vans see it. A van that's driving to a stop which has left its
+// round won't serve there, so it has none.
+pub fn Van.taken_stop(self) -> StopId? {
+  if @activity is :driving(trip) and trip.stop is some(id) and @round.has(id) {
+    id
+  } else {
+    @stop()
+  }
+}
+
 // Where its next drive will start from.
 pub fn Van.next_start(self) -> Point {
   if @activity is :driving(trip) { trip.to } else { @at }
@@ -79,7 +89,8 @@ pub spec fn is_held(van: Van, stops: Map<StopId, Stop>) -> Bool {
     and must_stay(call.visit, here.rule, here.line)
 }
 
-pub fn Van.step(edit self, edit stops: Map<StopId, Stop>, now: Int) -> Sale? {
+// `taken` has the stops that the other vans have.
+pub fn Van.step(edit self, edit stops: Map<StopId, Stop>, taken: [StopId], now: Int) -> Sale? {
   // These claims spell out README.md's numbers, so that they don't follow a slip in a constant.
   spec is_free = old @busy_for <= 1
   spec was_held = is_held(old self, old stops)
@@ -239,7 +250,7 @@ pub fn Van.step(edit self, edit stops: Map<StopId, Stop>, now: Int) -> Sale? {
   // Each time that it sets off, its own driver chooses, from where the van is at that moment.
   claim if is_free and @activity is :driving(trip) and trip.stop is some(id) {
     if @is_automatic {
-      is_next_by_waiting(id, @round, @done, stops, @at, now)
+      is_next_around_others(id, @round, @done, taken, stops, @at, now)
     } else {
       is_next_as_drawn(id, @round, @done, stops)
     }
@@ -261,9 +272,9 @@ pub fn Van.step(edit self, edit stops: Map<StopId, Stop>, now: Int) -> Sale? {
   @count_down()
   if @busy_for > 0 { return none }
   match @activity {
-    :loading => if @next_stop(stops, now) is not none { @set_off(stops, now) }
-    :driving(trip) => @arrive(trip, stops, now)
-    :serving(call) => return @serve_or_leave(call, edit stops, now)
+    :loading => if @next_stop(stops, taken, now) is not none { @set_off(stops, taken, now) }
+    :driving(trip) => @arrive(trip, stops, taken, now)
+    :serving(call) => return @serve_or_leave(call, edit stops, taken, now)
   }
 
   none
@@ -280,28 +291,28 @@ fn Van.count_down(edit self) {
   }
 }
 
-fn Van.next_stop(self, stops: Map<StopId, Stop>, now: Int) -> StopId? {
+fn Van.next_stop(self, stops: Map<StopId, Stop>, taken: [StopId], now: Int) -> StopId? {
   if @is_automatic {
-    driver.next_by_waiting(@round, @done, stops, @at, now)
+    driver.next_around_others(@round, @done, taken, stops, @at, now)
   } else {
     driver.next_as_drawn(@round, @done, stops)
   }
 }
 
-fn Van.set_off(edit self, stops: Map<StopId, Stop>, now: Int) {
-  next = @next_stop(stops, now)
+fn Van.set_off(edit self, stops: Map<StopId, Stop>, taken: [StopId], now: Int) {
+  next = @next_stop(stops, taken, now)
   to = if next is some(id) and stops.get(id) is some(there) { there.at } else { point.dairy }
   @activity = :driving(Trip { from: @at, to, stop: next })
   @busy_for += @at.seconds_to(to)
 }
 
-fn Van.arrive(edit self, trip: Trip, stops: Map<StopId, Stop>, now: Int) {
+fn Van.arrive(edit self, trip: Trip, stops: Map<StopId, Stop>, taken: [StopId], now: Int) {
   @at = trip.to
   id = trip.stop else return @begin_lap()
 
   // The stop may have been taken off the round, or closed, while the van was on its way.
-  if not @round.has(id) { return @set_off(stops, now) }
-  here = stops.get(id) else return @set_off(stops, now)
+  if not @round.has(id) { return @set_off(stops, taken, now) }
+  here = stops.get(id) else return @set_off(stops, taken, now)
   @activity = :serving(Call { stop: id, visit: Visit(here.line), since: now })
 }
 
@@ -318,6 +329,7 @@ fn Van.serve_or_leave(
   edit self,
   take call: Call,
   edit stops: Map<StopId, Stop>,
+  taken: [StopId],
   now: Int,
 ) -> Sale? {
   proved require @busy_for == 0 and @activity is :serving(_)
@@ -337,7 +349,7 @@ fn Van.serve_or_leave(
 
   @trail.push(call.stop)
   @done.push(call.stop)
-  @set_off(stops, now)
+  @set_off(stops, taken, now)
   none
 }
 

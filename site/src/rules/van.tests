@@ -21,7 +21,7 @@ fn Street.run(edit self, seconds: Int, gap: Int = 1_000_000) {
   for _ in 0..seconds {
     @now += 1
     if @now % gap == 0 and edit @stops.get(0) is some(first) { first.admit(@now) }
-    if @van.step(edit @stops, @now) is some(sale) { @sold_at.push(sale.stop) }
+    if @van.step(edit @stops, [], @now) is some(sale) { @sold_at.push(sale.stop) }
   }
 }
 
