@@ -1,4 +1,5 @@
 import ../opening { Park }
+import ../rules/town { Flavor }
 import ./helpers { Change, opening_town, town_after }
 
 fn at(results: Map<StopId, Figures>, park: Park) -> Figures {
@@ -26,6 +27,14 @@ test "serving those present at the Lido helps its neighbors, at its own cost" {
 
   (was, now) = (figures.total(before.values()), figures.total(after.values()))
   expect minutes(now) < minutes(was) and now.found_full > was.found_full
+}
+
+// Traveling in a pack, they had a mean of 42.7 minutes, and 1,024 found it full.
+test "four automatic drivers who share every park spread out, and beat the opening's wait" {
+  vans = Flavor.all.flat_map(flavor => [Change.draw(flavor, Park.all), :automatic(flavor, true)])
+  rules = Park.all.map(park => Change.rule(park, :those_present))
+  island = figures.total(run(town_after(vans + rules)).values())
+  expect (island.mean(), island.found_full) == (some(198), 361)
 }
 
 test "a park may be swamped, left off every round, or have nobody come" {

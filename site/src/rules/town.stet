@@ -155,6 +155,11 @@ pub fn Town.visits_at(self, id: StopId) -> List<Visit> {
   })
 }
 
+// The first van in the list that has this stop.
+pub fn Town.van_with(self, id: StopId) -> Flavor? {
+  Flavor.all.first_where(flavor => @van(flavor).taken_stop() == id)
+}
+
 pub data Cones { loaded: Int, sold: Int, aboard: Int }
 
 pub fn Town.cones(self) -> Cones {

@@ -5,7 +5,7 @@
 .van :global(svg) { flex: none; box-sizing: content-box; width: 14px; height: 14px; padding: 3px; border-radius: 50%; background: var(--flavor); }
 
 .about { font-size: 12px; color: #82657a; }
-.call { display: flex; flex: 1; align-items: baseline; justify-content: space-between; gap: 8px; }
+.call { display: flex; flex: 1; flex-wrap: wrap; align-items: baseline; justify-content: space-between; gap: 0 8px; }
 
 @media (max-width: 860px) {
   .fleet { width: auto; }

@@ -29,6 +29,11 @@ pub view Help(on.close) {
       <li><b>"Balloons"</b> " bring cones to a van that's running low."</li>
     </ul>
     <p>
+      <b><Icon name={icons.bot}/>" An automatic driver"</b>
+      " passes over a stop that another van has, by serving there or driving to it. When those are "
+      "all that's left of its round, it goes to one anyway, so that nobody who's waiting is left out."
+    </p>
+    <p>
       <b><Icon name={icons.flask_conical}/>" Plans"</b>
       " shows whether a change helped. “Try this plan” runs your rules, rounds and drivers for a "
       "whole day, out of sight, on the same crowds each time. Change something and try again, to see "

@@ -230,6 +230,17 @@ test "two plans' bars show who gained and who paid, on one scale and in the ring
   expect colors[0].contains("rgb(95, 74, 160)") and colors[1].contains("rgb(255, 190, 160)")
 }
 
+test "plans in which no automatic driver shares a stop keep their figures" {
+  set_time_limit(5m)
+  tab = open_paused_island()
+  try_plan(tab)
+  tab.click("Done")
+  click_at(tab, "The Lido", ["only those present on arrival", role(:checkbox, "Mint")])
+  try_plan(tab)
+  expect tab.texts(css(".island dd"))
+    == ["39.1 → 24.2 min", "14.9 min shorter", "257 → 142", "115 fewer"]
+}
+
 test "the sheet lists what differs, and warns when the crowds differed too" {
   set_time_limit(5m)
   tab = open_paused_island()

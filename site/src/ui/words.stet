@@ -44,13 +44,14 @@ pub fn van_status(town: Town, flavor: Flavor) -> Text {
 pub fn about_driver(van: Van) -> Str {
   if van.round.is_empty() { return "It has no round yet." }
   if van.is_automatic {
-    "It goes next where the most minutes of waiting have piled up, per minute of travel."
+    "It goes next where the most minutes of waiting have piled up, per minute of travel, and leaves for last any stop that another van has."
   } else {
     "It calls in this order, which you can change by dragging."
   }
 }
 
-// How a stop stands on a van's lap. For the automatic driver, that's the number that it compares.
+// How a stop stands on a van's lap. For the automatic driver, that's the number that it compares,
+// or the van that has the stop.
 pub fn call_status(town: Town, flavor: Flavor, id: StopId) -> Text {
   van = town.van(flavor)
   stop = town.stops.get(id) else return ""
@@ -58,5 +59,6 @@ pub fn call_status(town: Town, flavor: Flavor, id: StopId) -> Text {
   if van.activity is :driving(trip) and trip.stop == id { return "on its way" }
   if van.done.has(id) { return "done" }
   if not van.is_automatic { return "{stop.line.waiting.size} waiting" }
+  if town.van_with(id) is some(other) { return "{other.title} has it" }
   "{stop.line.total_wait(town.now) / van.next_start().seconds_to(stop.at)} per minute"
 }

@@ -1,0 +1,175 @@
+import shading { vec2 }
+import test_tabs { BrowserTab, css, role, wait }
+import ../helpers { label_of, open_paused_island, tap }
+
+with test_tabs
+
+// Ticks a van at these parks, or unticks it.
+fn tick(tab: BrowserTab, van: Str, parks: [Str]) {
+  for park in parks {
+    for control in [park, role(:checkbox, van), "Close"] { tab.click(control) }
+  }
+}
+
+// Leaves the van's card open.
+fn make_automatic(tab: BrowserTab, van: Str, parks: [Str]) {
+  tick(tab, van, parks)
+  for control in ["{van} van", "Automatic driver"] { tab.click(control) }
+}
+
+// What the open card says beside a stop's name.
+fn call(tab: BrowserTab, park: Str) -> Text {
+  tab.texts(css(".call", showing: park)).join("|").replace("{park} ", "")
+}
+
+fn per_minute(tab: BrowserTab, park: Str) -> Int? {
+  (try call(tab, park).strip_suffix(" per minute")).to_int()
+}
+
+// What the list says that a van is doing, without how long it has been at a stop.
+fn errand(tab: BrowserTab, van: Str) -> Text {
+  status = tab.texts(css(".van.flavor-{van.lower_ascii()} span")).join("")
+  if status.cut_text(" at ").1 is some(park) { "at {park}" } else { status }
+}
+
+// Plays until a van does something else, then pauses, and returns what that is.
+fn next_errand(tab: BrowserTab, van: Str) -> Text {
+  before = errand(tab, van)
+  tab.click("Play")
+  while errand(tab, van) == before { wait(100ms) }
+  tab.click("Pause")
+  errand(tab, van)
+}
+
+test "an automatic driver passes over a stop that's taken, and comes back for it" {
+  set_time_limit(5m)
+  tab = open_paused_island()
+  make_automatic(tab, "Mint", ["Kite Hill", "Rose Walk"])
+  expect call(tab, "Kite Hill") == "Blueberry has it" and per_minute(tab, "Rose Walk") is not none
+  expect next_errand(tab, "Mint") == "off to Rose Walk"
+
+  // Blueberry makes for the same stop, and neither gives way.
+  expect next_errand(tab, "Blueberry") == "off to Rose Walk"
+  expect errand(tab, "Mint").ends_with("Rose Walk")
+  expect next_errand(tab, "Blueberry") == "at Rose Walk"
+  expect call(tab, "Rose Walk") == "serving"
+
+  expect next_errand(tab, "Mint") == "off to Kite Hill"
+  expect (call(tab, "Kite Hill"), call(tab, "Rose Walk")) == ("on its way", "done")
+}
+
+// Whether each row's name and status are inside the card, unbroken and clear of each other.
+fn do_rows_fit(tab: BrowserTab) -> Bool {
+  card = tab.bounding_box(css(".details"))
+  boxes = tab.bounding_boxes(css(".call > *"))
+  for k, box in boxes {
+    if box.x < card.x or box.x + box.width > card.x + card.width - 16.0 { return false }
+    if box.height > 24.0 or boxes[..k].any(other => other.overlaps(box)) { return false }
+  }
+
+  not tab.overflows_horizontally(css(".details"))
+}
+
+test "a card names the first van that has a stop, in a row that fits a small phone" {
+  set_time_limit(5m)
+  tab = open_paused_island()
+  make_automatic(tab, "Mint", ["Kite Hill", "Rose Walk"])
+  expect next_errand(tab, "Blueberry") == "off to Rose Walk"
+  expect per_minute(tab, "Kite Hill") is not none and errand(tab, "Mint").ends_with("Rose Walk")
+
+  tick(tab, "Mango", ["Rose Walk"])
+  tab.click("Mango van")
+  expect call(tab, "Rose Walk") == "Blueberry has it"
+
+  tab.resize(320, 568)
+  wait(100ms)
+  expect do_rows_fit(tab)
+}
+
+test "longer names fit a row on a small phone too" {
+  set_time_limit(5m)
+  tab = open_paused_island()
+  tick(tab, "Strawberry", ["The Lido", "Bandstand", "Bowling Green"])
+  for control in ["The Lido", "a fixed number"] { tab.click(control) }
+  expect next_errand(tab, "Strawberry") == "off to Bowling Green"
+
+  make_automatic(tab, "Mint", ["Bowling Green"])
+  tab.resize(320, 568)
+  wait(100ms)
+  expect call(tab, "Bowling Green") == "Strawberry has it" and do_rows_fit(tab)
+}
+
+fn mint_behind_mango() -> BrowserTab {
+  tab = open_paused_island()
+  expect next_errand(tab, "Mango") == "off to Old Fort"
+  make_automatic(tab, "Mint", ["Old Fort", "Bowling Green"])
+  expect call(tab, "Old Fort") == "Mango has it"
+  tab
+}
+
+test "a stop is taken by a van that's driving to it" {
+  set_time_limit(5m)
+  expect next_errand(mint_behind_mango(), "Mint") == "off to Bowling Green"
+}
+
+test "a stop is free again once it leaves the round of the van that's driving to it" {
+  set_time_limit(5m)
+  tab = mint_behind_mango()
+  tick(tab, "Mango", ["Old Fort"])
+  tab.click("Mint van")
+  [some(fort), some(green)] = ["Old Fort", "Bowling Green"].map(park => per_minute(tab, park))
+    else panic("both have a figure")
+  expect fort > green and next_errand(tab, "Mint") == "off to Old Fort"
+}
+
+test "two automatic drivers who set off in the same second go different ways" {
+  set_time_limit(5m)
+  tab = open_paused_island()
+  for control in ["Help", "Clear the island", "Yes, clear it"] { tab.click(control) }
+
+  // Each new stop joins the round of the first van that has none.
+  for (place, parties) in [(vec2(-300, 0), 2), (vec2(300, 0), 1)] {
+    tab.click("Place a stop")
+    tap(tab, place)
+    tab.type("Popularity", "0")
+    tab.click(role(:checkbox, "Strawberry"))
+    for _ in 0..parties { tab.click("Send 30 more") }
+    tab.click("Close")
+  }
+
+  tab.click("Play")
+  wait(2s)
+  tab.click("Pause")
+  expect label_of(tab, "Lido") == "The Lido 60 those present"
+  expect label_of(tab, "Bandstand") == "Bandstand 30 those present"
+
+  for van in ["Mango", "Mint"] {
+    make_automatic(tab, van, ["The Lido", "Bandstand"])
+    tab.click("Close")
+  }
+
+  expect next_errand(tab, "Mango") == "off to The Lido"
+    and errand(tab, "Mint") == "off to Bandstand"
+}
+
+test "an ordinary driver takes no notice of the van that has its stop" {
+  set_time_limit(5m)
+  tab = open_paused_island()
+  tick(tab, "Mint", ["Kite Hill"])
+  tab.click("Mint van")
+  expect call(tab, "Kite Hill") == "45 waiting"
+  expect next_errand(tab, "Mint") == "off to Kite Hill"
+    and errand(tab, "Blueberry") == "at Kite Hill"
+}
+
+test "an automatic driver whose only stop is taken goes there anyway, as its card and Help say" {
+  set_time_limit(5m)
+  tab = open_paused_island()
+  make_automatic(tab, "Mint", ["The Lido"])
+  expect tab.count(css(".about"), showing: "leaves for last any stop that another van has") == 1
+  expect call(tab, "The Lido") == "Strawberry has it"
+  expect next_errand(tab, "Mint") == "off to The Lido" and call(tab, "The Lido") == "on its way"
+
+  tab.click("Help")
+  expect tab.count(css("dialog p"), showing: "passes over a stop that another van has") == 1
+}
