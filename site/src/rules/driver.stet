@@ -157,6 +157,20 @@ pub fn next_around_others(
   from: Point,
   now: Int,
 ) -> StopId? {
+  // Other vans never send it home, or keep it there, while someone waits at a stop that's to do.
+  claim (result is none)
+    == (every id in round { done.has(id) or not has_people_waiting(id, stops) })
+  claim if result is some(chosen) {
+    round.has(chosen)
+      and not done.has(chosen)
+      and is_next_around_others(chosen, round, done, taken, stops, from, now)
+  }
+
+  // If no other van has one of its stops, it chooses as if it were alone, even in a tie.
+  claim if every id in round { not taken.has(id) } {
+    result == next_by_waiting(round, done, stops, from, now)
+  }
+
   free = round.filter(id => not taken.has(id))
   next_by_waiting(free, done, stops, from, now) else next_by_waiting(round, done, stops, from, now)
 }

@@ -3,7 +3,7 @@ import ./island
 import ./point { Point }
 import ./queue { Customer, is_in_order }
 import ./stop { Stop, StopId }
-import ./van { Sale, Van, is_undisturbed }
+import ./van { Sale, Van, has_stop, is_undisturbed }
 import ./visit { Rule, Visit }
 
 // There's one van of each flavor.
@@ -157,6 +157,11 @@ pub fn Town.visits_at(self, id: StopId) -> List<Visit> {
 
 // The first van in the list that has this stop.
 pub fn Town.van_with(self, id: StopId) -> Flavor? {
+  claim (result is none) == (every van in @vans { not has_stop(van, id) })
+  claim if result is some(first) {
+    has_stop(@van(first), id) and every k in 0..Int(first) { not has_stop(@vans[k], id) }
+  }
+
   Flavor.all.first_where(flavor => @van(flavor).taken_stop() == id)
 }
 
@@ -178,14 +183,20 @@ pub fn Town.cones(self) -> Cones {
   total
 }
 
-// The stops that are taken, as the van in this place in the list sees them.
+// The stops that the van in this place in the list should pass over, if it sets off in its next
+// step.
 fn taken_for(place: Int, vans: [Van]) -> List<StopId> {
-  var taken = List<StopId>()
-  for k, van in vans {
-    if k != place and van.taken_stop() is some(id) { taken.push(id) }
+  proved require 0 <= place < vans.size
+  claim if vans[place].is_automatic and vans[place].busy_for <= 1 {
+    every id: StopId {
+      result.has(id) == any k, van in vans { k != place and has_stop(van, id) }
+    }
   }
 
-  taken
+  // Looking at the others for every van in every second would double the work of a trial.
+  if not vans[place].is_automatic or vans[place].busy_for > 1 { return [] }
+  vans[..place].filter_map(van => van.taken_stop())
+    + vans[place + 1..].filter_map(van => van.taken_stop())
 }
 
 // A van and the stops after it has taken one step, and what it sold.
@@ -193,6 +204,8 @@ data Turn { van: Van, stops: Map<StopId, Stop>, sale: Sale? }
 
 // A claim can't call Van.step, which edits its arguments, so it calls this.
 fn turn_of(place: Int, vans: [Van; 4], take stops: Map<StopId, Stop>, now: Int) -> Turn {
+  proved require 0 <= place < 4
+
   var van = vans[place]
   sale = van.step(edit stops, taken_for(place, vans), now)
   Turn { van, stops, sale }
@@ -207,8 +220,8 @@ pub fn Town.tick(edit self) -> List<Sale> {
   spec fourth = turn_of(3, [first.van, second.van, third.van, was[3]], third.stops, old @now + 1)
   spec turns = [first, second, third, fourth]
 
-  // Each van takes exactly one step, in the order of the list, and nothing else happens. So all
-  // that Van.step claims is true of the town.
+  // Each van takes exactly one step, in the order of the list, and sees the others as they are by
+  // then. Nothing else happens, so all that Van.step claims is true of the town.
   claim @now == old @now + 1
   claim every k, van in @vans { identical(van, turns[k].van) }
   claim identical(@stops, fourth.stops)
@@ -238,6 +251,7 @@ pub fn Town.tick(edit self) -> List<Sale> {
   for k in 0..@vans.size {
     invariant identical(@stops, if k == 0 { old @stops } else { turns[k - 1].stops })
     invariant every done in 0..k { identical(@vans[done], turns[done].van) }
+    invariant every later in k..4 { identical(@vans[later], was[later]) }
     invariant sales == turns[..k].filter_map(turn => turn.sale)
     invariant every _, park in @stops {
       every customer in park.line.waiting { customer.came_at < @now }
@@ -245,9 +259,7 @@ pub fn Town.tick(edit self) -> List<Sale> {
 
     invariant every sale in sales { sale.customer.came_at < @now }
 
-    // Looking at the others for every van in every second would double the work of a trial.
-    may_choose = @vans[k].is_automatic and @vans[k].busy_for <= 1
-    taken: List<StopId> = if may_choose { taken_for(k, @vans) } else { [] }
+    taken = taken_for(k, @vans)
     if @vans[k].step(edit @stops, taken, @now) is some(sale) { sales.push(sale) }
   }
 

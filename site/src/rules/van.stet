@@ -57,9 +57,20 @@ pub fn Van.stop(self) -> StopId? {
   if @activity is :serving(call) { call.stop } else { none }
 }
 
+// Whether it's serving at this stop, or is driving to it and still has it on its round.
+pub spec fn has_stop(van: Van, id: StopId) -> Bool {
+  match van.activity {
+    :loading => false
+    :driving(trip) => trip.stop == id and van.round.has(id)
+    :serving(call) => call.stop == id
+  }
+}
+
 // The stop that it has, as the other vans see it. A van that's driving to a stop which has left its
 // round won't serve there, so it has none.
 pub fn Van.taken_stop(self) -> StopId? {
+  claim every id: StopId { (result == id) == has_stop(self, id) }
+
   if @activity is :driving(trip) and trip.stop is some(id) and @round.has(id) {
     id
   } else {
