@@ -171,6 +171,7 @@ pub fn next_around_others(
     result == next_by_waiting(round, done, stops, from, now)
   }
 
-  free = round.filter(id => not taken.has(id))
-  next_by_waiting(free, done, stops, from, now) else next_by_waiting(round, done, stops, from, now)
+  best = try next_by_waiting(round, done, stops, from, now)
+  if not taken.has(best) { return best }
+  next_by_waiting(round.filter(id => not taken.has(id)), done, stops, from, now) else best
 }
