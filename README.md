@@ -22,7 +22,7 @@ These are proved for every state of the town, and are in site/src/rules. Most ar
 - **A van follows each stop's rule exactly.** While the rule says that someone is still to be served, the van stays and sells a cone every 15 seconds. When the rule says that nobody is, it leaves as soon as it has finished the cone in its hand. It never serves a latecomer under "only those present", goes past a fixed number, or runs out of cones.
 - **Customers are served in the order they came.** A newcomer joins the back of the line and waits from that second, unless the lawn has 100 people. Each cone goes to the person at the front, from a van that's parked there. While a stop is open, nobody leaves its line without a cone, and nobody stands behind someone who came later.
 - **No driver leaves a waiting stop out of a round.** A van turns for home only when each stop on its round is done or has nobody waiting. A stop is done only if the van has finished a visit there since it left the dairy, and since that stop was last drawn or ticked onto the round. It never sets off for a stop that's done, or begins a visit to one that isn't on its round. It loads for one minute at the dairy, and after that it doesn't stay there while someone on its round waits.
-- **The automatic driver goes where the most waiting has piled up per minute of travel.** Each time that it sets off, it takes the best of the stops that are still to do and have someone waiting. The waiting is that of everyone in the line, and the travel is from where the van is. Any other driver keeps to the order that was drawn, and passes over no open stop.
+- **The automatic driver goes where the most waiting has piled up per minute of travel.** Each time that it sets off, it takes the best of the stops that are still to do, have someone waiting and aren't taken by another van, or the best of those that are taken if there's no other. The waiting is that of everyone in the line, and the travel is from where the van is. Any other driver keeps to the order that was drawn, and passes over no open stop.
 - **A drive takes a second for each two meters, and one more.** It starts where the van is, and ends at its stop or the dairy.
 - **Cones loaded equal cones sold plus those aboard,** for each van, and the town's totals are the sums of all four. The cones sold also equal the people served, counting stops that have since been removed. Cones are loaded only at the dairy or when a balloon lands, which is ten minutes after a sale has left the van with 45 or fewer.
 - **A ring records one visit.** A visit counts just the people whom its van serves, and each one's wait from coming to being served. When the van leaves an open stop, it adds one ring of those, even if that's nobody. A stop's rings change in no other way, except that the oldest makes room.
@@ -76,10 +76,13 @@ A stop is taken while another van is serving there or driving to it, whichever d
 - **If the only stops that are still to do and have someone waiting are taken, it goes to the best of those.** Passing over them all would send it home, or keep it at the dairy, while people on its round wait, and SPEC.md's rule that it never leaves a waiting stop out of a round comes first. So automatic vans can still meet at the end of a lap, or when they outnumber the parks where people wait.
 - **Its card names the van that has a stop,** as in "Blueberry has it", in place of the figure per minute. If several have it, that's the first in the list. "Serving", "on its way" and "done" come before that.
 
-Two rules must always hold:
+These are proved, within the same limits as the town's rules:
 
-- Passing over a stop never makes it done, and never takes it off the round.
-- An ordinary driver takes no notice of other vans, and nor does an automatic one whose stops no other van has.
+- **Which stops are taken,** that each van sees the choices made before it in the same second, and that no van turns back.
+- **Passing over a stop never makes it done, and never takes it off the round.** Nor does it send a van home, or keep it at the dairy, while someone waits at a stop that's still to do.
+- **An ordinary driver takes no notice of other vans, and nor does an automatic one whose stops no other van has.**
+
+The ties, and what the card and Help say, are only tested. So is the gain: with all four vans automatic at all eight parks, and "those present" everywhere, a trial's mean wait is 19.8 minutes, where vans that ignored each other had 42.7.
 
 ## Plans
 
