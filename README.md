@@ -17,21 +17,21 @@ It's written in Stet, and needs a browser with WebGPU.
 
 ## The rules, and what's proved
 
-These are proved for every state of the town, and are in site/src/rules. Most are claims on one van's step, and it's also proved that a second of the town is one step of each van, in the order of the list, and nothing else.
+These are proved for every state of the town, by the claims in site/src/rules. In each of the town's seconds, each van acts once, in the order of the list of vans.
 
 - **A van follows each stop's rule exactly.** While the rule says that someone is still to be served, the van stays and sells a cone every 15 seconds. When the rule says that nobody is, it leaves as soon as it has finished the cone in its hand. It never serves a latecomer under "only those present", goes past a fixed number, or runs out of cones.
 - **Customers are served in the order they came.** A newcomer joins the back of the line and waits from that second, unless the lawn has 100 people. Each cone goes to the person at the front, from a van that's parked there. While a stop is open, nobody leaves its line without a cone, and nobody stands behind someone who came later.
 - **No driver leaves a waiting stop out of a round.** A van turns for home only when each stop on its round is done or has nobody waiting. A stop is done only if the van has finished a visit there since it left the dairy, and since that stop was last drawn or ticked onto the round. It never sets off for a stop that's done, or begins a visit to one that isn't on its round. It loads for one minute at the dairy, and after that it doesn't stay there while someone on its round waits.
-- **The automatic driver goes where the most waiting has piled up per minute of travel.** Each time that it sets off, it takes the best of the stops that are still to do, have someone waiting and aren't taken by another van, or the best of those that are taken if there's no other. The waiting is that of everyone in the line, and the travel is from where the van is. Any other driver keeps to the order that was drawn, and passes over no open stop.
+- **The automatic driver goes where the most waiting has piled up per minute of travel.** Each time that it sets off, it compares the stops that are still to do and have someone waiting. The waiting is that of everyone in the line, and the travel is from where the van is. It chooses a stop that another van has only if no other is left. Any other driver keeps to the order that was drawn, and passes over no open stop.
 - **A drive takes a second for each two meters, and one more.** It starts where the van is, and ends at its stop or the dairy.
 - **Cones loaded equal cones sold plus those aboard,** for each van, and the town's totals are the sums of all four. The cones sold also equal the people served, counting stops that have since been removed. Cones are loaded only at the dairy or when a balloon lands, which is ten minutes after a sale has left the van with 45 or fewer.
 - **A ring records one visit.** A visit counts just the people whom its van serves, and each one's wait from coming to being served. When the van leaves an open stop, it adds one ring of those, even if that's nobody. A stop's rings change in no other way, except that the oldest makes room.
-- **Each change does what it says.** Setting a rule, a popularity, a round or a driver, or placing or removing a stop, has that result and leaves the other stops alone. None of them moves a van or the clock. Drawing a round or ticking a van never cuts a visit short, or changes a line, a ring, a count of cones or another van. Drawing makes each stop on the round still to do, and so does joining one. No other change alters what's done on a round. A round has only open stops, once each, and no two parks are less than 280 meters apart.
+- **Each change does what it says.** Setting a rule, a popularity, a round or a driver, or placing or removing a stop, has that result and leaves the other stops alone. None of them moves a van or the clock. Changing a van's round never cuts a visit short, or changes a line, a ring, a count of cones or another van. A stop is still to do once it's added to a round, and drawing a round makes all of its stops still to do. No other change alters what's done on a round. A round has only open stops, once each, and no two parks are less than 280 meters apart.
 
 Where the proofs stop:
 
 - They take distances on trust, since those are worked out in floats. A test checks that the distance from each corner to every place on the island is exact.
-- They end at the town's methods. That the page calls the right one, and shows its answer, is only tested.
+- They cover what the town does with a change, and not how a control asks for it or how the page shows the result. So it's only tested that ticking or unticking a van changes just that van's round, and leaves its other stops done or to do.
 - They cover calls that return. An overflow, or a park with no name left for it, is checked at run time, and panics.
 
 The build also refuses any code that uses the browser's storage, and any control that calls the page's `close_stop` or `start_again` except through `agree`, which answers a question. These are only tested:
@@ -98,13 +98,18 @@ A plan is every stop's rule, and every van's round and driver. The key for "Plan
 These are proved, in site/src/plans, within the same limits as the town's rules:
 
 - **A park with the same popularity gets the same people at the same seconds in every trial.** At each second, how many have come to it depends only on which park it is and its popularity.
-- **Those who came equal those served, plus those who found it full, plus those still waiting,** in each park and in total. "Came" is also the number that the park drew in the nine hours. The island's counts and waiting are the sums of its parks', and a mean is rounded down to a tenth.
-- **At most six plans are kept, and no number is reused.** A trial is refused only if it's new and six are kept. It drops nothing, adds no plan twice for the same crowds, and keeps the figures of the town that it was given. "Forget" drops just the one.
+- **Those who came equal those served, plus those who found it full, plus those still waiting,** in each park and in total. "Came" is also the number that the park drew in the nine hours. A total is the sum of the parks that go into it, and a mean is rounded down to a tenth.
+- **At most six plans are kept, and no number is reused until you start again.** A trial is refused only if it's new and six are kept. Trying a plan keeps it with its trial's figures, drops no other, and never keeps it twice for the same crowds. "Forget" drops just the one.
 - **Using a plan changes only rules, rounds and drivers.** The plan's open stops get its rules, and its rounds in its order. A newer stop keeps its rule, and ends up on just one round. A round that ends up different is all still to do, and any other van keeps what it has done. No popularity, line, ring or count of cones changes, and no van moves.
 
-**Trying, comparing and forgetting change nothing on the live island, not even who comes next.** The code for them is only lent the town to read, and never sees the live crowds. That the sheet's controls call nothing else is tested. The build refuses any control that calls the page's `use_plan` except through `ask_to_use` or `agree`.
+**Trying, comparing and forgetting change nothing on the live island, not even who comes next.** Their code can read the town but can't change it, and never sees the live crowds. That the sheet's controls call nothing else is tested. The build refuses any control that calls the page's `use_plan` except through `ask_to_use` or `agree`.
 
-These are only tested: that a trial's waits are right, which is checked against a plain count of each line at each second; that its people come as often as the live town's; which round a newer stop joins; when "Use this plan" asks; that starting again forgets the plans; and all that the sheet shows, including the bars and the differences.
+These are only tested:
+
+- That a trial follows the plan's rules, rounds and drivers, and that the whole island's figures take in every park.
+- That a trial's waits are right, which is checked against a plain count of each line at each second, and that its people come as often as the live town's.
+- Which round a newer stop joins, when "Use this plan" asks, and that starting again forgets the plans.
+- All that the sheet shows, including the bars and the differences.
 
 ## The code
 
