@@ -5,11 +5,14 @@ import test_tabs { BrowserTab, TestColor, css, open_blank_tab, wait }
 // In a window of this size, a meter is two thirds of a pixel.
 const window = vec2(1200, 800)
 
+pub fn open_island() -> BrowserTab { open_window(1200, 800, has_touch: false) }
+
 // Drawing is slow without a real GPU, so it's off except in `look`.
-pub fn open_island() -> BrowserTab {
+pub fn open_window(width: Int, height: Int, has_touch: Bool) -> BrowserTab {
   tab = open_blank_tab()
   tab.add_gpu()
-  tab.resize(1200, 800)
+  if has_touch { tab.add_touch_screen() }
+  tab.resize(width, height)
   tab.set_frame_rate(10)
   tab.set_gpu_drawing(false)
   tab.visit("/")
