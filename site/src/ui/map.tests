@@ -1,6 +1,6 @@
 // Fingers on the island. Places are in pixels from the window's top left corner.
-import test_tabs { BrowserTab, css, wait }
-import ../helpers { open_window, remove_stop }
+import test_tabs { BoundingBox, BrowserTab, css, wait }
+import ../helpers { open_window, remove_stop, round_of }
 
 with test_tabs
 
@@ -22,6 +22,24 @@ fn put_down(tab: BrowserTab, at: Pixel, finger: Int = 1) {
 fn touch(tab: BrowserTab, at: Pixel) {
   put_down(tab, at)
   tab.finger_up()
+}
+
+fn slide_to(tab: BrowserTab, to: Pixel, finger: Int = 1) {
+  tab.finger_move(css("main"), F64(to.0), F64(to.1), finger: finger)
+}
+
+fn slide(tab: BrowserTab, from: Pixel, to: Pixel) {
+  put_down(tab, from)
+  slide_to(tab, to)
+  tab.finger_up()
+}
+
+fn point(tab: BrowserTab, at: Pixel) { tab.point_at(css("main"), F64(at.0), F64(at.1)) }
+
+fn click(tab: BrowserTab, at: Pixel) {
+  point(tab, at)
+  tab.pointer_down()
+  tab.pointer_up()
 }
 
 fn card_title(tab: BrowserTab) -> Text { tab.texts(css(".details h2")).join("") }
@@ -55,4 +73,88 @@ test "a stop that's placed by a tap has the usual rule and popularity" {
     expect card_title(tab) == "Bandstand" and shows_stop(tab, "only those present on arrival", 50)
     tab.tap("Close")
   }
+}
+
+fn middle_of(box: BoundingBox) -> Pixel {
+  (x, y) = (box.x + box.width / 2.0, box.y + box.height / 2.0)
+  (x.to_int() else panic("it's a number"), y.to_int() else panic("it's a number"))
+}
+
+// From close up, the island can be dragged far enough to put anything under any part of a card.
+fn zoom_in_on(tab: BrowserTab, at: Pixel) {
+  for (finger, side) in [(1, -1), (2, 1)] {
+    put_down(tab, (at.0 + side * 15, at.1), finger: finger)
+  }
+
+  for (finger, side) in [(1, -1), (2, 1)] {
+    slide_to(tab, (at.0 + side * 90, at.1), finger: finger)
+  }
+
+  for finger in [1, 2] { tab.finger_up(finger: finger) }
+}
+
+// Drags something under each control that its card will have, and taps it there. Each time, the
+// page has to end up just as it does after a click with the mouse.
+fn check_taps_on(tab: BrowserTab, start: Pixel, title: Str, get_ready: fn()) {
+  zoom_in_on(tab, start)
+  get_ready()
+  click(tab, start)
+  expect card_title(tab) == title
+  clicked = tab.screen()
+
+  // Any lower, and the news or a hint is in the way.
+  controls = tab.bounding_boxes(css(".details :is(button, input)"))
+    .map(box => middle_of(box))
+    .filter(at => at.1 < 690)
+  expect controls.size >= 2
+
+  var at = start
+  for control in controls {
+    get_ready()
+    for next in [(30, 300), control] {
+      slide(tab, at, next)
+      at = next
+    }
+
+    touch(tab, at)
+    expect tab.screen() == clicked
+  }
+}
+
+test "whichever control appears under a tap on a park, it isn't pressed" {
+  set_time_limit(5m)
+  tab = open_phone()
+  check_taps_on(tab, bandstand, "Bandstand", () => tab.press("escape"))
+}
+
+test "whichever control appears under a tap on a van, it isn't pressed" {
+  set_time_limit(5m)
+  tab = open_phone()
+  slide(tab, (330, 450), (30, 450))
+  check_taps_on(tab, (189, 447), "Mint van", () => tab.press("escape"))
+}
+
+test "whichever control appears under a tap on a free spot, it isn't pressed" {
+  set_time_limit(5m)
+  tab = open_phone()
+  check_taps_on(tab, bandstand, "Bandstand", () => {
+    tab.press_in("Bandstand", "enter")
+    for control in ["Remove stop", "Yes, remove it", "Place a stop"] { tab.click(control) }
+  })
+}
+
+test "nor does a tap that closes a card or ends a round press the news that comes back" {
+  set_time_limit(5m)
+  tab = open_window(1200, 800, has_touch: true)
+  tab.tap("Pause")
+  button = middle_of(tab.bounding_box("Sort it out"))
+  tab.tap("Mint van")
+  touch(tab, button)
+  expect card_title(tab) == ""
+
+  zoom_in_on(tab, (160, 453))
+  slide(tab, (160, 453), button)
+  tab.tap("Draw a round")
+  touch(tab, button)
+  expect card_title(tab) == "" and round_of(tab, "Mint") == ["The Lido"]
 }
