@@ -33,9 +33,17 @@ pub view IslandMap() {
       on.pointerup={tools.lift(event)}
       on.pointercancel={tools.cancel(event)}
       on.pointerleave={tools.leave()}
+      on.touchend={end_touch(event)}
     ></canvas>
     for id, stop in session.world.town.stops key id { <Label id={id} stop={stop}/> }
   </div>
+}
+
+// A browser follows a tap with a click, on whatever is under the finger by then. The island has
+// already acted on the tap, so it wants nothing from that click but the focus.
+fn end_touch(event: BasicEvent) {
+  event.prevent_default()
+  if @screen is some(canvas) { canvas.focus(focus_visible: false) }
 }
 
 // A tap gives a label the focus too, but only the keys make that visible.

@@ -158,3 +158,10 @@ test "nor does a tap that closes a card or ends a round press the news that come
   touch(tab, button)
   expect card_title(tab) == "" and round_of(tab, "Mint") == ["The Lido"]
 }
+
+test "a tap gives the island the focus, so that the keys can pan it" {
+  set_time_limit(5m)
+  tab = open_phone()
+  touch(tab, (30, 300))
+  expect tab.is_focused(css("canvas"))
+}
