@@ -8,6 +8,9 @@ type Pixel = (Int, Int)
 
 // Where these are when a phone opens the page.
 const bandstand: Pixel = (250, 581)
+const lido: Pixel = (107, 466)
+const duck_pond: Pixel = (206, 295)
+const grass: Pixel = (30, 300)
 
 fn open_phone() -> BrowserTab {
   tab = open_window(390, 844, has_touch: true)
@@ -111,7 +114,7 @@ fn check_taps_on(tab: BrowserTab, start: Pixel, title: Str, get_ready: fn()) {
   var at = start
   for control in controls {
     get_ready()
-    for next in [(30, 300), control] {
+    for next in [grass, control] {
       slide(tab, at, next)
       at = next
     }
@@ -162,6 +165,47 @@ test "nor does a tap that closes a card or ends a round press the news that come
 test "a tap gives the island the focus, so that the keys can pan it" {
   set_time_limit(5m)
   tab = open_phone()
-  touch(tab, (30, 300))
+  touch(tab, grass)
   expect tab.is_focused(css("canvas"))
+}
+
+// ## A touch that's under way when the island goes
+
+// The labels move with the island.
+fn view_of(tab: BrowserTab) -> List<BoundingBox> { tab.bounding_boxes(css(".label")) }
+
+fn lift_while_island_is_away(tab: BrowserTab) {
+  tab.lose_gpu()
+  wait(3s)
+  expect tab.is_visible("This page needs a browser with WebGPU.")
+  tab.finger_up()
+  wait(5s)
+}
+
+test "taps and the pen work after the GPU was lost with a finger on the island" {
+  set_time_limit(5m)
+  tab = open_phone()
+  start = view_of(tab)
+  put_down(tab, grass)
+  lift_while_island_is_away(tab)
+  touch(tab, duck_pond)
+  expect card_title(tab) == "Duck Pond"
+
+  for control in ["Close", "Draw a round"] { tab.tap(control) }
+  slide(tab, lido, duck_pond)
+  expect round_of(tab, "Mint") == ["The Lido", "Duck Pond"] and view_of(tab) == start
+}
+
+test "a round that was half drawn when the GPU was lost is forgotten" {
+  set_time_limit(5m)
+  tab = open_phone()
+  tab.tap("Draw a round")
+  put_down(tab, lido)
+  lift_while_island_is_away(tab)
+
+  // The pen would have been put down if it had given Mint a round.
+  expect tab.texts(css(".hint p")) == ["Drag through the parks that Mint should visit."]
+
+  slide(tab, duck_pond, lido)
+  expect round_of(tab, "Mint") == ["Duck Pond", "The Lido"]
 }
