@@ -209,3 +209,56 @@ test "a round that was half drawn when the GPU was lost is forgotten" {
   slide(tab, duck_pond, lido)
   expect round_of(tab, "Mint") == ["Duck Pond", "The Lido"]
 }
+
+// The page finds out that there's no GPU two seconds after losing it, and looks again every two.
+type Happening = finger_down | finger_up | long_loss | brief_loss | seconds(Int)
+
+const losses: List<List<Happening>> = [
+  [:finger_down, :long_loss, :seconds(1), :finger_up, :seconds(7)],
+  [:finger_down, :long_loss, :seconds(3), :finger_up, :seconds(5)],
+  [:finger_down, :long_loss, :seconds(8), :finger_up],
+  [:long_loss, :seconds(1), :finger_down, :seconds(2), :finger_up, :seconds(5)],
+  [:finger_down, :brief_loss, :seconds(3), :finger_up],
+]
+
+fn play_out(tab: BrowserTab, loss: [Happening], at: Pixel) {
+  for happening in loss {
+    match happening {
+      :finger_down => put_down(tab, at)
+      :finger_up => tab.finger_up()
+      :long_loss => tab.lose_gpu()
+      :brief_loss => tab.lose_gpu(missing_for: 1s)
+      :seconds(count) => wait(1s * count)
+    }
+  }
+}
+
+test "whenever the GPU goes and the finger lifts, that touch does nothing, and the next works" {
+  set_time_limit(10m)
+  tab = open_phone()
+  start = view_of(tab)
+  for loss in losses {
+    play_out(tab, loss, lido)
+    expect card_title(tab) == ""
+    touch(tab, duck_pond)
+    expect card_title(tab) == "Duck Pond"
+
+    tab.press("d")
+    play_out(tab, loss, lido)
+    expect round_of(tab, "Mint") == [] and view_of(tab) == start
+    tab.press("escape")
+  }
+}
+
+test "a finger that has stayed down since the GPU was lost has no part in the next round" {
+  set_time_limit(5m)
+  tab = open_phone()
+  tab.tap("Draw a round")
+  play_out(tab, [:finger_down, :brief_loss, :seconds(3)], grass)
+  put_down(tab, duck_pond, finger: 2)
+  slide_to(tab, bandstand)
+  tab.finger_up()
+  slide_to(tab, lido, finger: 2)
+  tab.finger_up(finger: 2)
+  expect round_of(tab, "Mint") == ["Duck Pond", "The Lido"]
+}
