@@ -63,6 +63,7 @@ The build also refuses any code that uses the browser's storage, and any control
 - "Compare parks" opens with the longest recent wait first. In any window from 320 pixels wide, it shows each park's name, wait and "Found it full", and a narrow one scrolls sideways to the rest.
 - A stop keeps its last twelve rings. The oldest of twelve shrinks out of sight to make room, but still counts in "Compare parks". The one that's still growing counts everyone served on the visits that are going on there, and everyone in the line.
 - A tap on the island presses nothing that appears under the finger, and the next tap works at once. So a tap that opens a card changes no rule, popularity, round or driver, except that a newly placed stop joins its round.
+- A touch or a drag that's under way when the GPU is lost is forgotten, with any half-drawn round, even if the finger stays down until the island is back. The tool stays in hand.
 - When the keys give the focus to a label that isn't wholly in the window, the island pans to it at the same zoom, and aims for the middle half of the window. It doesn't move for a tap, or for a label that's in the window but behind a panel.
 - The spots that are offered for a stop are 14 meters apart, so the page may call the island full while a park could still be squeezed in between them.
 - A drive's time depends on the straight distance, however the road curves. A van sells its first cone a second after it pulls up.

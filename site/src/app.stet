@@ -41,6 +41,13 @@ task find_gpu {
   }
 }
 
+// The island goes with the GPU, and won't hear a finger lift while it's away.
+task forget_touches {
+  restart on @has_gpu
+
+  tools.forget_pointers()
+}
+
 task play {
   run while @has_gpu == true and map.screen is some(canvas)
 

@@ -21,6 +21,9 @@ var pointers = gestures.Pointers()
 var hovered: Vec2? = none
 var sketch: Sketch? = none
 
+// The pointer that was pressed last, which is the only one that can be drawing.
+var latest_pointer: Int? = none
+
 pub fn pick_up(chosen: Tool) {
   @tool = chosen
   @sketch = none
@@ -43,6 +46,7 @@ fn place_under(event: PointerEvent) -> Vec2 {
 pub fn press(event: PointerEvent) {
   if event.button != 0 { return }
   @pointers.press(event)
+  @latest_pointer = event.id
   @sketch = if @tool is :draw(_) and @pointers.count() == 1 { Sketch() } else { none }
   extend_sketch(event)
 }
@@ -58,7 +62,7 @@ pub fn lift(event: PointerEvent) {
   match @tool {
     :look => if is_tap { session.select_at(place_under(event)) }
     :place => if is_tap { place_stop(place_under(event)) }
-    :draw(flavor) => finish_sketch(flavor)
+    :draw(flavor) => if event.id == @latest_pointer { finish_sketch(flavor) }
   }
 }
 
@@ -69,6 +73,12 @@ pub fn cancel(event: PointerEvent) {
 
 pub fn leave() { @hovered = none }
 
+pub fn forget_pointers() {
+  @pointers = gestures.Pointers()
+  @hovered = none
+  @sketch = none
+}
+
 fn place_stop(near: Vec2) {
   plot = plots.nearest(@free_plots, point_of(near))
     else return toasts.show("There's no room for a park there.")
@@ -77,6 +87,7 @@ fn place_stop(near: Vec2) {
 }
 
 fn extend_sketch(event: PointerEvent) {
+  if event.id != @latest_pointer { return }
   if edit @sketch is some(drawn) { drawn.extend(session.world.town, place_under(event)) }
 }
 
