@@ -262,3 +262,48 @@ test "a finger that has stayed down since the GPU was lost has no part in the ne
   tab.finger_up(finger: 2)
   expect round_of(tab, "Mint") == ["Duck Pond", "The Lido"]
 }
+
+// ## Gestures that start on a label
+
+const lido_label: Pixel = (107, 553)
+
+fn drag_mouse(tab: BrowserTab, from: Pixel, to: Pixel) {
+  point(tab, from)
+  tab.pointer_down()
+  point(tab, to)
+  tab.pointer_up()
+}
+
+// The first finger stays still.
+fn pinch(tab: BrowserTab, first: Pixel, second: Pixel, to: Pixel) {
+  put_down(tab, first)
+  put_down(tab, second, finger: 2)
+  slide_to(tab, to, finger: 2)
+  for finger in [2, 1] { tab.finger_up(finger: finger) }
+}
+
+test "a drag from a label moves the island and opens no card, but a tap on it does" {
+  set_time_limit(5m)
+  tab = open_phone()
+  start = view_of(tab)
+  moved = start.map(box => BoundingBox { ..box, x: box.x - 100.0 })
+  for from in [lido, lido_label] {
+    slide(tab, from, (7, from.1))
+    expect view_of(tab) == moved and card_title(tab) == ""
+    slide(tab, grass, (grass.0 + 100, grass.1))
+    expect view_of(tab) == start
+  }
+
+  touch(tab, lido_label)
+  expect card_title(tab) == "The Lido"
+}
+
+test "a pinch with one finger on a label zooms, and opens no card" {
+  set_time_limit(5m)
+  tab = open_phone()
+  pinch(tab, lido_label, (207, 400), (280, 300))
+
+  // The fingers went from 182.8 pixels apart to 306.5, and these parks were 143 pixels apart.
+  [left, right, ..] = view_of(tab).map(box => middle_of(box)) else panic("there are eight")
+  expect (right.0 - left.0 - 240).abs() <= 1 and card_title(tab) == ""
+}
