@@ -307,3 +307,54 @@ test "a pinch with one finger on a label zooms, and opens no card" {
   [left, right, ..] = view_of(tab).map(box => middle_of(box)) else panic("there are eight")
   expect (right.0 - left.0 - 240).abs() <= 1 and card_title(tab) == ""
 }
+
+type Gesture = finger_drag | mouse_drag | pinch_from | pinch_with | pinch_between
+
+fn perform(tab: BrowserTab, gesture: Gesture, label: Pixel, other_label: Pixel, shift: Pixel) {
+  to = (label.0 + shift.0, label.1 + shift.1)
+  match gesture {
+    :finger_drag => slide(tab, label, to)
+    :mouse_drag => drag_mouse(tab, label, to)
+    :pinch_from => pinch(tab, label, (200, 420), (200 + shift.0, 420 + shift.1))
+    :pinch_with => pinch(tab, (200, 420), label, to)
+    :pinch_between => pinch(tab, other_label, label, to)
+  }
+}
+
+test "each gesture does the same from a label as from the ground under it, and opens no card" {
+  set_time_limit(10m)
+  (tab, bare) = (open_phone(), open_phone())
+
+  // With a tool in hand, a pointer goes straight through the labels.
+  bare.tap("Place a stop")
+  for gesture in Gesture.all {
+    // The short one ends on the label where it began.
+    for shift in [(-40, 30), (14, 0), (26, -30)] {
+      before = view_of(tab)
+      for each_tab in [tab, bare] {
+        perform(each_tab, gesture, middle_of(before[0]), middle_of(before[2]), shift)
+      }
+
+      after = view_of(tab)
+      expect after == view_of(bare) and after != before and card_title(tab) == ""
+    }
+  }
+}
+
+test "after a drag from a label, Enter, a click and a tap on it still open its card" {
+  set_time_limit(5m)
+  tab = open_phone()
+  for way in ["enter", "click", "tap"] {
+    from = middle_of(tab.bounding_box("The Lido"))
+    drag_mouse(tab, from, (from.0 - 15, from.1))
+    expect card_title(tab) == ""
+    match way {
+      "enter" => tab.press_in("The Lido", "enter")
+      "click" => tab.click("The Lido")
+      else => tab.tap("The Lido")
+    }
+
+    expect card_title(tab) == "The Lido"
+    tab.press("escape")
+  }
+}
