@@ -7,7 +7,7 @@ Four ice cream vans circle an island of parks, where the queues curl into pastel
 - **Tap a van** to reorder its stops, or to give it the automatic driver, which goes where the most waiting has piled up per minute of travel, and leaves a park to a van that already has it. A tap on a van that's in a park opens the park's card, so use the list of vans for that one.
 - **Read the rings.** Each visit adds one around the park, wider and darker for a longer mean wait. A flag stands behind the last person who'll be served, and "Compare parks" ranks the waits.
 - **Try a plan.** "Plans" runs the island's rules, rounds and drivers for a whole day, out of sight, and compares any two plans on the same crowds. "Use this plan" goes back to one.
-- Drag to pan, and scroll or pinch to zoom. A day lasts about seven minutes. Help lists the keys, and can clear the island.
+- Drag to pan, and scroll or pinch to zoom, from the grass or from a park's label. A day lasts about seven minutes. Help lists the keys, and can clear the island.
 
 It's written in Stet, and needs a browser with WebGPU.
 
@@ -63,6 +63,7 @@ The build also refuses any code that uses the browser's storage, and any control
 - "Compare parks" opens with the longest recent wait first. In any window from 320 pixels wide, it shows each park's name, wait and "Found it full", and a narrow one scrolls sideways to the rest.
 - A stop keeps its last twelve rings. The oldest of twelve shrinks out of sight to make room, but still counts in "Compare parks". The one that's still growing counts everyone served on the visits that are going on there, and everyone in the line.
 - A tap on the island presses nothing that appears under the finger, and the next tap works at once. So a tap that opens a card changes no rule, popularity, round or driver, except that a newly placed stop joins its round.
+- A drag or a pinch that starts on a label opens no card. A tap or a click on a label, or Enter, opens its park's, whatever lies under it.
 - A touch or a drag that's under way when the GPU is lost is forgotten, with any half-drawn round, even if the finger stays down until the island is back. The tool stays in hand.
 - When the keys give the focus to a label that isn't wholly in the window, the island pans to it at the same zoom, and aims for the middle half of the window. It doesn't move for a tap, or for a label that's in the window but behind a panel.
 - The spots that are offered for a stop are 14 meters apart, so the page may call the island full while a park could still be squeezed in between them.

@@ -20,6 +20,11 @@ pub view IslandMap() {
     class.is-far={session.camera.scale() < 0.45}
     class.has-tool={tools.tool != :look}
     on.wheel.prevent={session.move_camera(gestures.wheel(event, always_zooms: true))}
+    on.pointerdown={tools.press(event, is_on_label(event))}
+    on.pointermove={tools.move(event)}
+    on.pointerup={tools.lift(event)}
+    on.pointercancel={tools.cancel(event)}
+    on.pointerleave={tools.leave()}
   >
     <canvas
       role="img"
@@ -28,15 +33,14 @@ pub view IslandMap() {
       autofocus={tools.tool == :place}
       on.keydown={commands.steer(event)}
       on.mount={@screen = element}
-      on.pointerdown={tools.press(event)}
-      on.pointermove={tools.move(event)}
-      on.pointerup={tools.lift(event)}
-      on.pointercancel={tools.cancel(event)}
-      on.pointerleave={tools.leave()}
       on.touchend={end_touch(event)}
     ></canvas>
     for id, stop in session.world.town.stops key id { <Label id={id} stop={stop}/> }
   </div>
+}
+
+fn is_on_label(event: PointerEvent) -> Bool {
+  browser.event_of(event.handle)?.target?.as<HTMLCanvasElement>() is none
 }
 
 // A browser follows a tap with a click, on whatever is under the finger by then. The island has
@@ -61,7 +65,7 @@ view Label(id: StopId, stop: Stop) {
     class="plain label"
     aria-label={stop.name}
     disabled={tools.tool != :look}
-    on.click={session.select(:stop(id))}
+    on.click={tools.click_label(event, id)}
     on.focus={follow_keys()}
     class.above={@side < 0}
     style.left="{@at.x.round()}px"

@@ -346,7 +346,8 @@ test "after a drag from a label, Enter, a click and a tap on it still open its c
   tab = open_phone()
   for way in ["enter", "click", "tap"] {
     from = middle_of(tab.bounding_box("The Lido"))
-    drag_mouse(tab, from, (from.0 - 15, from.1))
+    to = (from.0 - 14, from.1)
+    if way == "tap" { slide(tab, from, to) } else { drag_mouse(tab, from, to) }
     expect card_title(tab) == ""
     match way {
       "enter" => tab.press_in("The Lido", "enter")
@@ -357,4 +358,30 @@ test "after a drag from a label, Enter, a click and a tap on it still open its c
     expect card_title(tab) == "The Lido"
     tab.press("escape")
   }
+}
+
+test "a tap on a label or at its edge leaves the page as Enter on it does" {
+  set_time_limit(5m)
+  tab = open_phone()
+  tab.press_in("Bandstand", "enter")
+  entered = tab.screen()
+  for y in [646, 649, 652, 668, 683] {
+    tab.press("escape")
+    touch(tab, (250, y))
+    expect tab.screen() == entered
+  }
+}
+
+test "a finger on a label is let go of even if its stop is removed, or a sheet opens over it" {
+  set_time_limit(5m)
+  tab = open_phone()
+  put_down(tab, lido_label)
+  for control in ["The Lido", "Remove stop", "Yes, remove it", "Help"] {
+    tab.press_in(control, "enter")
+  }
+
+  tab.finger_up()
+  tab.press("escape")
+  touch(tab, duck_pond)
+  expect card_title(tab) == "Duck Pond"
 }

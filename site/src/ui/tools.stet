@@ -21,8 +21,10 @@ var pointers = gestures.Pointers()
 var hovered: Vec2? = none
 var sketch: Sketch? = none
 
-// The pointer that was pressed last, which is the only one that can be drawing.
+// The pointer that was pressed last, which is the only one that can be drawing or tapping.
 var latest_pointer: Int? = none
+var began_on_label = false
+var was_tap = true
 
 pub fn pick_up(chosen: Tool) {
   @tool = chosen
@@ -43,10 +45,11 @@ fn place_under(event: PointerEvent) -> Vec2 {
 }
 
 // A second finger means a pinch, which rubs out what the first has drawn.
-pub fn press(event: PointerEvent) {
+pub fn press(event: PointerEvent, is_on_label: Bool) {
   if event.button != 0 { return }
   @pointers.press(event)
   @latest_pointer = event.id
+  @began_on_label = is_on_label
   @sketch = if @tool is :draw(_) and @pointers.count() == 1 { Sketch() } else { none }
   extend_sketch(event)
 }
@@ -58,12 +61,17 @@ pub fn move(event: PointerEvent) {
 }
 
 pub fn lift(event: PointerEvent) {
-  is_tap = @pointers.lift(event)
+  @was_tap = @pointers.lift(event)
   match @tool {
-    :look => if is_tap { session.select_at(place_under(event)) }
-    :place => if is_tap { place_stop(place_under(event)) }
+    :look => if @was_tap and not @began_on_label { session.select_at(place_under(event)) }
+    :place => if @was_tap { place_stop(place_under(event)) }
     :draw(flavor) => if event.id == @latest_pointer { finish_sketch(flavor) }
   }
+}
+
+// A browser may click a label at the end of a short drag too. A click from the keys has no count.
+pub fn click_label(event: PointerEvent, id: StopId) {
+  if @was_tap or event.click_count == 0 { session.select(:stop(id)) }
 }
 
 pub fn cancel(event: PointerEvent) {
