@@ -1,8 +1,8 @@
 import shading { Vec2, vec2 }
-import test_tabs { BoundingBox, BrowserTab, css, open_tab, role, wait }
+import test_tabs { BrowserTab, css, open_tab, role, wait }
 import ./helpers {
-  color_at, draw_through, is_near, label_of, look, open_island, open_paused_island, point_at,
-  remove_stop, round_of, tab_to, tap,
+  color_at, draw_through, is_in_window, is_near, label_of, look, open_island, open_paused_island,
+  point_at, remove_stop, round_of, tab_to, tap,
 }
 
 with test_tabs
@@ -527,10 +527,6 @@ test "a stop can be placed with the keys" {
   tab = open_island()
   for key in ["s", "down", "enter"] { tab.press(key) }
   expect tab.texts(css("h2")) == ["The Maze"] and tab.count(css(".label")) == 9
-}
-
-fn is_in_window(box: BoundingBox, width: Int, height: Int) -> Bool {
-  0.0 <= box.x <= F64(width) - box.width and 0.0 <= box.y <= F64(height) - box.height
 }
 
 // How far the Old Fort's label is to the right of the Lido's, which only the zoom changes.

@@ -1,6 +1,6 @@
 // What the page's tests share.
 import shading { Vec2, vec2 }
-import test_tabs { BrowserTab, TestColor, css, open_blank_tab, wait }
+import test_tabs { BoundingBox, BrowserTab, TestColor, css, open_blank_tab, wait }
 
 // In a window of this size, a meter is two thirds of a pixel.
 const window = vec2(1200, 800)
@@ -88,4 +88,8 @@ pub fn tab_to(tab: BrowserTab, control: Str, keys: [Str]) {
 
   expect tab.is_focused(control)
   for key in keys { tab.press(key) }
+}
+
+pub fn is_in_window(box: BoundingBox, width: Int, height: Int) -> Bool {
+  0.0 <= box.x <= F64(width) - box.width and 0.0 <= box.y <= F64(height) - box.height
 }
