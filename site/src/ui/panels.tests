@@ -1,6 +1,7 @@
 // The main screen's buttons can all be reached, in each window that README.md says fits.
+import shading { vec2 }
 import test_tabs { BoundingBox, BrowserTab, css, wait }
-import ../helpers { is_in_window, open_window }
+import ../helpers { is_in_window, open_window, tap }
 
 with test_tabs
 
@@ -78,4 +79,67 @@ test "in a short window, a finger can press each button" {
 test "in a short window, a mouse can press each button" {
   set_time_limit(10m)
   press_each_button(false)
+}
+
+// The least that fits, each side of each size where the layout changes, and some in between.
+const widths: [Int; _] = [320, 381, 470, 567, 568, 600, 601, 720, 860, 861, 1000, 1001, 1101, 1301]
+const heights: [Int; _] = [320, 360, 400, 449, 450, 500, 560, 561]
+
+fn button_sizes(tab: BrowserTab) -> List<(F64, F64)> {
+  tab.bounding_boxes(css(".panel button")).map(box => (box.width, box.height))
+}
+
+// The windows in which a button isn't clear, or is smaller than in a tall one.
+fn misfits_of(tab: BrowserTab) -> List<Text> {
+  var misfits = List<Text>()
+  for width in widths {
+    tab.resize(width, 900)
+    full_sizes = button_sizes(tab)
+    for height in heights.filter(height => height >= 360 or width >= 568) + [900] {
+      tab.resize(width, height)
+      if not are_buttons_clear(tab, width, height) or button_sizes(tab) != full_sizes {
+        misfits.push("{width}x{height}")
+      }
+    }
+  }
+
+  misfits
+}
+
+fn check_each_window(has_touch: Bool) {
+  tab = open_window(1200, 800, has_touch: has_touch)
+  tab.click("Pause")
+
+  // These put up as many notices as can show, and no time passes to take them down.
+  tab.press("d")
+  for _ in 0..3 { tap(tab, vec2(0, 150)) }
+  for key in ["escape", "d", "s"] {
+    tab.press(key)
+    expect misfits_of(tab).join(", ") == ""
+    expect tab.is_visible("A round has to cross at least one park.")
+  }
+}
+
+test "with a touch screen, no window that fits hides a button or shrinks it, whatever the tool" {
+  set_time_limit(10m)
+  check_each_window(true)
+}
+
+test "with a mouse, no window that fits hides a button or shrinks it, whatever the tool" {
+  set_time_limit(10m)
+  check_each_window(false)
+}
+
+test "a tooltip doesn't keep the mouse from the next button" {
+  set_time_limit(5m)
+  tab = open_window(390, 844, has_touch: false)
+  tab.hover("Play")
+  wait(1s)
+  expect tab.texts(css(".floating-panel")) == ["Play"]
+
+  next = tab.bounding_box("Hurry")
+  tab.point_at(css("main"), next.x + next.width / 2.0, next.y + next.height / 2.0)
+  tab.pointer_down()
+  tab.pointer_up()
+  expect tab.attribute("Hurry", "aria-pressed") == "true"
 }
