@@ -9,7 +9,7 @@ Four ice cream vans circle an island of parks, where the queues curl into pastel
 - **Try a plan.** "Plans" runs the island's rules, rounds and drivers for a whole day, out of sight, and compares any two plans on the same crowds. "Use this plan" goes back to one.
 - Drag to pan, and scroll or pinch to zoom, from the grass or from a park's label. A day lasts about seven minutes. Help lists the keys, and can clear the island.
 
-It's written in Stet, and needs a browser with WebGPU.
+It's written in Stet, and needs a browser with WebGPU. It fits any window from 320 by 360 pixels, or from 568 by 320, with a finger or a mouse.
 
     stet run      # serves it at http://127.0.0.1:8080
     stet prove    # proves the claims
@@ -45,8 +45,10 @@ The build also refuses any code that uses the browser's storage, and any control
 - How often people come, that the town refuses a park only where it doesn't fit, that none is on the beach or the dairy, and which round a new stop joins.
 - That the keys alone can make each change that a pointer can, and reach every free spot.
 - That each question shows first, and only its "Yes" agrees.
+- That every button on the main screen's panels can be pressed in each window that fits. site/src/ui/panels.tests tries over a hundred sizes, with each pointer and each tool.
+- What taps, drags and pinches do, on the island and its labels, and when the GPU is lost. That's site/src/ui/map.tests.
 - That the label which the keys reach is in the window, and that "Compare parks" fits.
-- All that's drawn or written on the page. site/src/app.tests opens it on a software GPU, looks in the picture for the parks, rings, lines, vans, flags, balloons, roads and light, reads the text, and checks that the panels fit windows from 320 pixels wide and 360 high. site/src/draw/figures.tests checks that no flag, van or person hides flags that mark the same person. The page hasn't been tried on a real GPU or a real phone.
+- All that's drawn or written on the page. site/src/app.tests opens it on a software GPU, looks in the picture for the parks, rings, lines, vans, flags, balloons, roads and light, reads the text, and checks that the panels keep clear of each other. site/src/draw/figures.tests checks that no flag, van or person hides flags that mark the same person. The page hasn't been tried on a real GPU or a real phone.
 
 ## Where the spec was silent
 
@@ -62,6 +64,8 @@ The build also refuses any code that uses the browser's storage, and any control
 - Flags that mark the same person fan out from one spot, and are drawn in front of the vans.
 - "Compare parks" opens with the longest recent wait first. In any window from 320 pixels wide, it shows each park's name, wait and "Found it full", and a narrow one scrolls sideways to the rest.
 - A stop keeps its last twelve rings. The oldest of twelve shrinks out of sight to make room, but still counts in "Compare parks". The one that's still growing counts everyone served on the visits that are going on there, and everyone in the line.
+- In any window that fits, each button on the main screen's panels is wholly in the window, uncovered and at its full size, with or without a tool in hand. An open card or sheet may cover them, and may scroll. A window up to 860 wide and under 450 high has Pause, Play, Hurry and Help along its top.
+- In a window up to 1200 wide or 560 high, only the newest notice shows, and it lies over the title, where it covers no panel's button. A tooltip lets a press through.
 - A tap on the island presses nothing that appears under the finger, and the next tap works at once. So a tap that opens a card changes no rule, popularity, round or driver, except that a newly placed stop joins its round.
 - A drag or a pinch that starts on a label opens no card. A tap or a click on a label, or Enter, opens its park's, whatever lies under it.
 - A touch or a drag that's under way when the GPU is lost is forgotten, with any half-drawn round, even if the finger stays down until the island is back. The tool stays in hand.

@@ -1,4 +1,4 @@
-.title { top: 12px; left: 12px; padding: 10px 16px; max-width: 400px; }
+.title { top: var(--corner-top); left: 12px; padding: 10px 16px; max-width: var(--corner-width); }
 h1 { margin: 0; font-size: 20px; font-weight: 700; line-height: 1.25; color: #d23f73; }
 .clock { font-weight: 700; }
 .cones { font-size: 12px; }
@@ -23,8 +23,13 @@ h1 { margin: 0; font-size: 20px; font-weight: 700; line-height: 1.25; color: #d2
 
 /* A narrow window has the controls and the vans down its right side. */
 @media (max-width: 860px) {
-  .title { padding: 6px 12px; max-width: calc(100% - 84px); }
+  .title { padding: 6px 12px; }
   h1 { font-size: 17px; }
   .cones { font-size: 11px; }
   .controls { top: 176px; bottom: auto; flex-direction: column; }
+}
+
+/* A short one has no room for both there, so the controls go along the top, beside the vans. */
+@media (max-width: 860px) and (height < 450px) {
+  .controls { top: 12px; right: 66px; flex-direction: row; }
 }

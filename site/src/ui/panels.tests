@@ -82,7 +82,10 @@ test "in a short window, a mouse can press each button" {
 }
 
 // The least that fits, each side of each size where the layout changes, and some in between.
-const widths: [Int; _] = [320, 381, 470, 567, 568, 600, 601, 720, 860, 861, 1000, 1001, 1101, 1301]
+const widths: [Int; _] = [
+  320, 381, 470, 567, 568, 600, 601, 720, 860, 861, 1000, 1001, 1101, 1161, 1201,
+]
+
 const heights: [Int; _] = [320, 360, 400, 449, 450, 500, 560, 561]
 
 fn button_sizes(tab: BrowserTab) -> List<(F64, F64)> {

@@ -14,8 +14,18 @@
 }
 
 /* In a small window, the controls on the right reach down this far. */
-@media (max-width: 860px) and (max-height: 480px) {
-  .hint, .news { margin-inline: 52px; }
+@media (max-width: 860px) and (450px <= height <= 560px) {
+  .hint, .news { margin-right: 64px; }
+}
+
+/* A touch screen's buttons are wider, so centered tools would reach the controls. */
+@media (860px < width <= 1000px) and (pointer: coarse) {
+  .dock { right: 208px; }
+}
+
+/* At these widths, they would reach the legend. */
+@media (1100px < width <= 1160px) and (pointer: coarse) {
+  .dock { left: 254px; right: 208px; }
 }
 
 /* The tools have to fit between the legend and the controls, and then across a phone. */
