@@ -350,6 +350,44 @@ test "using a plan leaves out a removed stop, and finds one van for a new one" {
   ]
 }
 
+fn newest_toast(tab: BrowserTab) -> Text {
+  tab.texts(css(".toast:last-child")).join("").replace("×", "").trim()
+}
+
+test "using a plan says so when a stop has been removed and placed again" {
+  set_time_limit(5m)
+  tab = open_paused_island()
+  try_plan(tab)
+  tab.click("Done")
+  remove_stop(tab, "The Lido")
+  tab.click("Place a stop")
+  tap(tab, vec2(-660, 80))
+  use_first_plan(tab)
+  tab.click("Yes, use it")
+  expect newest_toast(tab)
+    == "The island follows Plan 1 where it can. Removed since: 1 stop. Placed since: 1 stop."
+  expect label_of(tab, "Lido") == "The Lido 0 those present"
+  expect round_of(tab, "Mint") == ["The Lido"]
+  expect round_of(tab, "Strawberry") == ["Duck Pond", "Bandstand"]
+}
+
+test "the island follows a plan again once it has just the plan's stops, however busy they are" {
+  set_time_limit(5m)
+  tab = open_paused_island()
+  try_plan(tab)
+  for control in ["Done", "Place a stop"] { tab.click(control) }
+  tap(tab, vec2(-24, 322))
+  remove_stop(tab, "The Maze")
+  set_at(tab, "The Lido", "Popularity", 100)
+  use_first_plan(tab)
+  expect newest_toast(tab) == "The island now follows Plan 1."
+
+  for park in ["Kite Hill", "Rose Walk"] { remove_stop(tab, park) }
+  use_first_plan(tab)
+  tab.click("Yes, use it")
+  expect newest_toast(tab) == "The island follows Plan 1 where it can. Removed since: 2 stops."
+}
+
 test "Help explains plans, and the keys alone can try, compare, use and forget them" {
   set_time_limit(10m)
   tab = open_island()
