@@ -10,6 +10,7 @@ import ./commands
 import ./plans
 import ./session
 import ./tools
+import ./words
 
 pub type Question = remove_stop(StopId) | start_over | clear_island | use_plan(Kept)
 
@@ -27,7 +28,7 @@ pub fn ask_to_use(kept: Kept) {
 fn use_plan(kept: Kept) {
   session.use_plan(kept.plan)
   commands.show(none)
-  toasts.show("The island now follows {kept.title()}.")
+  toasts.show(words.plan_used(kept, session.world.town))
 }
 
 pub fn agree(question: Question) {

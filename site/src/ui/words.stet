@@ -1,6 +1,7 @@
 // How the page words things.
 import ../day { duration_text }
 import ../plans/figures { Tenths }
+import ../plans/shelf { Kept }
 import ../rules/stop { StopId }
 import ../rules/town { Flavor, Town }
 import ../rules/van { Van }
@@ -25,6 +26,8 @@ pub fn wait(tenths: Tenths?) -> Text {
 pub fn wait_with_unit(tenths: Tenths?) -> Text {
   if tenths is none { wait(none) } else { "{wait(tenths)} min" }
 }
+
+pub fn plan_used(kept: Kept, _town: Town) -> Text { "The island now follows {kept.title()}." }
 
 pub fn stop_name(town: Town, id: StopId) -> Text { town.stops.get(id)?.name else "a closed stop" }
 
