@@ -51,7 +51,7 @@ main { position: fixed; inset: 0; color: var(--cocoa); font-variant-numeric: tab
 @media (max-width: 1200px), (max-height: 560px) {
   .toasts { --toasts-inset: var(--corner-top) auto auto 12px; max-width: var(--corner-width); }
   .toast { margin: 0; font-size: 13px; }
-  .toast:not(:last-child) { display: none; }
+  .toast:not(:first-child) { display: none; }
 }
 
 /* A tooltip can lie over the next button. */

@@ -351,7 +351,7 @@ test "using a plan leaves out a removed stop, and finds one van for a new one" {
 }
 
 fn newest_toast(tab: BrowserTab) -> Text {
-  tab.texts(css(".toast:last-child")).join("").replace("×", "").trim()
+  tab.texts(css(".toast:first-child")).join("").replace("×", "").trim()
 }
 
 test "using a plan says so when a stop has been removed and placed again" {
