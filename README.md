@@ -100,6 +100,7 @@ A plan is every stop's rule, and every van's round and driver. The key for "Plan
 - **Six results are kept,** and a seventh is refused until one is forgotten. Trying a kept plan with the same parks and popularities just shows it, even when six are kept. Numbers aren't reused until "Start over" or "Clear the island" forgets them all. Their questions mention plans once any has been tried.
 - **A comparison runs from the lower number to the higher.** After a trial, it's of the plan that was tried and the newest other. If one of the two is forgotten, the newest other takes its place. The parks that gained come first, then those that paid, each with the largest change on top. Two parks with one name are marked "(earlier)" and "(later)". A plan that's kept alone has single bars. Each plan's full figures are in a table below them, which scrolls sideways in a narrow window.
 - **"Use this plan"** sets the rules, rounds and drivers, and leaves out stops that have been removed since. Those placed since keep their rules, and each joins one round as a new stop does, oldest first. A van whose round ends up different counts as having had it drawn, and any other keeps what it has done. The sheet then closes, to show the island.
+- **It says "The island now follows Plan 1." only when the island has just the plan's stops,** so that every rule, round and driver is the plan's. Otherwise it says "The island follows Plan 1 where it can.", then "Removed since: 1 stop." for the plan's stops that are gone, then "Placed since: 2 stops." for those that the plan doesn't have. A sentence whose count is 0 is left out.
 - **It asks first unless the present plan is kept.** Popularities are no part of a plan, so changing one doesn't make it ask. Placing or removing a stop does.
 
 These are proved, in site/src/plans, within the same limits as the town's rules:

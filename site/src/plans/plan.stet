@@ -29,6 +29,12 @@ pub fn Plan.new(town: Town) -> Plan {
   }
 }
 
+// How many of the plan's stops are gone.
+pub fn Plan.removed_since(self, town: Town) -> Int { @rules.count((id, _) => not town.stops.has(id)) }
+
+// How many of the town's stops the plan doesn't have.
+pub fn Plan.placed_since(self, town: Town) -> Int { town.stops.count((id, _) => not @rules.has(id)) }
+
 // Whether the plan's stops that are still open are on just the plan's rounds, and in its order.
 spec fn follows_rounds(plan: Plan, town: Town) -> Bool {
   every k, van in town.vans {

@@ -1,7 +1,7 @@
 // The main screen's buttons can all be reached, in each window that README.md says fits.
 import shading { vec2 }
 import test_tabs { BoundingBox, BrowserTab, css, wait }
-import ../helpers { is_in_window, open_window, tap }
+import ../helpers { is_in_window, open_window, remove_stop, tap }
 
 with test_tabs
 
@@ -113,13 +113,18 @@ fn check_each_window(has_touch: Bool) {
   tab = open_window(1200, 800, has_touch: has_touch)
   tab.click("Pause")
 
-  // These put up as many notices as can show, and no time passes to take them down.
-  tab.press("d")
-  for _ in 0..3 { tap(tab, vec2(0, 150)) }
+  // These put up three notices, ending with the longest, and no time passes to take them down.
+  for control in ["Plans", "Try this plan", "Done", "Draw a round"] { tab.click(control) }
+  for _ in 0..2 { tap(tab, vec2(0, 150)) }
+  tab.press("escape")
+  remove_stop(tab, "Old Fort")
+  tab.press("s")
+  tap(tab, vec2(650, 130))
+  for control in ["Close", "Plans", "Use this plan, Plan 1", "Yes, use it"] { tab.click(control) }
   for key in ["escape", "d", "s"] {
     tab.press(key)
     expect misfits_of(tab).join(", ") == ""
-    expect tab.is_visible("A round has to cross at least one park.")
+    expect tab.has_text(css(".toast:first-child"), "Placed since")
   }
 }
 

@@ -27,7 +27,17 @@ pub fn wait_with_unit(tenths: Tenths?) -> Text {
   if tenths is none { wait(none) } else { "{wait(tenths)} min" }
 }
 
-pub fn plan_used(kept: Kept, _town: Town) -> Text { "The island now follows {kept.title()}." }
+pub fn plan_used(kept: Kept, town: Town) -> Text {
+  (removed, placed) = (kept.plan.removed_since(town), kept.plan.placed_since(town))
+  if removed == 0 and placed == 0 { return "The island now follows {kept.title()}." }
+  "The island follows {kept.title()} where it can."
+    + stops_since("Removed", removed)
+    + stops_since("Placed", placed)
+}
+
+fn stops_since(change: Str, count: Int) -> Text {
+  if count == 0 { "" } else { " {change} since: {count.with_noun("stop", "stops")}." }
+}
 
 pub fn stop_name(town: Town, id: StopId) -> Text { town.stops.get(id)?.name else "a closed stop" }
 
