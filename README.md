@@ -109,6 +109,7 @@ These are proved, in site/src/plans, within the same limits as the town's rules:
 - **Those who came equal those served, plus those who found it full, plus those still waiting,** in each park and in total. "Came" is also the number that the park drew in the nine hours. A total is the sum of the parks that go into it, and a mean is rounded down to a tenth.
 - **At most six plans are kept, and no number is reused until you start again.** A trial is refused only if it's new and six are kept. Trying a plan keeps it with its trial's figures, drops no other, and never keeps it twice for the same crowds. "Forget" drops just the one.
 - **Using a plan changes only rules, rounds and drivers.** The plan's open stops get its rules, and its rounds in its order. A newer stop keeps its rule, and ends up on just one round. A round that ends up different is all still to do, and any other van keeps what it has done. No popularity, line, ring or count of cones changes, and no van moves.
+- **After using a plan, every rule, round and driver is the plan's just when the counts of stops removed since and placed since are both 0.**
 
 **Trying, comparing and forgetting change nothing on the live island, not even who comes next.** Their code can read the town but can't change it, and never sees the live crowds. That the sheet's controls call nothing else is tested. The build refuses any control that calls the page's `use_plan` except through `ask_to_use` or `agree`.
 
@@ -117,6 +118,7 @@ These are only tested:
 - That a trial follows the plan's rules, rounds and drivers, and that the whole island's figures take in every park.
 - That a trial's waits are right, which is checked against a plain count of each line at each second, and that its people come as often as the live town's.
 - Which round a newer stop joins, when "Use this plan" asks, and that starting again forgets the plans.
+- That the message after "Use this plan" goes by those two counts, and the numbers that it gives.
 - All that the sheet shows, including the bars and the differences.
 
 ## The code

@@ -30,10 +30,14 @@ pub fn Plan.new(town: Town) -> Plan {
 }
 
 // How many of the plan's stops are gone.
-pub fn Plan.removed_since(self, town: Town) -> Int { @rules.count((id, _) => not town.stops.has(id)) }
+pub fn Plan.removed_since(self, town: Town) -> Int {
+  @rules.count((id, _) => not town.stops.has(id))
+}
 
 // How many of the town's stops the plan doesn't have.
-pub fn Plan.placed_since(self, town: Town) -> Int { town.stops.count((id, _) => not @rules.has(id)) }
+pub fn Plan.placed_since(self, town: Town) -> Int {
+  town.stops.count((id, _) => not @rules.has(id))
+}
 
 // Whether the plan's stops that are still open are on just the plan's rounds, and in its order.
 spec fn follows_rounds(plan: Plan, town: Town) -> Bool {
@@ -54,6 +58,14 @@ spec fn is_drawn_if_changed(was: Van, van: Van) -> Bool {
   }
 }
 
+// Whether every rule, round and driver is the plan's, with no stop more or less.
+spec fn is_followed_exactly(plan: Plan, town: Town) -> Bool {
+  (every id: StopId { town.stops.get(id)?.rule == plan.rules.get(id) })
+    and every k, van in town.vans {
+      plan.vans[k] == Orders { round: van.round, is_automatic: van.is_automatic }
+    }
+}
+
 // Gives the town this plan's rules, rounds and drivers.
 pub fn Plan.apply_to(self, edit town: Town) {
   // It places and removes no stop, and changes nothing at one but its rule. A stop that has been
@@ -72,6 +84,9 @@ pub fn Plan.apply_to(self, edit town: Town) {
   claim follows_rounds(self, town)
   claim every id, _ in town.stops { @rules.has(id) or vans_calling_at(id, town) == 1 }
   claim every k, was in (old town).vans { is_drawn_if_changed(was, town.vans[k]) }
+
+  // The page goes by these two counts when it says that the island follows the plan.
+  claim is_followed_exactly(self, town) == (@removed_since(town) == 0 and @placed_since(town) == 0)
 
   for id, rule in @rules {
     invariant every other, was in (old town).stops {
@@ -95,6 +110,22 @@ pub fn Plan.apply_to(self, edit town: Town) {
     town.set_automatic(flavor, @vans[k].is_automatic)
     round = draft.van(flavor).round
     if round != town.van(flavor).round { town.draw_round(flavor, round) }
+  }
+
+  proof same_stops_give_same_rounds(self, town)
+}
+
+proof fn same_stops_give_same_rounds(plan: Plan, town: Town) {
+  require follows_rounds(plan, town)
+  claim if plan.removed_since(town) == 0 and plan.placed_since(town) == 0 {
+    (every id: StopId { town.stops.has(id) == plan.rules.has(id) })
+      and every k, van in town.vans { van.round == plan.vans[k].round }
+  }
+
+  if plan.removed_since(town) == 0 and plan.placed_since(town) == 0 {
+    prove every id: StopId { town.stops.has(id) == plan.rules.has(id) }
+    prove every van in town.vans { van.round.filter(id => plan.rules.has(id)) == van.round }
+    prove every van in plan.vans { van.round.filter(id => town.stops.has(id)) == van.round }
   }
 }
 
