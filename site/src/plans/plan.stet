@@ -121,12 +121,6 @@ proof fn same_stops_give_same_rounds(plan: Plan, town: Town) {
     (every id: StopId { town.stops.has(id) == plan.rules.has(id) })
       and every k, van in town.vans { van.round == plan.vans[k].round }
   }
-
-  if plan.removed_since(town) == 0 and plan.placed_since(town) == 0 {
-    prove every id: StopId { town.stops.has(id) == plan.rules.has(id) }
-    prove every van in town.vans { van.round.filter(id => plan.rules.has(id)) == van.round }
-    prove every van in plan.vans { van.round.filter(id => town.stops.has(id)) == van.round }
-  }
 }
 
 // The rounds are worked out on a copy, so that a van whose round ends up as it was doesn't lose
