@@ -23,6 +23,8 @@ var sketch: Sketch? = none
 
 // The pointer that was pressed last, which is the only one that can be drawing or tapping.
 var latest_pointer: Int? = none
+
+// A tap on a label is left to the label's click, which comes after the pointer has lifted.
 var began_on_label = false
 var was_tap = true
 
