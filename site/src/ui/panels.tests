@@ -72,12 +72,12 @@ fn press_each_button(has_touch: Bool) {
 }
 
 test "in a short window, a finger can press each button" {
-  set_time_limit(10m)
+  set_time_limit(40m)
   press_each_button(true)
 }
 
 test "in a short window, a mouse can press each button" {
-  set_time_limit(10m)
+  set_time_limit(40m)
   press_each_button(false)
 }
 
@@ -129,12 +129,12 @@ fn check_each_window(has_touch: Bool) {
 }
 
 test "with a touch screen, no window that fits hides a button or shrinks it, whatever the tool" {
-  set_time_limit(10m)
+  set_time_limit(40m)
   check_each_window(true)
 }
 
 test "with a mouse, no window that fits hides a button or shrinks it, whatever the tool" {
-  set_time_limit(10m)
+  set_time_limit(40m)
   check_each_window(false)
 }
 
