@@ -1,8 +1,8 @@
 import shading { Vec2, vec2 }
 import test_tabs { BrowserTab, css, open_tab, role, wait }
 import ./helpers {
-  color_at, draw_through, is_in_window, is_near, label_of, look, open_island, open_paused_island,
-  point_at, remove_stop, round_of, tab_to, tap,
+  clear_island, click_at, color_at, errand, resize, draw_through, is_in_window, is_near, label_of,
+  look, open_island, open_paused_island, point_at, remove_stop, round_of, tab_to,
 }
 
 with test_tabs
@@ -142,8 +142,7 @@ test "the page shows the time, the cones, and each park's line and rule" {
 
 test "the town can be paused and hurried" {
   set_time_limit(5m)
-  tab = open_island()
-  tab.click("Pause")
+  tab = open_paused_island()
   wait(3s)
   expect tab.texts(css(".clock")) == ["Day 2, 3:15 pm"]
 
@@ -172,7 +171,7 @@ test "the wheel zooms, a drag pans, and the labels keep up" {
 test "a new rule at the Lido frees its van, which goes on to the Bandstand" {
   set_time_limit(5m)
   tab = open_island()
-  tap(tab, lido)
+  click_at(tab, lido)
   expect tab.texts(css("h2")) == ["The Lido"] and tab.is_checked("until it's empty")
   expect tab.texts(css(".facts dd")) == ["65", "14 min", "26"]
 
@@ -188,8 +187,7 @@ test "a new rule at the Lido frees its van, which goes on to the Bandstand" {
 
 test "each rule on a stop's card is given to that stop alone" {
   set_time_limit(5m)
-  tab = open_island()
-  tab.click("Pause")
+  tab = open_paused_island()
   tab.click("Kite Hill")
   others = tab.texts(css(".label")).filter(label => not label.starts_with("Kite Hill"))
   for (choice, in_brief) in [
@@ -208,8 +206,7 @@ test "each rule on a stop's card is given to that stop alone" {
 
 test "a stop's card takes it off one van's round, and leaves it on another's" {
   set_time_limit(5m)
-  tab = open_island()
-  tab.click("Pause")
+  tab = open_paused_island()
   tab.click("Duck Pond")
   for van in ["Mint", "Strawberry"] { tab.click(role(:checkbox, van)) }
   expect round_of(tab, "Strawberry") == ["The Lido", "Bandstand"]
@@ -239,10 +236,10 @@ test "a stop is placed where there's room, and the idle van takes it on" {
   set_time_limit(5m)
   tab = open_island()
   tab.click("Place a stop")
-  tap(tab, lido)
+  click_at(tab, lido)
   expect tab.is_visible("There's no room for a park there.") and tab.count(css(".label")) == 8
 
-  tap(tab, vec2(-24, 322))
+  click_at(tab, vec2(-24, 322))
   expect tab.texts(css("h2")) == ["The Maze"] and tab.is_checked(role(:checkbox, "Mint"))
   look(tab)
   expect is_near(color_at(tab, vec2(-24, 322)), 0xfdf1d8)
@@ -291,9 +288,8 @@ fn errands_until_home(tab: BrowserTab) -> List<Text> {
   tab.click("Play")
   while errands.last() != "heading home" {
     wait(500ms)
-    status = tab.texts(css(".van.flavor-strawberry span")).join("")
-    errand: Text = if status.cut_text(" at ").1 is some(park) { "at {park}" } else { status }
-    if errands.last() != errand { errands.push(errand) }
+    latest = errand(tab, "Strawberry")
+    if errands.last() != latest { errands.push(latest) }
   }
 
   errands
@@ -366,8 +362,7 @@ test "a stop stays done when it's moved or the driver is switched, but not when 
 
 test "the vans' cards each balance, and add up to the cones in the title" {
   set_time_limit(5m)
-  tab = open_island()
-  tab.click("Pause")
+  tab = open_paused_island()
   var totals = [0, 0, 0]
   for van in ["Strawberry", "Blueberry", "Mango", "Mint"] {
     tab.click("{van} van")
@@ -389,7 +384,7 @@ test "the list says what each van is doing, and a van's card can change its driv
     "Mint needs a round",
   ]
 
-  tap(tab, vec2(34, 45))
+  click_at(tab, vec2(34, 45))
   expect tab.texts(css("h2")) == ["Mint van"] and tab.texts(css(".facts dd")) == ["240", "0", "240"]
 
   tab.click("Strawberry van")
@@ -477,8 +472,7 @@ test "on a phone, the ledger shows the waits that it's ranked by" {
   tab = open_paused_island()
   tab.click("Compare parks")
   for (width, height) in [(1400, 900), (390, 844), (320, 568)] {
-    tab.resize(width, height)
-    wait(100ms)
+    resize(tab, width, height)
     for heading in main_columns { expect is_column_in_view(tab, heading) }
   }
 }
@@ -537,8 +531,7 @@ fn span_of_labels(tab: BrowserTab) -> F64 {
 test "Tab pans to a label that's off the screen, at the same zoom" {
   set_time_limit(5m)
   tab = open_paused_island()
-  tab.resize(390, 844)
-  wait(100ms)
+  resize(tab, 390, 844)
   span = span_of_labels(tab)
   tab_to(tab, "Old Fort", [])
   expect is_in_window(tab.bounding_box("Old Fort"), 390, 844)
@@ -548,8 +541,7 @@ test "Tab pans to a label that's off the screen, at the same zoom" {
 test "with the whole island in view, tabbing through the labels moves nothing" {
   set_time_limit(5m)
   tab = open_paused_island()
-  tab.resize(1400, 900)
-  wait(100ms)
+  resize(tab, 1400, 900)
   start = tab.bounding_boxes(css(".label"))
   for park in tab.texts(css(".label b")) {
     tab_to(tab, park, [])
@@ -575,14 +567,13 @@ test "in any window and at any zoom, the label that the keys reach is wholly in 
   for park in ["Paddling Pool", "Old Fort"] { remove_stop(tab, park) }
   for place in [vec2(700, 0), vec2(-24, 322)] {
     tab.click("Place a stop")
-    tap(tab, place)
+    click_at(tab, place)
   }
 
   tab.press("escape")
   parks = tab.texts(css(".label b"))
   for (width, height) in [(320, 568), (844, 390), (1280, 720)] {
-    tab.resize(width, height)
-    wait(100ms)
+    resize(tab, width, height)
 
     // These go as far out as it can, part of the way in, and then all the way.
     for (key, presses) in [("-", 16), ("+", 4), ("+", 12)] {
@@ -598,8 +589,7 @@ test "in any window and at any zoom, the label that the keys reach is wholly in 
 test "a click or a tap on a label that's half off the screen opens its card, and moves nothing" {
   set_time_limit(5m)
   tab = open_paused_island()
-  tab.resize(390, 844)
-  wait(100ms)
+  resize(tab, 390, 844)
   tab.point_at(css("canvas"), 200.0, 400.0)
   tab.pointer_down()
   tab.point_at(css("canvas"), 100.0, 400.0)
@@ -654,9 +644,7 @@ test "each change that a pointer can make to the town can be made with the keys 
 test "the island can be cleared, and then started over" {
   set_time_limit(5m)
   tab = open_island()
-  tab.click("Help")
-  tab.click("Clear the island")
-  tab.click("Yes, clear it")
+  clear_island(tab)
   expect tab.texts(css(".news p")) == ["The island is empty. Place a stop to begin."]
   look(tab)
 
@@ -758,12 +746,10 @@ test "each question fits a small phone, either way up" {
     ["Help", "Start over"],
     ["Help", "Clear the island"],
   ] {
-    tab.resize(1200, 800)
-    wait(100ms)
+    resize(tab, 1200, 800)
     for control in controls { tab.click(control) }
     for (width, height) in [(320, 568), (640, 360)] {
-      tab.resize(width, height)
-      wait(100ms)
+      resize(tab, width, height)
       boxes = tab.bounding_boxes(css(".question, .question :is(h2, p, button)"))
       expect boxes.size == 5 and boxes.all(box => is_in_window(box, width, height))
       expect not tab.overflows_horizontally(css(".question"))
@@ -777,8 +763,7 @@ test "in a small window, Help opens at its top, with its buttons showing" {
   set_time_limit(5m)
   tab = open_paused_island()
   for (width, height) in [(320, 568), (640, 360), (1280, 720)] {
-    tab.resize(width, height)
-    wait(100ms)
+    resize(tab, width, height)
     tab.press("?")
     expect tab.bounding_boxes(css("dialog :is(h2, button)"))
       .all(box => is_in_window(box, width, height))
@@ -790,22 +775,15 @@ test "in a small window, Help opens at its top, with its buttons showing" {
 test "on a phone, the panels fit the window and keep clear of each other" {
   set_time_limit(5m)
   tab = open_island()
-  tab.resize(390, 800)
-  wait(200ms)
+  resize(tab, 390, 800)
   tab.click("Sort it out")
-  panels = tab.bounding_boxes(css(".panel"))
-  expect panels.size == 5
-  for k, panel in panels {
-    expect panel.x >= 0.0 and panel.x + panel.width <= 390.0 and panel.y + panel.height <= 800.0
-    expect not panels[..k].any(other => other.overlaps(panel))
-  }
+  expect tab.bounding_boxes(css(".panel")).size == 5 and do_panels_fit(tab, 390, 800)
 }
 
 test "on a tablet, a stop's card leaves the controls showing" {
   set_time_limit(5m)
   tab = open_island()
-  tab.resize(768, 1024)
-  wait(200ms)
+  resize(tab, 768, 1024)
   tab.click("Sort it out")
   expect not tab.bounding_box(css(".details")).overlaps(tab.bounding_box(css(".controls")))
 }
@@ -829,18 +807,15 @@ fn do_panels_fit(tab: BrowserTab, width: Int, height: Int) -> Bool {
 
 test "in a window of any size, whatever is open, the panels fit and keep clear of each other" {
   set_time_limit(10m)
-  tab = open_island()
-  tab.click("Pause")
+  tab = open_paused_island()
   var misfits = List<Text>()
 
   // The first two open cards on opposite sides, and the last leaves the news showing.
   for control in ["The Lido", "Mango van", "Draw a round", "Place a stop", "Place a stop"] {
-    tab.resize(1200, 800)
-    wait(100ms)
+    resize(tab, 1200, 800)
     tab.click(control)
     for (width, height) in windows {
-      tab.resize(width, height)
-      wait(100ms)
+      resize(tab, width, height)
       if not do_panels_fit(tab, width, height) { misfits.push("{control} in {width}x{height}") }
     }
   }
@@ -854,8 +829,7 @@ test "in a window of any size, the ledger's main columns show, and the rest can 
   tab.click("Compare parks")
   var misfits = List<Text>()
   for (width, height) in windows {
-    tab.resize(width, height)
-    wait(100ms)
+    resize(tab, width, height)
     dialog = tab.bounding_box(css("dialog"))
     expect 0.0 <= dialog.x <= F64(width) - dialog.width
 
@@ -946,16 +920,14 @@ fn is_around(tab: BrowserTab, color: Int, middle: Vec2) -> Bool {
 test "two vans that flag the same person both show their colors" {
   set_time_limit(5m)
   tab = open_island()
-  tab.click("Help")
-  tab.click("Clear the island")
-  tab.click("Yes, clear it")
+  clear_island(tab)
 
   // The light of dawn would tint them.
   wait(14s)
   tab.click("Pause")
   tab.click("Place a stop")
   park = vec2(-24, 322)
-  tap(tab, park)
+  click_at(tab, park)
   tab.type("Popularity", "0")
   tab.click("a fixed number")
   for _ in 0..2 { tab.click("Send 30 more") }

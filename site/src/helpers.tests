@@ -27,6 +27,12 @@ pub fn open_paused_island() -> BrowserTab {
   tab
 }
 
+// The labels move on the next frame, so this waits for one.
+pub fn resize(tab: BrowserTab, width: Int, height: Int) {
+  tab.resize(width, height)
+  wait(100ms)
+}
+
 // Draws a frame for `color_at` to read.
 pub fn look(tab: BrowserTab) {
   tab.set_frame_rate(10)
@@ -51,7 +57,8 @@ pub fn point_at(tab: BrowserTab, place: Vec2) {
   tab.point_at(css("canvas"), F64(pixel_of(place).x), F64(pixel_of(place).y))
 }
 
-pub fn tap(tab: BrowserTab, place: Vec2) {
+// This is the mouse. In these tests, a tap or a touch is always a finger's.
+pub fn click_at(tab: BrowserTab, place: Vec2) {
   point_at(tab, place)
   tab.pointer_down()
   tab.pointer_up()
@@ -74,10 +81,27 @@ pub fn round_of(tab: BrowserTab, van: Str) -> List<Text> {
   tab.texts(css(".call b"))
 }
 
+// What the list says that a van is doing, without how long it has been at a stop.
+pub fn errand(tab: BrowserTab, van: Str) -> Text {
+  status = tab.texts(css(".van.flavor-{van.lower_ascii()} span")).join("")
+  if status.cut_text(" at ").1 is some(park) { "at {park}" } else { status }
+}
+
+// Opens a park's card, clicks these controls on it, and closes it.
+pub fn use_card(tab: BrowserTab, park: Str, controls: [Str]) {
+  tab.click(park)
+  for control in controls { tab.click(control) }
+  tab.click("Close")
+}
+
 pub fn remove_stop(tab: BrowserTab, park: Str) {
   tab.click(park)
   tab.click("Remove stop")
   tab.click("Yes, remove it")
+}
+
+pub fn clear_island(tab: BrowserTab) {
+  for control in ["Help", "Clear the island", "Yes, clear it"] { tab.click(control) }
 }
 
 // Presses Tab until a control has the focus, and then presses these keys.

@@ -29,7 +29,6 @@ test "serving those present at the Lido helps its neighbors, at its own cost" {
   expect minutes(now) < minutes(was) and now.found_full > was.found_full
 }
 
-// Traveling in a pack, they had a mean of 42.7 minutes, and 1,024 found it full.
 test "four automatic drivers who share every park spread out, and beat the opening's wait" {
   vans = Flavor.all.flat_map(flavor => [Change.draw(flavor, Park.all), :automatic(flavor, true)])
   rules = Park.all.map(park => Change.rule(park, :those_present))

@@ -44,7 +44,7 @@ test "a tie goes to the stop that was drawn first" {
   expect next_by_waiting([1, 0], [], stops, point.dairy, 60) == 1
 }
 
-test "the automatic driver passes over a stop that's taken, and ties among the rest go as before" {
+test "the automatic driver passes over a taken stop, and a tie goes to the first of the rest" {
   stops =
     numbered([stop_at(100, [0, 0]), stop_at(300, [0]), stop_at(-300, [0]), stop_at(900, [60])])
   for (taken, chosen) in [([7], 0), ([0], 2), ([0, 2], 1), ([2, 1, 0], 3)] {

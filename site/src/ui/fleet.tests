@@ -1,14 +1,12 @@
 import shading { vec2 }
 import test_tabs { BrowserTab, css, role, wait }
-import ../helpers { label_of, open_paused_island, tap }
+import ../helpers { clear_island, click_at, errand, label_of, open_paused_island, resize, use_card }
 
 with test_tabs
 
 // Ticks a van at these parks, or unticks it.
 fn tick(tab: BrowserTab, van: Str, parks: [Str]) {
-  for park in parks {
-    for control in [park, role(:checkbox, van), "Close"] { tab.click(control) }
-  }
+  for park in parks { use_card(tab, park, [role(:checkbox, van)]) }
 }
 
 // Leaves the van's card open.
@@ -24,12 +22,6 @@ fn call(tab: BrowserTab, park: Str) -> Text {
 
 fn per_minute(tab: BrowserTab, park: Str) -> Int? {
   (try call(tab, park).strip_suffix(" per minute")).to_int()
-}
-
-// What the list says that a van is doing, without how long it has been at a stop.
-fn errand(tab: BrowserTab, van: Str) -> Text {
-  status = tab.texts(css(".van.flavor-{van.lower_ascii()} span")).join("")
-  if status.cut_text(" at ").1 is some(park) { "at {park}" } else { status }
 }
 
 // Plays until a van does something else, then pauses, and returns what that is.
@@ -81,8 +73,7 @@ test "a card names the first van that has a stop, in a row that fits a small pho
   tab.click("Mango van")
   expect call(tab, "Rose Walk") == "Blueberry has it"
 
-  tab.resize(320, 568)
-  wait(100ms)
+  resize(tab, 320, 568)
   expect do_rows_fit(tab)
 }
 
@@ -94,8 +85,7 @@ test "longer names fit a row on a small phone too" {
   expect next_errand(tab, "Strawberry") == "off to Bowling Green"
 
   make_automatic(tab, "Mint", ["Bowling Green"])
-  tab.resize(320, 568)
-  wait(100ms)
+  resize(tab, 320, 568)
   expect call(tab, "Bowling Green") == "Strawberry has it" and do_rows_fit(tab)
 }
 
@@ -125,12 +115,12 @@ test "a stop is free again once it leaves the round of the van that's driving to
 test "two automatic drivers who set off in the same second go different ways" {
   set_time_limit(5m)
   tab = open_paused_island()
-  for control in ["Help", "Clear the island", "Yes, clear it"] { tab.click(control) }
+  clear_island(tab)
 
   // Each new stop joins the round of the first van that has none.
   for (place, parties) in [(vec2(-300, 0), 2), (vec2(300, 0), 1)] {
     tab.click("Place a stop")
-    tap(tab, place)
+    click_at(tab, place)
     tab.type("Popularity", "0")
     tab.click(role(:checkbox, "Strawberry"))
     for _ in 0..parties { tab.click("Send 30 more") }

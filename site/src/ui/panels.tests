@@ -1,7 +1,7 @@
 // The main screen's buttons can all be reached, in each window that README.md says fits.
 import shading { vec2 }
 import test_tabs { BoundingBox, BrowserTab, css, wait }
-import ../helpers { is_in_window, open_window, remove_stop, tap }
+import ../helpers { click_at, is_in_window, open_window, remove_stop }
 
 with test_tabs
 
@@ -115,11 +115,11 @@ fn check_each_window(has_touch: Bool) {
 
   // These put up three notices, ending with the longest, and no time passes to take them down.
   for control in ["Plans", "Try this plan", "Done", "Draw a round"] { tab.click(control) }
-  for _ in 0..2 { tap(tab, vec2(0, 150)) }
+  for _ in 0..2 { click_at(tab, vec2(0, 150)) }
   tab.press("escape")
   remove_stop(tab, "Old Fort")
   tab.press("s")
-  tap(tab, vec2(650, 130))
+  click_at(tab, vec2(650, 130))
   for control in ["Close", "Plans", "Use this plan, Plan 1", "Yes, use it"] { tab.click(control) }
   for key in ["escape", "d", "s"] {
     tab.press(key)

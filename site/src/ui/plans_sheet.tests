@@ -1,6 +1,9 @@
 import shading { vec2 }
 import test_tabs { BrowserTab, css, role, wait }
-import ../helpers { label_of, open_island, open_paused_island, remove_stop, round_of, tab_to, tap }
+import ../helpers {
+  click_at, label_of, open_island, open_paused_island, remove_stop, resize, round_of, tab_to,
+  use_card,
+}
 
 with test_tabs
 
@@ -23,12 +26,6 @@ fn rows_of(tab: BrowserTab, number: Int) -> List<Text> {
 fn set_at(tab: BrowserTab, park: Str, control: Str, value: Int) {
   tab.click(park)
   tab.type(control, "{value}")
-  tab.click("Close")
-}
-
-fn click_at(tab: BrowserTab, park: Str, controls: [Str]) {
-  tab.click(park)
-  for control in controls { tab.click(control) }
   tab.click("Close")
 }
 
@@ -60,7 +57,7 @@ test "a plan is tried and kept, and trying it again later just shows it" {
   wait(9s)
   expect tab.texts(css(".clock")) == ["Day 2, 4:15 pm"]
 
-  click_at(tab, "Kite Hill", ["Send 30 more"])
+  use_card(tab, "Kite Hill", ["Send 30 more"])
   try_plan(tab)
   expect notice(tab) == "This is Plan 1, which has been tried on these crowds already."
   expect kept_titles(tab) == ["Plan 1"] and rows_of(tab, 1) == rows
@@ -73,7 +70,7 @@ test "a plan is tried and kept, and trying it again later just shows it" {
 // Sends a party, and returns all that the page says about the island at 5 pm.
 fn island_at_five(does_try: Bool) -> List<Text> {
   tab = open_paused_island()
-  click_at(tab, "Bandstand", ["Send 30 more"])
+  use_card(tab, "Bandstand", ["Send 30 more"])
   if does_try {
     try_plan(tab)
     for control in ["Forget Plan 1", "Done"] { tab.click(control) }
@@ -194,7 +191,7 @@ test "no plan outlasts a reload" {
 fn free_the_lido_and_compare(tab: BrowserTab) {
   try_plan(tab)
   tab.click("Done")
-  click_at(tab, "The Lido", ["only those present on arrival"])
+  use_card(tab, "The Lido", ["only those present on arrival"])
   try_plan(tab)
 }
 
@@ -230,12 +227,12 @@ test "two plans' bars show who gained and who paid, on one scale and in the ring
   expect colors[0].contains("rgb(95, 74, 160)") and colors[1].contains("rgb(255, 190, 160)")
 }
 
-test "plans in which no automatic driver shares a stop keep their figures" {
+test "with “those present” and Mint at the Lido, the island's mean wait is 14.9 minutes shorter" {
   set_time_limit(5m)
   tab = open_paused_island()
   try_plan(tab)
   tab.click("Done")
-  click_at(tab, "The Lido", ["only those present on arrival", role(:checkbox, "Mint")])
+  use_card(tab, "The Lido", ["only those present on arrival", role(:checkbox, "Mint")])
   try_plan(tab)
   expect tab.texts(css(".island dd"))
     == ["39.1 → 24.2 min", "14.9 min shorter", "257 → 142", "115 fewer"]
@@ -246,8 +243,8 @@ test "the sheet lists what differs, and warns when the crowds differed too" {
   tab = open_paused_island()
   try_plan(tab)
   tab.click("Done")
-  click_at(tab, "Kite Hill", [role(:checkbox, "Blueberry")])
-  click_at(tab, "Rose Walk", ["a fixed number"])
+  use_card(tab, "Kite Hill", [role(:checkbox, "Blueberry")])
+  use_card(tab, "Rose Walk", ["a fixed number"])
   set_at(tab, "Rose Walk", "Cones at each visit", 1)
   set_at(tab, "Rose Walk", "Popularity", 300)
   set_at(tab, "Old Fort", "Popularity", 0)
@@ -274,8 +271,7 @@ test "from 320 pixels wide, the list and the bars need no scrolling sideways" {
   tab = open_paused_island()
   free_the_lido_and_compare(tab)
   for width in [320, 390, 600, 601, 740, 741, 801, 1200] {
-    tab.resize(width, 568)
-    wait(100ms)
+    resize(tab, width, 568)
     sheet = tab.bounding_box(css("dialog"))
     expect 0.0 <= sheet.x <= F64(width) - sheet.width and 0.0 <= sheet.y <= 568.0 - sheet.height
     expect not tab.overflows_horizontally(css("dialog")) and tab.count(css(".bar")) == 16
@@ -302,7 +298,7 @@ test "using a plan asks only if the present one isn't kept, and disturbs no line
   island = tab.texts(css(".cones, .label, .van"))
   try_plan(tab)
   tab.click("Done")
-  click_at(tab, "The Lido", ["only those present on arrival", role(:checkbox, "Mint")])
+  use_card(tab, "The Lido", ["only those present on arrival", role(:checkbox, "Mint")])
   try_plan(tab)
   tab.click("Use this plan, Plan 1")
   expect tab.count(css("dialog")) == 0 and tab.is_visible("The island now follows Plan 1.")
@@ -336,7 +332,7 @@ test "using a plan leaves out a removed stop, and finds one van for a new one" {
   tab.click("Done")
   remove_stop(tab, "Old Fort")
   tab.click("Place a stop")
-  tap(tab, vec2(650, 130))
+  click_at(tab, vec2(650, 130))
   for control in ["until it's empty", role(:checkbox, "Blueberry")] { tab.click(control) }
   tab.type("Popularity", "120")
   use_first_plan(tab)
@@ -361,7 +357,7 @@ test "using a plan says so when a stop has been removed and placed again" {
   tab.click("Done")
   remove_stop(tab, "The Lido")
   tab.click("Place a stop")
-  tap(tab, vec2(-660, 80))
+  click_at(tab, vec2(-660, 80))
   use_first_plan(tab)
   tab.click("Yes, use it")
   expect newest_toast(tab)
@@ -376,7 +372,7 @@ test "the island follows a plan again once it has just the plan's stops, however
   tab = open_paused_island()
   try_plan(tab)
   for control in ["Done", "Place a stop"] { tab.click(control) }
-  tap(tab, vec2(-24, 322))
+  click_at(tab, vec2(-24, 322))
   remove_stop(tab, "The Maze")
   set_at(tab, "The Lido", "Popularity", 100)
   use_first_plan(tab)
