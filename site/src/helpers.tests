@@ -1,9 +1,23 @@
-// What the page's tests share.
+// What the page's tests share. Each test of the page is beside the part that it tries.
 import shading { Vec2, vec2 }
 import test_tabs { BoundingBox, BrowserTab, TestColor, css, open_blank_tab, wait }
 
 // In a window of this size, a meter is two thirds of a pixel.
 const window = vec2(1200, 800)
+
+// Where these parks are on the opening island, in meters from the dairy.
+pub const lido = vec2(-660, 80)
+pub const duck_pond = vec2(-480, -230)
+pub const bandstand = vec2(-400, 290)
+pub const old_fort = vec2(650, 130)
+
+// The vans' colors.
+pub const strawberry = 0xff8fab
+pub const blueberry = 0x8fa2f5
+pub const mango = 0xffb552
+pub const mint = 0x45cdb4
+
+// ## Opening the page
 
 pub fn open_island() -> BrowserTab { open_window(1200, 800, has_touch: false) }
 
@@ -33,6 +47,8 @@ pub fn resize(tab: BrowserTab, width: Int, height: Int) {
   wait(100ms)
 }
 
+// ## Reading the picture
+
 // Draws a frame for `color_at` to read.
 pub fn look(tab: BrowserTab) {
   tab.set_frame_rate(10)
@@ -52,6 +68,17 @@ pub fn is_near(color: TestColor, hex: Int) -> Bool {
   differences = [color.r - hex / 0x10000, color.g - hex / 0x100 % 0x100, color.b - hex % 0x100]
   differences.all(difference => difference.abs() <= 14)
 }
+
+// A stripe may be passing over the place itself, so this looks a little to either side too.
+pub fn is_road(tab: BrowserTab, color: Int, at: Vec2) -> Bool {
+  for aside in [vec2(0, 0), vec2(7, 7), vec2(7, -7), vec2(0, 10), vec2(10, 0)] {
+    if is_near(color_at(tab, at + aside), color) { return true }
+  }
+
+  false
+}
+
+// ## Using the page
 
 pub fn point_at(tab: BrowserTab, place: Vec2) {
   tab.point_at(css("canvas"), F64(pixel_of(place).x), F64(pixel_of(place).y))
