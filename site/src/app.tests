@@ -1,6 +1,9 @@
-import shading { Vec2, vec2 }
+import shading { vec2 }
 import test_tabs { BrowserTab, css, open_tab, role, wait }
-import ./helpers { bandstand, clear_island, click_at, color_at, draw_through, duck_pond, errand, is_in_window, is_near, is_road, label_of, lido, look, mint, open_island, open_paused_island, point_at, remove_stop, resize, round_of, strawberry, tab_to }
+import ./helpers {
+  clear_island, click_at, color_at, is_in_window, is_near, label_of, lido, look, open_island,
+  open_paused_island, remove_stop, resize, strawberry, tab_to,
+}
 
 with test_tabs
 
@@ -53,255 +56,6 @@ test "the wheel zooms, a drag pans, and the labels keep up" {
   tab.pointer_up()
   moved = tab.bounding_box(label)
   expect (moved.x - zoomed.x + 30.0).abs() < 2.0 and (moved.y - zoomed.y - 20.0).abs() < 2.0
-}
-
-test "a new rule at the Lido frees its van, which goes on to the Bandstand" {
-  set_time_limit(5m)
-  tab = open_island()
-  click_at(tab, lido)
-  expect tab.texts(css("h2")) == ["The Lido"] and tab.is_checked("until it's empty")
-  expect tab.texts(css(".facts dd")) == ["65", "14 min", "26"]
-
-  tab.click("a fixed number")
-  tab.type("Cones at each visit", "7")
-  expect label_of(tab, "Lido") == "The Lido 65 7 at a time"
-
-  wait(4s)
-  look(tab)
-  expect is_near(color_at(tab, bandstand + vec2(0, -1)), strawberry)
-  expect not is_near(color_at(tab, lido + vec2(0, -1)), strawberry)
-}
-
-test "each rule on a stop's card is given to that stop alone" {
-  set_time_limit(5m)
-  tab = open_paused_island()
-  tab.click("Kite Hill")
-  others = tab.texts(css(".label")).filter(label => not label.starts_with("Kite Hill"))
-  for (choice, in_brief) in [
-    ("until it's empty", "until empty"),
-    ("only those present on arrival", "those present"),
-    ("a fixed number", "15 at a time"),
-  ] {
-    tab.click(choice)
-    expect tab.is_checked(choice) and label_of(tab, "Kite Hill") == "Kite Hill 45 {in_brief}"
-    expect tab.texts(css(".label")).filter(label => not label.starts_with("Kite Hill")) == others
-  }
-
-  tab.type("Popularity", "120")
-  expect tab.is_visible("120 people an hour, at the peak")
-}
-
-test "a stop's card takes it off one van's round, and leaves it on another's" {
-  set_time_limit(5m)
-  tab = open_paused_island()
-  tab.click("Duck Pond")
-  for van in ["Mint", "Strawberry"] { tab.click(role(:checkbox, van)) }
-  expect round_of(tab, "Strawberry") == ["The Lido", "Bandstand"]
-  expect round_of(tab, "Mint") == ["Duck Pond"]
-}
-
-test "a stop's card sends a party, changes who calls there, and removes the stop" {
-  set_time_limit(5m)
-  tab = open_island()
-  tab.click("Duck Pond")
-  tab.type("Popularity", "0")
-  tab.click("Send 30 more")
-  wait(1s)
-  expect label_of(tab, "Duck Pond") == "Duck Pond 69 until empty"
-
-  tab.click(role(:checkbox, "Mint"))
-  wait(5s)
-  look(tab)
-  expect is_near(color_at(tab, duck_pond + vec2(0, -1)), mint)
-
-  tab.click("Remove stop")
-  tab.click("Yes, remove it")
-  expect tab.count(css(".label")) == 7 and tab.count(css("h2")) == 0
-}
-
-test "a stop is placed where there's room, and the idle van takes it on" {
-  set_time_limit(5m)
-  tab = open_island()
-  tab.click("Place a stop")
-  click_at(tab, lido)
-  expect tab.is_visible("There's no room for a park there.") and tab.count(css(".label")) == 8
-
-  click_at(tab, vec2(-24, 322))
-  expect tab.texts(css("h2")) == ["The Maze"] and tab.is_checked(role(:checkbox, "Mint"))
-  look(tab)
-  expect is_near(color_at(tab, vec2(-24, 322)), 0xfdf1d8)
-}
-
-test "a round that's drawn through two parks sends the mint van to them in that order" {
-  set_time_limit(5m)
-  tab = open_island()
-  tab.click("Draw a round")
-  expect tab.texts(css(".hint p")) == ["Drag through the parks that Mint should visit."]
-  point_at(tab, vec2(-100, 0))
-  tab.pointer_down()
-  for place in [bandstand, vec2(-400, 0), duck_pond] { point_at(tab, place) }
-  look(tab)
-  expect is_road(tab, mint, vec2(-400, 60))
-
-  tab.set_gpu_drawing(false)
-  tab.pointer_up()
-  wait(4s)
-  look(tab)
-  expect is_near(color_at(tab, bandstand + vec2(0, -1)), mint)
-  expect tab.count(css(".hint")) == 0
-}
-
-test "a round is drawn for the van whose card or swatch was chosen, and replaces its old one" {
-  set_time_limit(5m)
-  tab = open_island()
-  tab.click("Blueberry van")
-  tab.click("Draw its round")
-  draw_through(tab, [duck_pond, bandstand])
-  expect round_of(tab, "Blueberry") == ["Duck Pond", "Bandstand"]
-
-  tab.press("d")
-  tab.click("Draw for Mango")
-  draw_through(tab, [vec2(0, 150), vec2(-100, 0)])
-  expect tab.is_visible("A round has to cross at least one park.")
-
-  draw_through(tab, [bandstand, duck_pond])
-  expect round_of(tab, "Mango") == ["Bandstand", "Duck Pond"]
-  expect round_of(tab, "Mint") == []
-}
-
-// Plays until Strawberry has turned for home, and returns each drive and visit on the way.
-fn errands_until_home(tab: BrowserTab) -> List<Text> {
-  var errands = List<Text>()
-  tab.click("Play")
-  while errands.last() != "heading home" {
-    wait(500ms)
-    latest = errand(tab, "Strawberry")
-    if errands.last() != latest { errands.push(latest) }
-  }
-
-  errands
-}
-
-fn free_the_lido(tab: BrowserTab) {
-  tab.click("The Lido")
-  tab.click("only those present on arrival")
-}
-
-// Draws a round for Strawberry, and leaves its card open.
-fn draw_for_strawberry(tab: BrowserTab, parks: [Vec2]) {
-  tab.click("Strawberry van")
-  tab.click("Draw its round")
-  draw_through(tab, parks)
-  tab.click("Strawberry van")
-}
-
-test "an automatic driver serves each park on a round that's just been drawn, and then goes home" {
-  set_time_limit(5m)
-  tab = open_paused_island()
-  for control in ["Strawberry van", "Automatic driver"] { tab.click(control) }
-  free_the_lido(tab)
-  draw_for_strawberry(tab, [duck_pond, bandstand])
-  expect tab.texts(css(".call b")) == ["Duck Pond", "Bandstand"]
-  expect tab.count(css(".call"), showing: "per minute") == 2
-  expect errands_until_home(tab)
-    == ["off to Bandstand", "at Bandstand", "off to Duck Pond", "at Duck Pond", "heading home"]
-}
-
-test "the ordinary driver goes straight to the first park on a round that's just been drawn" {
-  set_time_limit(5m)
-  tab = open_paused_island()
-  free_the_lido(tab)
-  draw_for_strawberry(tab, [duck_pond, bandstand])
-  expect tab.texts(css(".call")) == ["Duck Pond 39 waiting", "Bandstand 56 waiting"]
-  expect errands_until_home(tab)
-    == ["off to Duck Pond", "at Duck Pond", "off to Bandstand", "at Bandstand", "heading home"]
-}
-
-test "drawing the same round again loads no cones, and the visit that's going on counts" {
-  set_time_limit(5m)
-  tab = open_paused_island()
-  tab.click("Strawberry van")
-  cones = tab.texts(css(".facts dd"))
-  draw_for_strawberry(tab, [duck_pond, lido, bandstand])
-  expect tab.texts(css(".facts dd")) == cones
-  expect tab.texts(css(".call"))
-    == ["Duck Pond 39 waiting", "The Lido serving", "Bandstand 56 waiting"]
-
-  free_the_lido(tab)
-  expect errands_until_home(tab)
-    == ["off to Duck Pond", "at Duck Pond", "off to Bandstand", "at Bandstand", "heading home"]
-}
-
-test "a stop stays done when it's moved or the driver is switched, but not when it's ticked again" {
-  set_time_limit(5m)
-  tab = open_paused_island()
-  tab.click("Strawberry van")
-  tab_to(tab, "Move Duck Pond", ["space", "down", "down", "space"])
-  wait(500ms)
-  for _ in 0..2 { tab.click("Automatic driver") }
-  expect tab.texts(css(".call")) == ["The Lido serving", "Bandstand 56 waiting", "Duck Pond done"]
-
-  tab.click("Duck Pond")
-  for _ in 0..2 { tab.click(role(:checkbox, "Strawberry")) }
-  tab.click("Strawberry van")
-  expect tab.texts(css(".call", showing: "Duck Pond")) == ["Duck Pond 39 waiting"]
-}
-
-test "the vans' cards each balance, and add up to the cones in the title" {
-  set_time_limit(5m)
-  tab = open_paused_island()
-  var totals = [0, 0, 0]
-  for van in ["Strawberry", "Blueberry", "Mango", "Mint"] {
-    tab.click("{van} van")
-    cones = tab.texts(css(".facts dd")).filter_map(text => text.replace(",", "").to_int())
-    expect cones.size == 3 and cones[0] == cones[1] + cones[2]
-    for k, count in cones { totals[k] += count }
-  }
-
-  expect totals == [5673, 4964, 709]
-}
-
-test "the list says what each van is doing, and a van's card can change its driver" {
-  set_time_limit(5m)
-  tab = open_island()
-  expect tab.texts(css(".van")) == [
-    "Strawberry 1 h 45 min at The Lido",
-    "Blueberry 1 min at Kite Hill",
-    "Mango 9 min at Bowling Green",
-    "Mint needs a round",
-  ]
-
-  click_at(tab, vec2(34, 45))
-  expect tab.texts(css("h2")) == ["Mint van"] and tab.texts(css(".facts dd")) == ["240", "0", "240"]
-
-  tab.click("Strawberry van")
-  expect tab.texts(css(".call")) == ["Duck Pond done", "The Lido serving", "Bandstand 56 waiting"]
-
-  // About 169,800 seconds of waiting have piled up there, and the drive takes 168.
-  tab.click("Automatic driver")
-  expect tab.texts(css(".call")).last() == "Bandstand 1010 per minute"
-
-  tab.click("Automatic driver")
-  expect not tab.is_checked("Automatic driver")
-  expect tab.texts(css(".call")).last() == "Bandstand 56 waiting"
-}
-
-test "a van's stops can be dragged into another order" {
-  set_time_limit(5m)
-  tab = open_island()
-  tab.click("Blueberry van")
-  tab.drag(css(".call", showing: "Rose Walk"), css(".call", showing: "Kite Hill"))
-  wait(500ms)
-  expect tab.texts(css(".call b")) == ["Rose Walk", "Kite Hill"]
-}
-
-test "the news leads to the stop that's the trouble" {
-  set_time_limit(5m)
-  tab = open_island()
-  expect tab.texts(css(".news p"))
-    == ["Strawberry can't get away from The Lido, and has 95 waiting elsewhere."]
-  tab.click("Sort it out")
-  expect tab.texts(css("h2")) == ["The Lido"]
 }
 
 test "the ledger ranks the parks by their waits, and can give them all one rule" {

@@ -1,8 +1,79 @@
+// The list of vans, a van's card, and how the automatic driver treats stops that are taken.
 import shading { vec2 }
 import test_tabs { BrowserTab, css, role, wait }
-import ../helpers { clear_island, click_at, errand, label_of, open_paused_island, resize, use_card }
+import ../helpers {
+  clear_island, click_at, errand, label_of, open_island, open_paused_island, resize, tab_to,
+  use_card,
+}
 
 with test_tabs
+
+// ## The list and the cards
+
+test "the list says what each van is doing, and a van's card can change its driver" {
+  set_time_limit(5m)
+  tab = open_island()
+  expect tab.texts(css(".van")) == [
+    "Strawberry 1 h 45 min at The Lido",
+    "Blueberry 1 min at Kite Hill",
+    "Mango 9 min at Bowling Green",
+    "Mint needs a round",
+  ]
+
+  click_at(tab, vec2(34, 45))
+  expect tab.texts(css("h2")) == ["Mint van"] and tab.texts(css(".facts dd")) == ["240", "0", "240"]
+
+  tab.click("Strawberry van")
+  expect tab.texts(css(".call")) == ["Duck Pond done", "The Lido serving", "Bandstand 56 waiting"]
+
+  // About 169,800 seconds of waiting have piled up there, and the drive takes 168.
+  tab.click("Automatic driver")
+  expect tab.texts(css(".call")).last() == "Bandstand 1010 per minute"
+
+  tab.click("Automatic driver")
+  expect not tab.is_checked("Automatic driver")
+  expect tab.texts(css(".call")).last() == "Bandstand 56 waiting"
+}
+
+test "the vans' cards each balance, and add up to the cones in the title" {
+  set_time_limit(5m)
+  tab = open_paused_island()
+  var totals = [0, 0, 0]
+  for van in ["Strawberry", "Blueberry", "Mango", "Mint"] {
+    tab.click("{van} van")
+    cones = tab.texts(css(".facts dd")).filter_map(text => text.replace(",", "").to_int())
+    expect cones.size == 3 and cones[0] == cones[1] + cones[2]
+    for k, count in cones { totals[k] += count }
+  }
+
+  expect totals == [5673, 4964, 709]
+}
+
+test "a van's stops can be dragged into another order" {
+  set_time_limit(5m)
+  tab = open_island()
+  tab.click("Blueberry van")
+  tab.drag(css(".call", showing: "Rose Walk"), css(".call", showing: "Kite Hill"))
+  wait(500ms)
+  expect tab.texts(css(".call b")) == ["Rose Walk", "Kite Hill"]
+}
+
+test "a stop stays done when it's moved or the driver is switched, but not when it's ticked again" {
+  set_time_limit(5m)
+  tab = open_paused_island()
+  tab.click("Strawberry van")
+  tab_to(tab, "Move Duck Pond", ["space", "down", "down", "space"])
+  wait(500ms)
+  for _ in 0..2 { tab.click("Automatic driver") }
+  expect tab.texts(css(".call")) == ["The Lido serving", "Bandstand 56 waiting", "Duck Pond done"]
+
+  tab.click("Duck Pond")
+  for _ in 0..2 { tab.click(role(:checkbox, "Strawberry")) }
+  tab.click("Strawberry van")
+  expect tab.texts(css(".call", showing: "Duck Pond")) == ["Duck Pond 39 waiting"]
+}
+
+// ## Stops that are taken
 
 // Ticks a van at these parks, or unticks it.
 fn tick(tab: BrowserTab, van: Str, parks: [Str]) {
