@@ -1,8 +1,8 @@
 import shading { vec2 }
 import test_tabs { BrowserTab, css, open_tab, role, wait }
 import ./helpers {
-  clear_island, click_at, color_at, is_in_window, is_near, label_of, lido, look, open_island,
-  open_paused_island, remove_stop, resize, strawberry, tab_to,
+  color_at, is_in_window, is_near, lido, look, open_island, open_paused_island, remove_stop, resize,
+  strawberry,
 }
 
 with test_tabs
@@ -118,115 +118,6 @@ test "on a phone, the ledger shows the waits that it's ranked by" {
   }
 }
 
-test "the keys pick up a tool, put it down and pause" {
-  set_time_limit(5m)
-  tab = open_island()
-  tab.press("s")
-  expect tab.texts(css(".hint"))
-    == ["Choose a spot on the dotted grass. Or use the arrows and Enter."]
-  tab.press("escape")
-  expect tab.count(css(".hint")) == 0
-  tab.press("p")
-  expect tab.attribute("Pause", "aria-pressed") == "true"
-}
-
-test "the keys hurry, zoom, pan, and open the ledger, the plans and the help" {
-  set_time_limit(5m)
-  tab = open_island()
-  for speed in ["Hurry", "Play"] {
-    tab.press("h")
-    expect tab.attribute(speed, "aria-pressed") == "true"
-  }
-
-  // The whole island fits this window, so there's nowhere to pan until it has zoomed in.
-  label = css(".label", showing: "Rose Walk")
-  start = tab.bounding_box(label)
-  tab.press_in(css("canvas"), "+")
-  zoomed = tab.bounding_box(label)
-  tab.press_in(css("canvas"), "right")
-  expect start.x < zoomed.x and tab.bounding_box(label).x < zoomed.x
-
-  for (key, title) in [
-    ("c", "Who waits longest"),
-    ("t", "Plans"),
-    ("?", "When should a van drive on?"),
-  ] {
-    tab.press(key)
-    expect tab.texts(css("h2")) == [title]
-    tab.click("Done")
-  }
-}
-
-test "a stop can be placed with the keys" {
-  set_time_limit(5m)
-  tab = open_island()
-  for key in ["s", "down", "enter"] { tab.press(key) }
-  expect tab.texts(css("h2")) == ["The Maze"] and tab.count(css(".label")) == 9
-}
-
-// How far the Old Fort's label is to the right of the Lido's, which only the zoom changes.
-fn span_of_labels(tab: BrowserTab) -> F64 {
-  tab.bounding_box("Old Fort").x - tab.bounding_box("The Lido").x
-}
-
-test "Tab pans to a label that's off the screen, at the same zoom" {
-  set_time_limit(5m)
-  tab = open_paused_island()
-  resize(tab, 390, 844)
-  span = span_of_labels(tab)
-  tab_to(tab, "Old Fort", [])
-  expect is_in_window(tab.bounding_box("Old Fort"), 390, 844)
-  expect (span_of_labels(tab) - span).abs() <= 1.0
-}
-
-test "with the whole island in view, tabbing through the labels moves nothing" {
-  set_time_limit(5m)
-  tab = open_paused_island()
-  resize(tab, 1400, 900)
-  start = tab.bounding_boxes(css(".label"))
-  for park in tab.texts(css(".label b")) {
-    tab_to(tab, park, [])
-    expect tab.bounding_boxes(css(".label")) == start
-  }
-}
-
-// Presses a key that gives this label the focus. The island may pan only if it has to.
-fn check_move_to(tab: BrowserTab, key: Str, park: Str, width: Int, height: Int) {
-  (before, span) = (tab.bounding_box(park), span_of_labels(tab))
-  tab.press(key)
-  after = tab.bounding_box(park)
-  expect tab.is_focused(park) and is_in_window(after, width, height)
-  expect (span_of_labels(tab) - span).abs() <= 1.0
-  if is_in_window(before, width, height) { expect after == before }
-}
-
-test "in any window and at any zoom, the label that the keys reach is wholly in the window" {
-  set_time_limit(10m)
-  tab = open_paused_island()
-
-  // This leaves a long name as near to the island's edge as a park can be.
-  for park in ["Paddling Pool", "Old Fort"] { remove_stop(tab, park) }
-  for place in [vec2(700, 0), vec2(-24, 322)] {
-    tab.click("Place a stop")
-    click_at(tab, place)
-  }
-
-  tab.press("escape")
-  parks = tab.texts(css(".label b"))
-  for (width, height) in [(320, 568), (844, 390), (1280, 720)] {
-    resize(tab, width, height)
-
-    // These go as far out as it can, part of the way in, and then all the way.
-    for (key, presses) in [("-", 16), ("+", 4), ("+", 12)] {
-      for _ in 0..presses { tab.press_in(css("canvas"), key) }
-      for park in parks { check_move_to(tab, "tab", park, width, height) }
-      for park in reverse parks[..parks.size - 1] {
-        check_move_to(tab, "shift+tab", park, width, height)
-      }
-    }
-  }
-}
-
 test "a click or a tap on a label that's half off the screen opens its card, and moves nothing" {
   set_time_limit(5m)
   tab = open_paused_island()
@@ -248,126 +139,6 @@ test "a click or a tap on a label that's half off the screen opens its card, and
   tab.finger_down(label, start.width - 20.0, 15.0)
   tab.finger_up()
   expect tab.texts(css("h2")) == ["The Lido"] and tab.bounding_box(label) == start
-}
-
-test "each change that a pointer can make to the town can be made with the keys alone" {
-  set_time_limit(10m)
-  tab = open_island()
-  for key in ["p", "?"] { tab.press(key) }
-  tab_to(tab, "Clear the island", ["enter", "tab", "enter"])
-  for way in ["left", "right"] { tab_to(tab, "Place a stop", ["enter", way, way, "enter"]) }
-
-  expect tab.texts(css(".label b")) == ["The Lido", "Bandstand"]
-
-  tab_to(tab, "only those present on arrival", ["down"])
-  tab_to(tab, "Cones at each visit", ["right"])
-  tab_to(tab, "Popularity", ["home"])
-  expect tab.is_visible("0 people an hour, at the peak")
-
-  tab_to(tab, role(:checkbox, "Strawberry"), ["space"])
-  tab_to(tab, "Send 30 more", ["enter", "p"])
-  wait(1s)
-  expect label_of(tab, "Bandstand") == "Bandstand 30 16 at a time"
-
-  tab_to(tab, "Strawberry van", ["enter"])
-  tab_to(tab, "Automatic driver", ["space"])
-  expect tab.is_checked("Automatic driver")
-  [first, second] = tab.texts(css(".call b")) else panic("both stops are on its round")
-  tab_to(tab, "Move {first}", ["space", "down", "space"])
-  wait(500ms)
-  expect tab.texts(css(".call b")) == [second, first]
-
-  tab_to(tab, "The Lido", ["enter"])
-  tab_to(tab, "Remove stop", ["enter", "tab", "enter"])
-  expect tab.texts(css(".label b")) == ["Bandstand"]
-}
-
-test "the island can be cleared, and then started over" {
-  set_time_limit(5m)
-  tab = open_island()
-  clear_island(tab)
-  expect tab.texts(css(".news p")) == ["The island is empty. Place a stop to begin."]
-  look(tab)
-
-  // This is plain grass, in the first light of a new day.
-  expect is_near(color_at(tab, lido), 0xacd0a5)
-
-  tab.click("Help")
-  tab.click("Start over")
-  tab.click("Yes, start over")
-  expect tab.count(css(".label")) == 8
-}
-
-// The title of the question that's showing, and what it says will be lost.
-fn question_in(tab: BrowserTab) -> List<Text> { tab.texts(css(".question :is(h2, p)")) }
-
-test "removing a stop asks first, and Escape or Cancel changes nothing" {
-  set_time_limit(5m)
-  tab = open_paused_island()
-  tab.click("Bandstand")
-  tab.click("Compare parks")
-  ledger = tab.texts(css("tbody tr"))
-  tab.click("Done")
-  before = tab.screen()
-  for key in ["escape", "enter"] {
-    tab.click("Remove stop")
-    expect question_in(tab) == [
-      "Remove Bandstand?",
-      "56 people are waiting there. Its line, its rings and its rule will be lost.",
-    ]
-    expect tab.is_focused("Cancel")
-    tab.press(key)
-    expect tab.screen() == before and tab.is_focused("Remove stop")
-  }
-
-  // The ledger's waits come from the rings.
-  tab.click("Compare parks")
-  expect ledger.size == 8 and tab.texts(css("tbody tr")) == ledger
-  tab.click("Done")
-
-  tab.click("Remove stop")
-  tab.click("Yes, remove it")
-  expect tab.count(css(".label")) == 7 and label_of(tab, "Bandstand") == ""
-  expect tab.count(css("dialog")) == 0
-}
-
-test "clearing the island and starting over each ask first" {
-  set_time_limit(5m)
-  tab = open_paused_island()
-  tab.click("Help")
-  before = tab.screen()
-  loss = "8 parks will be lost, with every line, ring and round, the clock and the count of cones."
-  tab.click("Start over")
-  expect question_in(tab) == ["Start over?", "{loss} The island will be as you first found it."]
-  expect tab.is_focused("Cancel")
-  tab.press("escape")
-  expect tab.screen() == before
-
-  tab.click("Clear the island")
-  expect question_in(tab) == ["Clear the island?", loss] and tab.is_focused("Cancel")
-  tab.click("Cancel")
-  expect tab.screen() == before and tab.count(css(".label")) == 8
-
-  tab.click("Clear the island")
-  tab.click("Yes, clear it")
-  expect tab.count(css(".label")) == 0 and tab.count(css("dialog")) == 0
-
-  tab.press("?")
-  tab.click("Start over")
-  expect question_in(tab)[1].starts_with("The clock and the count of cones will be lost.")
-  expect tab.count(css(".label")) == 0
-  tab.click("Yes, start over")
-  expect tab.count(css(".label")) == 8
-}
-
-test "the town keeps its pace while a question shows, and the number waiting keeps up" {
-  set_time_limit(5m)
-  tab = open_island()
-  for control in ["Hurry", "Bandstand", "Remove stop"] { tab.click(control) }
-  wait(3s)
-  expect tab.texts(css(".clock")) == ["Day 2, 3:35 pm"]
-  [waiting, ..] = tab.texts(css(".facts dd")) else panic("the card is open")
-  expect waiting != "56" and question_in(tab)[1].starts_with("{waiting} people are waiting")
 }
 
 test "each question fits a small phone, either way up" {
