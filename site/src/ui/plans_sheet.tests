@@ -1,8 +1,7 @@
 import shading { vec2 }
 import test_tabs { BrowserTab, css, role, wait }
 import ../helpers {
-  click_at, label_of, open_island, open_paused_island, remove_stop, resize, round_of, tab_to,
-  use_card,
+  click_at, label_of, open_island, open_paused_island, remove_stop, round_of, tab_to, use_card,
 }
 
 with test_tabs
@@ -188,7 +187,7 @@ test "no plan outlasts a reload" {
 
 // ## Comparing
 
-fn free_the_lido_and_compare(tab: BrowserTab) {
+pub fn free_the_lido_and_compare(tab: BrowserTab) {
   try_plan(tab)
   tab.click("Done")
   use_card(tab, "The Lido", ["only those present on arrival"])
@@ -264,25 +263,6 @@ test "the sheet lists what differs, and warns when the crowds differed too" {
   expect rows[7] == "Old Fort 0 0 0 0 – –"
   expect tab.texts(css(".unknown .pair")) == ["Old Fort Plan 1 26.8 Plan 2 –"]
   expect tab.count(css(".unknown .bar")) == 1
-}
-
-test "from 320 pixels wide, the list and the bars need no scrolling sideways" {
-  set_time_limit(5m)
-  tab = open_paused_island()
-  free_the_lido_and_compare(tab)
-  for width in [320, 390, 600, 601, 740, 741, 801, 1200] {
-    resize(tab, width, 568)
-    sheet = tab.bounding_box(css("dialog"))
-    expect 0.0 <= sheet.x <= F64(width) - sheet.width and 0.0 <= sheet.y <= 568.0 - sheet.height
-    expect not tab.overflows_horizontally(css("dialog")) and tab.count(css(".bar")) == 16
-    for box in tab.bounding_boxes(css(".kept :is(h3, dd, button), .comparison *:not(option)")) {
-      expect sheet.x + 16.0 <= box.x <= sheet.x + sheet.width - 16.0 - box.width
-    }
-
-    if tab.overflows_horizontally(css("[aria-label=\"Plan 1's day\"] :has(> table)")) {
-      expect tab.count(css(".more"), showing: "Scroll sideways") == 2
-    }
-  }
 }
 
 // ## Going back to a plan
