@@ -1,6 +1,6 @@
-// Fingers on the island. Places are in pixels from the window's top left corner.
+// Fingers and the mouse on the island. Places are in pixels from the window's top left corner.
 import test_tabs { BoundingBox, BrowserTab, css, wait }
-import ../helpers { open_window, remove_stop, round_of }
+import ../helpers { open_island, open_paused_island, open_window, remove_stop, resize, round_of }
 
 with test_tabs
 
@@ -384,4 +384,46 @@ test "a finger on a label is let go of even if its stop is removed, or a sheet o
   tab.press("escape")
   touch(tab, duck_pond)
   expect card_title(tab) == "Duck Pond"
+}
+
+// ## Labels as the island moves
+
+test "the wheel zooms, a drag pans, and the labels keep up" {
+  set_time_limit(5m)
+  tab = open_island()
+  label = css(".label", showing: "Rose Walk")
+  start = tab.bounding_box(label)
+  tab.scroll_by(css("canvas"), 0.0, -100.0)
+  zoomed = tab.bounding_box(label)
+  expect zoomed.x > start.x and zoomed.y < start.y
+
+  tab.point_at(css("canvas"), 600.0, 600.0)
+  tab.pointer_down()
+  tab.point_at(css("canvas"), 570.0, 620.0)
+  tab.pointer_up()
+  moved = tab.bounding_box(label)
+  expect (moved.x - zoomed.x + 30.0).abs() < 2.0 and (moved.y - zoomed.y - 20.0).abs() < 2.0
+}
+
+test "a click or a tap on a label that's half off the screen opens its card, and moves nothing" {
+  set_time_limit(5m)
+  tab = open_paused_island()
+  resize(tab, 390, 844)
+  tab.point_at(css("canvas"), 200.0, 400.0)
+  tab.pointer_down()
+  tab.point_at(css("canvas"), 100.0, 400.0)
+  tab.pointer_up()
+  label = css(".label", showing: "The Lido")
+  start = tab.bounding_box(label)
+  expect start.x < -20.0
+
+  tab.point_at(label, start.width - 20.0, 15.0)
+  tab.pointer_down()
+  tab.pointer_up()
+  expect tab.texts(css("h2")) == ["The Lido"] and tab.bounding_box(label) == start
+
+  tab.press_in("Close", "enter")
+  tab.finger_down(label, start.width - 20.0, 15.0)
+  tab.finger_up()
+  expect tab.texts(css("h2")) == ["The Lido"] and tab.bounding_box(label) == start
 }
