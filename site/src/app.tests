@@ -22,6 +22,19 @@ test "the town is still there after the GPU is lost and found" {
   expect is_near(color_at(tab, lido + vec2(0, -1)), strawberry)
 }
 
+test "the town doesn't run on while its tab is hidden" {
+  set_time_limit(5m)
+  tab = open_island()
+  tab.hide()
+  wait(1m)
+  tab.show()
+  wait(100ms)
+  expect tab.texts(css(".clock")) == ["Day 2, 3:15 pm"]
+
+  wait(1s)
+  expect tab.texts(css(".clock")) == ["Day 2, 3:17 pm"]
+}
+
 test "clicking and typing at random breaks nothing" {
   set_time_limit(10m)
   open_island().run_random_steps(40)

@@ -11,6 +11,9 @@ pub const duck_pond = vec2(-480, -230)
 pub const bandstand = vec2(-400, 290)
 pub const old_fort = vec2(650, 130)
 
+// There's room for one more park here, which is at 584, 615 in the window.
+pub const room_for_a_park = vec2(-24, 322.5)
+
 // The vans' colors.
 pub const strawberry = 0xff8fab
 pub const blueberry = 0x8fa2f5
@@ -108,6 +111,12 @@ pub fn round_of(tab: BrowserTab, van: Str) -> List<Text> {
   tab.texts(css(".call b"))
 }
 
+// Opens a van's card, and reads each of its stops with what's said beside it.
+pub fn calls_of(tab: BrowserTab, van: Str) -> List<Text> {
+  tab.click("{van} van")
+  tab.texts(css(".call"))
+}
+
 // What the list says that a van is doing, without how long it has been at a stop.
 pub fn errand(tab: BrowserTab, van: Str) -> Text {
   status = tab.texts(css(".van.flavor-{van.lower_ascii()} span")).join("")
@@ -119,6 +128,11 @@ pub fn use_card(tab: BrowserTab, park: Str, controls: [Str]) {
   tab.click(park)
   for control in controls { tab.click(control) }
   tab.click("Close")
+}
+
+pub fn place_stop_at(tab: BrowserTab, place: Vec2) {
+  tab.click("Place a stop")
+  click_at(tab, place)
 }
 
 pub fn remove_stop(tab: BrowserTab, park: Str) {

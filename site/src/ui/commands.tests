@@ -2,7 +2,8 @@
 import shading { vec2 }
 import test_tabs { BrowserTab, css, role, wait }
 import ../helpers {
-  click_at, is_in_window, label_of, open_island, open_paused_island, remove_stop, resize, tab_to,
+  is_in_window, label_of, open_island, open_paused_island, place_stop_at, remove_stop, resize,
+  tab_to,
 }
 
 with test_tabs
@@ -131,10 +132,7 @@ test "in any window and at any zoom, the label that the keys reach is wholly in 
 
   // This leaves a long name as near to the island's edge as a park can be.
   for park in ["Paddling Pool", "Old Fort"] { remove_stop(tab, park) }
-  for place in [vec2(700, 0), vec2(-24, 322)] {
-    tab.click("Place a stop")
-    click_at(tab, place)
-  }
+  for place in [vec2(700, 0), vec2(-24, 322)] { place_stop_at(tab, place) }
 
   tab.press("escape")
   parks = tab.texts(css(".label b"))

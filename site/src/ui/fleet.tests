@@ -2,8 +2,8 @@
 import shading { vec2 }
 import test_tabs { BrowserTab, css, role, wait }
 import ../helpers {
-  clear_island, click_at, errand, label_of, open_island, open_paused_island, resize, tab_to,
-  use_card,
+  clear_island, click_at, errand, label_of, open_island, open_paused_island, place_stop_at, resize,
+  tab_to, use_card,
 }
 
 with test_tabs
@@ -190,8 +190,7 @@ test "two automatic drivers who set off in the same second go different ways" {
 
   // Each new stop joins the round of the first van that has none.
   for (place, parties) in [(vec2(-300, 0), 2), (vec2(300, 0), 1)] {
-    tab.click("Place a stop")
-    click_at(tab, place)
+    place_stop_at(tab, place)
     tab.type("Popularity", "0")
     tab.click(role(:checkbox, "Strawberry"))
     for _ in 0..parties { tab.click("Send 30 more") }

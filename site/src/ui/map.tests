@@ -169,6 +169,48 @@ test "a tap gives the island the focus, so that the keys can pan it" {
   expect tab.is_focused(css("canvas"))
 }
 
+// ## Gestures that come to nothing
+
+test "a second finger rubs out a round that's being drawn, and zooms with the pen still in hand" {
+  set_time_limit(5m)
+  tab = open_phone()
+  tab.tap("Draw a round")
+  put_down(tab, lido)
+  slide_to(tab, duck_pond)
+  put_down(tab, (206, 395), finger: 2)
+  slide_to(tab, (206, 445), finger: 2)
+  for finger in [2, 1] { tab.finger_up(finger: finger) }
+
+  // The fingers went from 100 pixels apart to 150, and these parks were 143 pixels apart.
+  [left, right, ..] = view_of(tab).map(box => middle_of(box)) else panic("there are eight")
+  expect (right.0 - left.0 - 214).abs() <= 1 and tab.count(css(".toast")) == 0
+  expect tab.attribute("Draw a round", "aria-pressed") == "true" and round_of(tab, "Mint") == []
+}
+
+test "Escape rubs out a round that's being drawn, and letting go then does nothing" {
+  set_time_limit(5m)
+  tab = open_paused_island()
+  tab.click("Draw a round")
+  point(tab, (160, 453))
+  tab.pointer_down()
+  point(tab, (280, 247))
+  tab.press("escape")
+  tab.pointer_up()
+  expect tab.attribute("Draw a round", "aria-pressed") == "false"
+  expect tab.count(css(".details, .toast")) == 0 and round_of(tab, "Mint") == []
+}
+
+test "a right click on the island leaves a card open, where a left one closes it" {
+  set_time_limit(5m)
+  tab = open_paused_island()
+  tab.click("Duck Pond")
+  tab.right_click(css("canvas"))
+  expect card_title(tab) == "Duck Pond"
+
+  click(tab, (600, 400))
+  expect card_title(tab) == ""
+}
+
 // ## A touch that's under way when the island goes
 
 // The labels move with the island.

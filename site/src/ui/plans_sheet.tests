@@ -1,7 +1,8 @@
 import shading { vec2 }
 import test_tabs { BrowserTab, css, role, wait }
 import ../helpers {
-  click_at, label_of, open_island, open_paused_island, remove_stop, round_of, tab_to, use_card,
+  click_at, label_of, open_island, open_paused_island, place_stop_at, remove_stop, room_for_a_park,
+  round_of, tab_to, use_card,
 }
 
 with test_tabs
@@ -64,6 +65,16 @@ test "a plan is tried and kept, and trying it again later just shows it" {
   // This one is really run again.
   for control in ["Forget Plan 1", "Try this plan"] { tab.click(control) }
   expect kept_titles(tab) == ["Plan 2"] and rows_of(tab, 2) == rows
+}
+
+test "a stop that's been placed has its own row, and counts toward the whole island" {
+  set_time_limit(5m)
+  tab = open_paused_island()
+  place_stop_at(tab, room_for_a_park)
+  try_plan(tab)
+  rows = rows_of(tab, 1)
+  expect rows[1..].size == 9 and rows.last() == "The Maze 289 287 0 2 4.5 8.6"
+  expect rows[0] == "Whole island 4,578 4,269 257 52 36.8 401.8"
 }
 
 // Sends a party, and returns all that the page says about the island at 5 pm.
@@ -237,6 +248,22 @@ test "with “those present” and Mint at the Lido, the island's mean wait is 1
     == ["39.1 → 24.2 min", "14.9 min shorter", "257 → 142", "115 fewer"]
 }
 
+test "a stop that was removed between two plans isn't compared, and counts only in the first" {
+  set_time_limit(5m)
+  tab = open_paused_island()
+  try_plan(tab)
+  tab.click("Done")
+  remove_stop(tab, "Old Fort")
+  try_plan(tab)
+  expect tab.texts(css(".island dd"))
+    == ["39.1 → 37.2 min", "1.9 min shorter", "257 → 257", "no change"]
+  expect tab.texts(css(".unknown h4")) == ["Not compared mean wait, min"]
+  expect tab.texts(css(".unknown .pair")) == ["Old Fort Plan 1 26.8 Plan 2 not there"]
+  expect tab.count(css(".unknown .bar")) == 1
+  expect tab.count(css(".unknown .line:last-child .bar")) == 0
+  expect rows_of(tab, 2)[0] == "Whole island 4,056 3,753 257 46 37.2 401.8"
+}
+
 test "the sheet lists what differs, and warns when the crowds differed too" {
   set_time_limit(5m)
   tab = open_paused_island()
@@ -311,8 +338,7 @@ test "using a plan leaves out a removed stop, and finds one van for a new one" {
   try_plan(tab)
   tab.click("Done")
   remove_stop(tab, "Old Fort")
-  tab.click("Place a stop")
-  click_at(tab, vec2(650, 130))
+  place_stop_at(tab, vec2(650, 130))
   for control in ["until it's empty", role(:checkbox, "Blueberry")] { tab.click(control) }
   tab.type("Popularity", "120")
   use_first_plan(tab)
@@ -336,8 +362,7 @@ test "using a plan says so when a stop has been removed and placed again" {
   try_plan(tab)
   tab.click("Done")
   remove_stop(tab, "The Lido")
-  tab.click("Place a stop")
-  click_at(tab, vec2(-660, 80))
+  place_stop_at(tab, vec2(-660, 80))
   use_first_plan(tab)
   tab.click("Yes, use it")
   expect newest_toast(tab)

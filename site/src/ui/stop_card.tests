@@ -2,8 +2,8 @@
 import shading { vec2 }
 import test_tabs { css, role, wait }
 import ../helpers {
-  bandstand, click_at, color_at, duck_pond, is_near, label_of, lido, look, mint, open_island,
-  open_paused_island, round_of, strawberry,
+  bandstand, calls_of, click_at, color_at, duck_pond, is_near, label_of, lido, look, mint,
+  open_island, open_paused_island, round_of, strawberry, use_card,
 }
 
 with test_tabs
@@ -51,6 +51,18 @@ test "a stop's card takes it off one van's round, and leaves it on another's" {
   for van in ["Mint", "Strawberry"] { tab.click(role(:checkbox, van)) }
   expect round_of(tab, "Strawberry") == ["The Lido", "Bandstand"]
   expect round_of(tab, "Mint") == ["Duck Pond"]
+}
+
+test "ticking and unticking a van leaves its other stops done, and other vans as they were" {
+  set_time_limit(5m)
+  tab = open_paused_island()
+  others: List<Text> = ["Duck Pond done", "The Lido serving", "Bandstand 56 waiting"]
+  for calls in [["Kite Hill 45 waiting"] + others, others] {
+    use_card(tab, "Kite Hill", [role(:checkbox, "Strawberry")])
+    expect calls_of(tab, "Strawberry") == calls
+    expect calls_of(tab, "Blueberry") == ["Kite Hill serving", "Rose Walk 21 waiting"]
+    tab.click("Close")
+  }
 }
 
 test "a stop's card sends a party, changes who calls there, and removes the stop" {

@@ -2,8 +2,9 @@
 import shading { Vec2, vec2 }
 import test_tabs { BrowserTab, css, role, wait }
 import ../helpers {
-  bandstand, click_at, color_at, draw_through, duck_pond, errand, is_near, is_road, lido, look,
-  mint, open_island, open_paused_island, point_at, round_of,
+  bandstand, calls_of, click_at, color_at, draw_through, duck_pond, errand, is_near, is_road, lido,
+  look, mint, open_island, open_paused_island, place_stop_at, point_at, room_for_a_park, round_of,
+  use_card,
 }
 
 with test_tabs
@@ -21,6 +22,16 @@ test "a stop is placed where there's room, and the idle van takes it on" {
   expect tab.texts(css("h2")) == ["The Maze"] and tab.is_checked(role(:checkbox, "Mint"))
   look(tab)
   expect is_near(color_at(tab, vec2(-24, 322)), 0xfdf1d8)
+}
+
+test "when every van has a round, a new stop joins the nearest, whose done stops stay done" {
+  set_time_limit(5m)
+  tab = open_paused_island()
+  use_card(tab, "Rose Walk", [role(:checkbox, "Mint")])
+  place_stop_at(tab, room_for_a_park)
+  expect tab.texts(css("h2")) == ["The Maze"]
+  expect calls_of(tab, "Strawberry")
+    == ["Duck Pond done", "The Lido serving", "Bandstand 56 waiting", "The Maze 0 waiting"]
 }
 
 // ## Drawing a round
