@@ -1,4 +1,5 @@
 @import "stet/look";
+@import "./main_screen.css";
 @palette { color: #d23f73; gray: warm }
 
 :root {
@@ -9,23 +10,6 @@
   --cream: #fffaf0;
   --cocoa: #5a3d52;
   --lift: 0 2px 0 #5a3d5226, 0 6px 18px #5a3d521f;
-
-  /* The corner that has the title, which is kept clear of buttons. */
-  --corner-top: 12px;
-  --corner-width: 400px;
-}
-
-@media (max-width: 860px) {
-  :root { --corner-width: calc(100vw - 84px); }
-}
-
-/* A short window has the controls along its top, so the corner is beside them, or else below. */
-@media (568px <= width <= 860px) and (height < 450px) {
-  :root { --corner-width: calc(100vw - 280px); }
-}
-
-@media (width < 568px) and (height < 450px) {
-  :root { --corner-top: 76px; }
 }
 
 html, body { height: 100%; overflow: hidden; background: #86cfdd; }
@@ -45,14 +29,8 @@ main { position: fixed; inset: 0; color: var(--cocoa); font-variant-numeric: tab
 .facts dt { font-size: 11px; color: #82657a; }
 .facts dd { margin: 0; font-size: 16px; font-weight: 700; white-space: nowrap; }
 
-.toasts { --toasts-inset: auto 12px 72px auto; }
-
-/* In a smaller window, notices would cover buttons there, so the newest shows over the title. */
-@media (max-width: 1200px), (max-height: 560px) {
-  .toasts { --toasts-inset: var(--corner-top) auto auto 12px; max-width: var(--corner-width); }
-  .toast { margin: 0; font-size: 13px; }
-  .toast:not(:first-child) { display: none; }
-}
+/* A table's sheet shows this in a window that's too narrow for all of its columns. */
+.scroll-hint { display: none; margin: 0 0 4px; font-size: 12px; color: #82657a; }
 
 /* A tooltip can lie over the next button. */
 .floating-panel { pointer-events: none; }

@@ -32,7 +32,7 @@ ul { display: grid; gap: 8px; margin: 0; padding: 0; list-style: none; }
 .line:not(:last-child) .bar { height: 7px; }
 .line:not(:last-child) .figure { font-weight: 400; }
 
-@media (max-width: 600px) {
+@media (width <= 600px) {
   .pair { display: block; }
   .park { display: flex; flex-wrap: wrap; justify-content: space-between; column-gap: 8px; }
 }

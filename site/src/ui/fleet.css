@@ -1,4 +1,4 @@
-.fleet { top: 12px; right: 12px; display: grid; width: 320px; padding: 6px; }
+.fleet { display: grid; padding: 6px; }
 .van { display: flex; align-items: center; justify-content: start; gap: 8px; padding: 1px 6px; border-radius: 12px; font-size: 12px; white-space: nowrap; }
 .van:hover { background: #5a3d5212; }
 .van span { overflow: hidden; text-overflow: ellipsis; }
@@ -6,10 +6,3 @@
 
 .about { font-size: 12px; color: #82657a; }
 .call { display: flex; flex: 1; flex-wrap: wrap; align-items: baseline; justify-content: space-between; gap: 0 8px; }
-
-@media (max-width: 860px) {
-  .fleet { width: auto; }
-  .van { padding: 5px; }
-  .van :global(svg) { width: 16px; height: 16px; padding: 5px; }
-  .van b, .van span { display: none; }
-}

@@ -1,8 +1,7 @@
 .ledger { width: 760px; }
-.more { display: none; margin: 0 0 4px; font-size: 12px; color: #82657a; }
 
 /* The names, the waits and "Found it full" have to fit a window that's 320 pixels wide. */
-@media (max-width: 800px) {
+@media (width <= 800px) {
   .ledger { padding-inline: 16px; }
   .ledger :global(:is(th, td):not(:first-child)) { padding-left: 6px; }
   .ledger :global(:is(th, td):not(:last-child)) { padding-right: 6px; }
@@ -10,6 +9,6 @@
   .ledger :global(.table-sort > span) { white-space: normal; text-align: end; }
 }
 
-@media (max-width: 584px) {
-  .more { display: block; }
+@media (width <= 584px) {
+  .scroll-hint { display: block; }
 }

@@ -51,7 +51,7 @@ pub view Ledger(on.close) {
 
   <Dialog class="ledger" aria-label="Who waits longest" on.close={on.close()}>
     <h2>"Who waits longest"</h2>
-    <p class="more">"Scroll sideways for more columns."</p>
+    <p class="scroll-hint">"Scroll sideways for more columns."</p>
     <data_table.Table table={@table} label="Parks" empty="There are no parks yet." cards={false}/>
     <div class="row">
       "Have every stop serve"

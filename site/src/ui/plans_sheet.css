@@ -13,6 +13,6 @@ p { margin: 8px 0; }
 .kept { display: grid; gap: 4px; padding: 8px 12px; border: 2px solid #5a3d521f; border-radius: 14px; }
 .kept.shown { border-color: #ff9cb0; background: white; }
 
-@media (max-width: 800px) {
+@media (width <= 800px) {
   .plans { padding-inline: 16px; }
 }

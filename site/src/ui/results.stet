@@ -60,7 +60,7 @@ pub view Results(kept: Kept) {
 
   <section class="results" aria-label="{kept.title()}'s day">
     <h3>"{kept.title()}, from 1 pm to 10 pm"</h3>
-    <p class="more">"Scroll sideways for more columns."</p>
+    <p class="scroll-hint">"Scroll sideways for more columns."</p>
     <data_table.Table
       table={@table}
       label="{kept.title()}'s figures"

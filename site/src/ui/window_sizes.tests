@@ -323,7 +323,7 @@ test "at any width, the kept plans and their bars need no scrolling sideways" {
     }
 
     if tab.overflows_horizontally(css("[aria-label=\"Plan 1's day\"] :has(> table)")) {
-      expect tab.count(css(".more"), showing: "Scroll sideways") == 2
+      expect tab.count(css(".scroll-hint"), showing: "Scroll sideways") == 2
     }
   }
 }
