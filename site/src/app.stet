@@ -6,6 +6,7 @@ import shading { vec2 }
 import widgets/toasts { ToastList }
 import widgets/tooltips { Tooltips }
 import ./draw/picture
+import ./ui/aim
 import ./ui/commands
 import ./ui/fleet { Fleet, VanCard }
 import ./ui/help { Help }
@@ -13,11 +14,12 @@ import ./ui/ledger { Ledger }
 import ./ui/map { IslandMap }
 import ./ui/panels
 import ./ui/plans_sheet { PlansSheet }
+import ./ui/pointer
 import ./ui/questions { Asking }
 import ./ui/session
 import ./ui/stop_card { StopCard }
+import ./ui/tool_marks
 import ./ui/toolbar { Toolbar }
-import ./ui/tools
 
 // No control removes a stop or replaces the island, except by way of the answer to a question.
 claim never uses session.close_stop except [questions.agree]
@@ -45,7 +47,8 @@ task find_gpu {
 task forget_touches {
   restart on @has_gpu
 
-  tools.forget_pointers()
+  pointer.forget_gesture()
+  aim.clear()
 }
 
 task play {
@@ -60,7 +63,7 @@ task play {
     size = vec2(F32(max(canvas.client_width, 1)), F32(max(canvas.client_height, 1)))
     session.advance(min(now - last_frame, 250.0) / 1000.0, size)
     last_frame = now
-    picture.draw(canvas, session.world, session.camera.shown(), tools.marks_to_show())
+    picture.draw(canvas, session.world, session.camera.shown(), tool_marks.to_show())
   }
 }
 

@@ -2,6 +2,7 @@
 import extra/gestures
 import widgets/shortcuts { Command }
 import ../plots { Way }
+import ./aim
 import ./session
 import ./tools
 
@@ -45,14 +46,18 @@ pub fn press(event: KeyEvent) {
 // plot to plot instead, and Enter takes one.
 pub fn steer(event: KeyEvent) {
   if tools.tool == :place and not (event.ctrl or event.alt or event.meta) {
-    if way_of(event.key) is some(way) { return tools.mark_next_plot(way) }
+    if way_of(event.key) is some(way) { return aim.step(tools.free_plots, way) }
 
     // A held Enter is the one that pressed "Place a stop".
-    if event.key == "Enter" and not event.repeat { return tools.place_on_marked_plot() }
+    if event.key == "Enter" and not event.repeat { return place_at_aim() }
   }
 
   size = session.camera.window
   if gestures.key(event, F64(size.x), F64(size.y)) is some(motion) { session.move_camera(motion) }
+}
+
+fn place_at_aim() {
+  if aim.plot_among(tools.free_plots) is some(plot) { tools.place_stop(plot) }
 }
 
 table way_of(key: Str) -> Way? {

@@ -7,7 +7,9 @@ import extra/gestures
 import ../draw/paint { place_of }
 import ../rules/island
 import ../rules/stop { Stop, StopId }
+import ./aim
 import ./commands
+import ./pointer
 import ./session
 import ./tools
 import ./words
@@ -20,11 +22,14 @@ pub view IslandMap() {
     class.is-far={session.camera.scale() < 0.45}
     class.has-tool={tools.tool != :look}
     on.wheel.prevent={session.move_camera(gestures.wheel(event, always_zooms: true))}
-    on.pointerdown={tools.press(event, is_on_label(event))}
-    on.pointermove={tools.move(event)}
-    on.pointerup={tools.lift(event)}
-    on.pointercancel={tools.cancel(event)}
-    on.pointerleave={tools.leave()}
+    on.pointerdown={pointer.press(event, has_pen: tools.tool is :draw(_))}
+    on.pointermove={
+      aim.move_to(pointer.place_under(event))
+      pointer.move(event)
+    }
+    on.pointerup={if pointer.lift(event) is some(ending) { tools.act_on(ending) }}
+    on.pointercancel={pointer.cancel(event)}
+    on.pointerleave={aim.clear()}
   >
     <canvas
       role="img"
@@ -37,10 +42,6 @@ pub view IslandMap() {
     ></canvas>
     for id, stop in session.world.town.stops key id { <Label id={id} stop={stop}/> }
   </div>
-}
-
-fn is_on_label(event: PointerEvent) -> Bool {
-  browser.event_of(event.handle)?.target?.as<HTMLCanvasElement>() is none
 }
 
 // A browser follows a tap with a click, on whatever is under the finger by then. The island has
@@ -65,7 +66,7 @@ view Label(id: StopId, stop: Stop) {
     class="plain label"
     aria-label={stop.name}
     disabled={tools.tool != :look}
-    on.click={tools.click_label(event, id)}
+    on.click={if pointer.is_meant(event) { session.select(:stop(id)) }}
     on.focus={follow_keys()}
     class.above={@side < 0}
     style.left="{@at.x.round()}px"
