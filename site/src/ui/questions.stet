@@ -6,6 +6,7 @@ import ../plans/plan { Plan }
 import ../plans/shelf { Kept, Shelf }
 import ../rules/stop { StopId }
 import ../rules/town { Town }
+import ../world { World }
 import ./commands
 import ./plans
 import ./session
@@ -33,9 +34,16 @@ fn use_plan(kept: Kept) {
 
 pub fn agree(question: Question) {
   @asked = none
-  if question is :remove_stop(id) { return session.close_stop(id) }
-  if question is :use_plan(kept) { return use_plan(kept) }
-  session.start_again(question == :clear_island)
+  match question {
+    :remove_stop(id) => session.close_stop(id)
+    :start_over => start_again(World())
+    :clear_island => start_again(World.empty())
+    :use_plan(kept) => use_plan(kept)
+  }
+}
+
+fn start_again(take world: World) {
+  session.start_again(world)
   tools.pick_up(:look)
   commands.show(none)
 }

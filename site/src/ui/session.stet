@@ -64,8 +64,8 @@ pub fn select_at(place: Vec2) {
 
 // ## Changing the town
 
-pub fn start_again(is_empty: Bool) {
-  @world = if is_empty { World.empty() } else { World() }
+pub fn start_again(take fresh: World) {
+  @world = fresh
   @selection = :nothing
   plans.forget_all()
 }
