@@ -22,7 +22,7 @@ import ./ui/tool_marks
 import ./ui/toolbar { Toolbar }
 
 // No control removes a stop or replaces the island, except by way of the answer to a question.
-claim never uses session.close_stop except [questions.agree]
+claim never uses session.remove_stop except [questions.agree]
 claim never uses session.start_again except [questions.agree]
 
 // Nor does any put a plan to use, without first seeing whether it has to ask.

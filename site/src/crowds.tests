@@ -2,7 +2,7 @@ import ./rules/point { Point }
 
 fn people_at(town: Town, id: StopId) -> Int {
   park = town.stops.get(id) else panic("no such stop")
-  park.line.waiting.size + park.walked_on
+  park.line.waiting.size + park.found_full
 }
 
 fn run(edit crowds: Crowds, edit town: Town, seconds: Int) {
@@ -53,7 +53,7 @@ test "parties that are sent together each come in full, and only to their own pa
   crowds.send_party(ids[1])
 
   // The rest of this party goes home, and not to the stop that takes its place.
-  town.close_stop(ids[3])
+  town.remove_stop(ids[3])
   ids[3] = town.place_stop(Point { x: 600, y: 0 })
   town.set_popularity(ids[3], 0)
   run(edit crowds, edit town, 600)

@@ -6,11 +6,15 @@ import ./rules/town { Flavor, Town }
 import ./scenery { Prop }
 
 // All that the layout depends on.
-data Plan { parks: List<Point> = [], rounds: List<(List<Point>, Bool)> = [] }
+data Basis { parks: List<Point> = [], rounds: List<(List<Point>, Bool)> = [] }
 
 pub data Leg { flavor: Flavor, from: Point, to: Point, road: Road }
 
-pub type Layout { plan: Plan = Plan {}, pub readonly legs: List<Leg> = [], pub props: List<Prop> }
+pub type Layout {
+  basis: Basis = Basis {},
+  pub readonly legs: List<Leg> = [],
+  pub props: List<Prop>,
+}
 
 pub fn Layout.new(town: Town) -> Layout {
   var layout = Layout { props: scenery.scatter() }
@@ -23,9 +27,9 @@ pub fn Layout.new(town: Town) -> Layout {
 }
 
 pub fn Layout.follow(edit self, town: Town) {
-  plan = plan_of(town)
-  if plan == @plan { return }
-  @plan = plan
+  basis = basis_of(town)
+  if basis == @basis { return }
+  @basis = basis
   @legs.clear()
   for flavor in Flavor.all { @legs += legs_of(town, flavor, @legs.map(leg => leg.road)) }
 
@@ -38,18 +42,18 @@ pub fn Layout.road(self, town: Town, flavor: Flavor, from: Point, to: Point) -> 
   leg?.road else Road(town, flavor, from, to)
 }
 
-fn plan_of(town: Town) -> Plan {
-  var plan = Plan {}
-  for _, stop in town.stops { plan.parks.push(stop.at) }
+fn basis_of(town: Town) -> Basis {
+  var basis = Basis {}
+  for _, stop in town.stops { basis.parks.push(stop.at) }
   for van in town.vans {
-    plan.rounds.push((town.places_on(van.round), van.is_automatic))
+    basis.rounds.push((town.places_on(van.round), van.is_automatic))
   }
 
-  plan
+  basis
 }
 
 // The automatic driver may go from any place on its round to any other.
-fn legs_of(town: Town, flavor: Flavor, taken: [Road]) -> List<Leg> {
+fn legs_of(town: Town, flavor: Flavor, laid: [Road]) -> List<Leg> {
   van = town.van(flavor)
   places = [point.dairy] + town.places_on(van.round)
   var legs = List<Leg>()
@@ -57,7 +61,7 @@ fn legs_of(town: Town, flavor: Flavor, taken: [Road]) -> List<Leg> {
     for j, to in places {
       is_driven = van.is_automatic or j == (i + 1) % places.size
       if is_driven and i != j {
-        legs.push(Leg { flavor, from, to, road: Road(town, flavor, from, to, taken) })
+        legs.push(Leg { flavor, from, to, road: Road(town, flavor, from, to, laid) })
       }
     }
   }

@@ -21,7 +21,7 @@ fn rings_after_mint(edit found: Town, edit crowds: Crowds) -> List<Ring> {
     if was_there and found.van(:mint).stop() is none { break }
   }
 
-  found.stops.get(lido)?.rings else panic("the Lido is open")
+  found.stops.get(lido)?.rings else panic("the Lido is there")
 }
 
 test "when Mint helps at the Lido, each van's ring has the people that it served" {

@@ -34,8 +34,8 @@ pub fn Road.bent_toward(self, other: Road, meters: F32) -> Road {
 pub fn Road.points(self) -> List<Vec2> { List.filled_by(21, k => @at(F32(k) / 20)) }
 
 // A van's road is the same in both directions, and goes around other parks if it can. It also keeps
-// off the middle of any `taken` road between the same two places.
-pub fn Road.new(town: Town, flavor: Flavor, from: Point, to: Point, taken: [Road] = []) -> Road {
+// off the middle of any road that's already `laid` between the same two places.
+pub fn Road.new(town: Town, flavor: Flavor, from: Point, to: Point, laid: [Road] = []) -> Road {
   (start, end) = (place_of(from), place_of(to))
   (middle, across) = (start.mix(end, 0.5), (end - start).perpendicular())
 
@@ -47,7 +47,7 @@ pub fn Road.new(town: Town, flavor: Flavor, from: Point, to: Point, taken: [Road
   lane = outward.normalize_or_zero() * (F32(Int(flavor)) * 30 - 45)
   roads = bends.map(bend => Road { from: start, handle: middle + outward * bend + lane, to: end })
   others = obstacles(town).filter(((at, _)) => at != start and at != end)
-  twins = taken.filter(road => road.joins(start, end)).map(road => (road.at(0.5), F32(16)))
+  twins = laid.filter(road => road.joins(start, end)).map(road => (road.at(0.5), F32(16)))
   in_the_way = others + twins
   roads.min_by(road => road.trespass(in_the_way)) else panic("there are always some bends")
 }

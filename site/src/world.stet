@@ -66,7 +66,7 @@ pub fn World.advance(edit self, seconds: F64, speed: Int) {
 fn World.tick(edit self) {
   @crowds.arrive(edit @town)
   for sale in @town.tick() {
-    from = @town.stops.get(sale.stop)?.at else panic("a cone was sold at a closed stop")
+    from = @town.stops.get(sale.stop)?.at else panic("a cone was sold at a removed stop")
     @strollers.push(Stroller {
       stop: sale.stop,
       from,

@@ -41,13 +41,13 @@ test "a van veers over to a road that has been bent under it" {
   expect new_road != old_road and world.poses[Int(Flavor.mint)].road == new_road
 }
 
-type Change = round(Flavor, List<Park>) | automatic(Flavor, Bool) | close(Park) | place(i8, i8)
+type Change = round(Flavor, List<Park>) | automatic(Flavor, Bool) | remove(Park) | place(i8, i8)
 
 fn apply(edit town: Town, change: Change) {
   match change {
     :round(flavor, parks) => town.set_round(flavor, parks.map(park => Int(park)))
     :automatic(flavor, is_automatic) => town.set_automatic(flavor, is_automatic)
-    :close(park) => town.close_stop(Int(park))
+    :remove(park) => town.remove_stop(Int(park))
     :place(x, y) => _ = town.place_stop(Point { x: Int(x) * 6, y: Int(y) * 3 }) catch _ { return }
   }
 }

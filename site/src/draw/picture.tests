@@ -86,7 +86,7 @@ test "a line stands on a ribbon, and a park that's kept waiting has a ring that'
   expect ring.r > ring.b > ring.g
 }
 
-test "the free plots are dotted, and the park that's selected has a halo" {
+test "the free spots are dotted, and the park that's selected has a halo" {
   set_time_limit(5m)
   tab = open_island()
   tab.click("Place a stop")

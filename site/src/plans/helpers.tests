@@ -13,7 +13,7 @@ pub fn opening_town() -> Town {
   opening.town(edit crowds)
 }
 
-// The open stop that's where this park was at first.
+// The existing stop that's where this park was at first.
 fn stop_on(town: Town, site: Park) -> StopId? { town.stop_at(Point { x: site.x, y: site.y }) }
 
 // Places a stop where this park was at first, as the page does.
@@ -44,7 +44,7 @@ pub fn apply(edit town: Town, changes: [Change]) {
       :draw(flavor, sites) => town.draw_round(flavor, sites.filter_map(site => stop_on(town, site)))
       :automatic(flavor, is_automatic) => town.set_automatic(flavor, is_automatic)
       :remove_or_place(site) => match stop_on(town, site) {
-        some(id) => town.close_stop(id)
+        some(id) => town.remove_stop(id)
         none => _ = place_on(edit town, site)
       }
       :wait(minutes) => for _ in 0..Int(minutes) * 60 { _ = town.tick() }

@@ -39,7 +39,7 @@ pub fn Plan.placed_since(self, town: Town) -> Int {
   town.stops.count((id, _) => not @rules.has(id))
 }
 
-// Whether the plan's stops that are still open are on just the plan's rounds, and in its order.
+// Whether the plan's stops that are still there are on just the plan's rounds, and in its order.
 spec fn follows_rounds(plan: Plan, town: Town) -> Bool {
   every k, van in town.vans {
     van.round.filter(id => plan.rules.has(id))

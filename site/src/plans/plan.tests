@@ -18,7 +18,7 @@ test "a van whose round is the plan's keeps what it has done, and any other star
 test "a removed stop is left out, and one that's been placed keeps its rule and joins one round" {
   var town = opening_town()
   plan = Plan(town)
-  town.close_stop(Int(Park.old_fort))
+  town.remove_stop(Int(Park.old_fort))
   placed = place_on(edit town, :old_fort)
   town.set_rule(placed, :until_empty)
   routing.add_call(edit town, :blueberry, placed)
@@ -31,11 +31,11 @@ test "a removed stop is left out, and one that's been placed keeps its rule and 
 test "the oldest of the new stops is the first to join a round" {
   var town = opening_town()
   plan = Plan(town)
-  for park in [Park.old_fort, :rose_walk] { town.close_stop(Int(park)) }
+  for park in [Park.old_fort, :rose_walk] { town.remove_stop(Int(park)) }
   (older, newer) = (place_on(edit town, :old_fort), place_on(edit town, :rose_walk))
 
   // This moves the newer one to the front of the town's map.
-  town.close_stop(Int(Park.lido))
+  town.remove_stop(Int(Park.lido))
   plan.apply_to(edit town)
   expect town.van(:mint).round == [older] and town.van(:mango).round.has(newer)
 }
@@ -43,7 +43,7 @@ test "the oldest of the new stops is the first to join a round" {
 test "a van that gets its new stop back keeps that stop done" {
   var town = opening_town()
   plan = Plan(town)
-  town.close_stop(Int(Park.old_fort))
+  town.remove_stop(Int(Park.old_fort))
   placed = place_on(edit town, :old_fort)
   while town.van(:mint).done.is_empty() { _ = town.tick() }
 

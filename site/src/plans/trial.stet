@@ -6,7 +6,7 @@ import ../rules/town { Town }
 import ./figures { Figures }
 
 // Whether someone comes to a park in this second of a trial. Each park has a roll of its own for
-// each second, and no stop gets the id of one that has closed.
+// each second, and no stop gets the id of one that was removed.
 fn does_come(id: StopId, popularity: Int, second: Int) -> Bool {
   roll = F64(shading.random(id *% day.length +% second))
   roll * F64(day.hour) < F64(popularity) * day.demand(second)
@@ -56,7 +56,7 @@ fn let_in_crowds(edit town: Town) {
         and park.came() == was.came() + so_far
     }
 
-    popularity = town.stops.get(id)?.popularity else panic("no stop closes in a trial")
+    popularity = town.stops.get(id)?.popularity else panic("no stop is removed in a trial")
     if does_come(id, popularity, town.now) { town.admit(id) }
   }
 }
@@ -83,11 +83,11 @@ fn Trial.pass_second(edit self) {
 fn Trial.figures_at(self, id: StopId, park: Stop) -> Figures {
   proved require @town.stops.get(id) == park
   claim result.came == park.came() and result.served == park.line.served
-  claim result.found_full == park.walked_on and result.waiting == park.line.waiting.size
+  claim result.found_full == park.found_full and result.waiting == park.line.waiting.size
 
   served = @waits.filter(wait => wait.stop == id).map(wait => wait.seconds)
   waiting = park.line.waiting.map(customer => @town.now - customer.came_at)
-  Figures(served, waiting, park.walked_on)
+  Figures(served, waiting, park.found_full)
 }
 
 // How each park fares from 1 pm to 10 pm, starting with empty lines and full vans at the dairy.

@@ -3,7 +3,7 @@ import ../rules/town { Flavor }
 import ./helpers { Change, opening_town, town_after }
 
 fn at(results: Map<StopId, Figures>, park: Park) -> Figures {
-  results.get(Int(park)) else panic("it's open")
+  results.get(Int(park)) else panic("it's there")
 }
 
 fn minutes(found: Figures) -> F64 { F64(found.mean() else panic("nobody came")) / 10.0 }
@@ -102,7 +102,7 @@ test "whatever is changed, the figures match a plain count, and each park keeps 
   (seen, results) = (watch(town), run(town))
   expect results.size == town.stops.size
   for id, found in results {
-    watched = seen.get(id) else panic("it's open")
+    watched = seen.get(id) else panic("it's there")
     expect (found.came, found.served) == (watched.arrivals.size, watched.served)
     expect (found.total_wait, found.longest_wait) == (watched.stood, watched.longest)
     if first.stops.get(id) is some(was) and town.stops.get(id)?.popularity == was.popularity {

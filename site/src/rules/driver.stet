@@ -8,7 +8,7 @@ pub spec fn has_people_waiting(id: StopId, stops: Map<StopId, Stop>) -> Bool {
   stops.get(id) is some(stop) and stop.line.waiting.size > 0
 }
 
-// Whether this is the first open stop in the round that's still to do.
+// Whether this is the first existing stop in the round that's still to do.
 pub spec fn is_next_as_drawn(
   chosen: StopId,
   round: [StopId],
@@ -22,7 +22,7 @@ pub spec fn is_next_as_drawn(
 }
 
 // A driver who follows the round as it was drawn calls at every stop, even an empty one. A stop
-// that has been closed is passed over.
+// that has been removed is passed over.
 pub fn next_as_drawn(round: [StopId], done: [StopId], stops: Map<StopId, Stop>) -> StopId? {
   claim (result is none) == (every id in round { done.has(id) or not stops.has(id) })
   claim if result is some(chosen) { is_next_as_drawn(chosen, round, done, stops) }

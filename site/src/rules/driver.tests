@@ -11,7 +11,7 @@ fn numbered(list: [Stop]) -> Map<StopId, Stop> {
   stops
 }
 
-test "a round is followed as it was drawn, through empty stops and past closed ones" {
+test "a round is followed as it was drawn, through empty stops and past removed ones" {
   stops = numbered([stop_at(100, []), stop_at(200, [0]), stop_at(300, [])])
   expect next_as_drawn([2, 7, 0, 1], [], stops) == 2
   expect next_as_drawn([2, 7, 0, 1], [2], stops) == 0
@@ -35,7 +35,7 @@ test "the automatic driver passes over an empty stop, but not one where someone 
   expect next_by_waiting([0, 1], [1], stops, point.dairy, 1000) is none
 }
 
-test "the automatic driver looks beyond a stop that has closed" {
+test "the automatic driver looks beyond a stop that was removed" {
   expect next_by_waiting([7, 0], [], numbered([stop_at(100, [0])]), point.dairy, 60) == 0
 }
 

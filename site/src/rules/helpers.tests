@@ -17,7 +17,7 @@ pub fn one_stop_town(rule: Rule, people: Int) -> Town {
   town
 }
 
-pub fn stop_of(town: Town) -> read Stop { town.stops.get(only_stop) else panic("it's open") }
+pub fn stop_of(town: Town) -> read Stop { town.stops.get(only_stop) else panic("it's there") }
 
 pub fn bring(edit town: Town, people: Int) {
   for _ in 0..people { town.admit(only_stop) }

@@ -11,7 +11,7 @@ data Person { name: Int, came_at: Int }
 // Each ring is the waits of one visit. A park's id is its place in the list.
 data Park {
   at: Point,
-  is_open: Bool = true,
+  exists: Bool = true,
   rule: Rule = :those_present,
   line: List<Person> = [],
   rings: List<List<Int>> = [],
@@ -41,7 +41,7 @@ fn PlainVan.has(self, id: Int) -> Bool {
 }
 
 fn PlainVan.choose(self, parks: [Park], others: [PlainVan], now: Int) -> Int? {
-  to_do = @round.filter(id => parks[id].is_open and @owed.has(id))
+  to_do = @round.filter(id => parks[id].exists and @owed.has(id))
   if not @is_automatic { return to_do.first() }
 
   waiting = parks.map(park => park.line.sum(person => now - person.came_at))
@@ -84,13 +84,13 @@ fn PlainVan.act(edit self, edit parks: [Park], others: [PlainVan], now: Int) {
       @owed = @round
       @free_at = now + 60
     }
-    :going_to(id) => if parks[id].is_open and @round.has(id) {
+    :going_to(id) => if parks[id].exists and @round.has(id) {
       @errand = :serving(id)
       @present = parks[id].line
     } else {
       @drive_on(parks, others, now)
     }
-    :serving(id) => if parks[id].is_open and @has_another_customer(parks[id]) {
+    :serving(id) => if parks[id].exists and @has_another_customer(parks[id]) {
       @waits.push(now - parks[id].line.remove(0).came_at)
       @free_at = now + 15
     } else {
@@ -104,25 +104,25 @@ fn PlainVan.act(edit self, edit parks: [Park], others: [PlainVan], now: Int) {
 // ## Running both
 
 // The first two are as far from the dairy as each other, so that there are ties.
-const plots: List<Point> = [
+const spots: List<Point> = [
   Point { x: 250, y: 0 },
   Point { x: -250, y: 0 },
   Point { x: 100, y: -300 },
   Point { x: 450, y: 220 },
 ]
 
-type Plot = Int where 0 <= it < 4
+type Spot = Int where 0 <= it < 4
 
 type Change =
-  | crowd(Plot, u8)
-  | rule(Plot, Rule)
-  | draw(Flavor, List<Plot>)
+  | crowd(Spot, u8)
+  | rule(Spot, Rule)
+  | draw(Flavor, List<Spot>)
   | reverse_round(Flavor)
-  | tick_or_untick(Flavor, Plot)
+  | tick_or_untick(Flavor, Spot)
   | automatic(Flavor, Bool)
-  | close_or_open(Plot)
+  | remove_or_place(Spot)
 
-// `ids` has the newest stop on each plot, which may have closed.
+// `ids` has the newest stop on each spot, which may have been removed.
 data Both {
   town: Town = Town(),
   parks: List<Park> = [],
@@ -132,26 +132,26 @@ data Both {
   people: Int = 0,
 }
 
-fn Both.open(edit self, plot: Int) {
-  @ids[plot] = @town.place_stop(plots[plot]) catch _ { panic("the plot is free") }
-  expect @ids[plot] == @parks.size
-  @parks.push(Park { at: plots[plot] })
+fn Both.place(edit self, spot: Int) {
+  @ids[spot] = @town.place_stop(spots[spot]) catch _ { panic("the spot is free") }
+  expect @ids[spot] == @parks.size
+  @parks.push(Park { at: spots[spot] })
 }
 
 fn Both.apply(edit self, change: Change) {
   match change {
-    :crowd(plot, size) => for _ in 0..size {
-      @town.admit(@ids[plot])
+    :crowd(spot, size) => for _ in 0..size {
+      @town.admit(@ids[spot])
       @people += 1
-      edit line = @parks[@ids[plot]].line
+      edit line = @parks[@ids[spot]].line
       if line.size < 100 { line.push(Person { name: @people, came_at: @now }) }
     }
-    :rule(plot, rule) => {
-      @town.set_rule(@ids[plot], rule)
-      @parks[@ids[plot]].rule = rule
+    :rule(spot, rule) => {
+      @town.set_rule(@ids[spot], rule)
+      @parks[@ids[spot]].rule = rule
     }
     :draw(flavor, drawn) => {
-      round = drawn.map(plot => @ids[plot])
+      round = drawn.map(spot => @ids[spot])
       @town.draw_round(flavor, round)
       @vans[Int(flavor)].round = round
       @vans[Int(flavor)].owed = round
@@ -160,8 +160,8 @@ fn Both.apply(edit self, change: Change) {
       @vans[Int(flavor)].round.reverse()
       @town.set_round(flavor, @vans[Int(flavor)].round)
     }
-    :tick_or_untick(flavor, plot) => {
-      id = @ids[plot]
+    :tick_or_untick(flavor, spot) => {
+      id = @ids[spot]
       edit van = @vans[Int(flavor)]
       if van.round.has(id) {
         van.round.retain(other => other != id)
@@ -176,11 +176,11 @@ fn Both.apply(edit self, change: Change) {
       @town.set_automatic(flavor, is_automatic)
       @vans[Int(flavor)].is_automatic = is_automatic
     }
-    :close_or_open(plot) => if @parks[@ids[plot]].is_open {
-      @town.close_stop(@ids[plot])
-      @parks[@ids[plot]].is_open = false
+    :remove_or_place(spot) => if @parks[@ids[spot]].exists {
+      @town.remove_stop(@ids[spot])
+      @parks[@ids[spot]].exists = false
     } else {
-      @open(plot)
+      @place(spot)
     }
   }
 }
@@ -201,7 +201,7 @@ fn Both.run(edit self, seconds: Int) {
   }
 
   for id, park in @parks {
-    expect @town.stops.has(id) == park.is_open
+    expect @town.stops.has(id) == park.exists
     stop = @town.stops.get(id) else continue
     expect stop.line.waiting.map(customer => customer.came_at)
       == park.line.map(person => person.came_at)
@@ -224,9 +224,9 @@ fn errand_of(activity: Activity) -> Errand {
 // Every van begins with all four stops, in an order of its own, and two are automatic.
 fn busy_island(crowds: [u8; 4]) -> Both {
   var both = Both {}
-  for plot in 0..4 {
-    both.open(plot)
-    both.apply(:crowd(plot, crowds[plot]))
+  for spot in 0..4 {
+    both.place(spot)
+    both.apply(:crowd(spot, crowds[spot]))
   }
 
   for k, flavor in Flavor.all {

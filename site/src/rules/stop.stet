@@ -29,14 +29,14 @@ pub data Stop {
   line: Queue = Queue(),
   rings: List<Ring> = [],
   last_left_at: Int = 0,
-  walked_on: Int = 0,
+  found_full: Int = 0,
 }
 
 // Everyone who has ever come, including those who found the lawn full.
-pub fn Stop.came(self) -> Int { @line.next_ticket() + @walked_on }
+pub fn Stop.came(self) -> Int { @line.next_ticket() + @found_full }
 
 pub fn Stop.admit(edit self, now: Int) {
-  if @line.is_full() { @walked_on += 1 }
+  if @line.is_full() { @found_full += 1 }
   @line.join(now)
 }
 

@@ -26,5 +26,5 @@ test "a stop keeps its newest twelve rings" {
 test "those who find the lawn full are counted" {
   var stop = pond()
   for _ in 0..103 { stop.admit(0) }
-  expect stop.walked_on == 3
+  expect stop.found_full == 3
 }

@@ -21,12 +21,12 @@ pub type Town {
   pub readonly now: Int = 0,
   pub readonly stops: Map<StopId, Stop> = Map(),
   pub readonly vans: List<Van>,
-  served_at_closed_stops: Int = 0,
+  served_at_removed_stops: Int = 0,
   next_id: StopId = 0,
 } where vans.size == Flavor.all.size
   // Every cone that has left a van went to someone who queued for it.
   claim @vans.sum(van => van.cones.sold)
-    == @stops.values().sum(park => park.line.served) + @served_at_closed_stops
+    == @stops.values().sum(park => park.line.served) + @served_at_removed_stops
   claim every id, _ in @stops { id < @next_id }
   // No two parks overlap. How far apart they are is worked out in floats, and only tested.
   claim every older_id, older in @stops {
@@ -38,7 +38,7 @@ pub type Town {
   claim every _, park in @stops { is_in_order(park.line, @now) }
   // A van only serves where it's parked, and only drives to where its stop is.
   claim every van in @vans { is_in_right_place(van, @stops, @next_id) }
-  // A round has only open stops, and each of them once.
+  // A round has only existing stops, and each of them once.
   claim every van in @vans {
     every place, id in van.round { @stops.has(id) and not van.round[..place].has(id) }
   }
@@ -49,8 +49,8 @@ pub type Town {
   // No change but drawing alters what's done on a round, and a stop that joins one is still to do.
   claim every method except [tick, draw_round] { keeps_progress(old self, self) }
 
-// Whether, at each stop that's still open, everyone who hasn't been served has moved up by just the
-// number who have, and anyone new is behind them and came just now.
+// Whether, at each stop that's still there, everyone who hasn't been served has moved up by just
+// the number who have, and anyone new is behind them and came just now.
 spec fn keeps_places(before: Town, after: Town) -> Bool {
   every id, was in before.stops {
     if after.stops.get(id) is some(park) {
@@ -64,7 +64,7 @@ spec fn keeps_places(before: Town, after: Town) -> Bool {
   }
 }
 
-// A stop that the van has in mind may have closed, but no new one can get its id.
+// A stop that the van has in mind may have been removed, but no new one can get its id.
 spec fn is_in_right_place(van: Van, stops: Map<StopId, Stop>, next_id: StopId) -> Bool {
   match van.activity {
     :loading => true
@@ -77,7 +77,7 @@ spec fn is_at(id: StopId, place: Point, stops: Map<StopId, Stop>, next_id: StopI
   id < next_id and if stops.get(id) is some(park) { park.at == place }
 }
 
-// Whether the clock and the vans have stood still, and no open stop has a new sale or ring.
+// Whether the clock and the vans have stood still, and no existing stop has a new sale or ring.
 spec fn takes_no_time(before: Town, after: Town) -> Bool {
   after.now == before.now
     and (every k, van in before.vans { is_undisturbed(van, after.vans[k]) })
@@ -141,7 +141,7 @@ pub fn Town.stop_at(self, at: Point) -> StopId? {
   none
 }
 
-// Where these stops are, leaving out any that have closed.
+// Where these stops are, leaving out any that have been removed.
 pub fn Town.places_on(self, ids: [StopId]) -> List<Point> {
   ids.filter_map(id => @stops.get(id)?.at)
 }
@@ -275,7 +275,7 @@ pub fn Town.admit(edit self, id: StopId) {
         and after.line.waiting
           == before.line.waiting + [Customer { ticket: before.line.next_ticket(), came_at: @now }]
     } else {
-      after == Stop { ..before, walked_on: before.walked_on + 1 }
+      after == Stop { ..before, found_full: before.found_full + 1 }
     }
   }
 
@@ -286,7 +286,7 @@ pub fn Town.admit(edit self, id: StopId) {
 
 // ## Changing the stops
 
-// Whether everything but this one stop is as it was, and no stop has opened or closed.
+// Whether everything but this one stop is as it was, and no stop was placed or removed.
 spec fn changes_only_stop(id: StopId, before: Town, after: Town) -> Bool {
   identical(after, Town { ..before, stops: after.stops })
     and after.stops.has(id) == before.stops.has(id)
@@ -327,7 +327,7 @@ pub fn Town.place_stop(edit self, at: Point) -> StopId {
 }
 
 // Anyone who's still waiting there goes home.
-pub fn Town.close_stop(edit self, id: StopId) {
+pub fn Town.remove_stop(edit self, id: StopId) {
   claim not @stops.has(id) and @now == old @now
   claim every other: StopId { other == id or @stops.get(other) == (old @stops).get(other) }
 
@@ -339,8 +339,8 @@ pub fn Town.close_stop(edit self, id: StopId) {
       and is_undisturbed(van, @vans[k])
   }
 
-  closed = @stops.swap_remove(id) else return
-  @served_at_closed_stops += closed.line.served
+  removed = @stops.swap_remove(id) else return
+  @served_at_removed_stops += removed.line.served
   for edit van in @vans { van.round.retain(other => other != id) }
 }
 
@@ -370,39 +370,40 @@ spec fn changes_only_van(flavor: Flavor, before: Town, after: Town) -> Bool {
     and every k, van in before.vans { k == Int(flavor) or after.vans[k] == van }
 }
 
-// The open stops among these, each in the place where it's first named.
-spec fn open_stops_among(ids: [StopId], stops: Map<StopId, Stop>) -> [StopId] {
+// The existing stops among these, each in the place where it's first named.
+spec fn existing_stops_among(ids: [StopId], stops: Map<StopId, Stop>) -> [StopId] {
   id = ids.last() else return []
   earlier = ids[..ids.size - 1]
-  open_stops_among(earlier, stops) + (if stops.has(id) and not earlier.has(id) { [id] } else { [] })
+  existing_stops_among(earlier, stops)
+    + (if stops.has(id) and not earlier.has(id) { [id] } else { [] })
 }
 
 pub spec fn has_no_repeats(ids: [StopId]) -> Bool {
   every place, id in ids { not ids[..place].has(id) }
 }
 
-proof fn only_closed_stops_drop_out(ids: [StopId], stops: Map<StopId, Stop>) {
+proof fn only_removed_stops_drop_out(ids: [StopId], stops: Map<StopId, Stop>) {
   claim if has_no_repeats(ids) {
-    open_stops_among(ids, stops) == ids.filter(id => stops.has(id))
+    existing_stops_among(ids, stops) == ids.filter(id => stops.has(id))
   }
 
-  if ids.size > 0 { only_closed_stops_drop_out(ids[..ids.size - 1], stops) }
+  if ids.size > 0 { only_removed_stops_drop_out(ids[..ids.size - 1], stops) }
 }
 
 // A round has each stop once, so repeats are dropped. The van first finishes the drive or the visit
 // that it's on. Stops that were on the round already stay done or to do, so this is for reordering,
 // ticking and unticking.
 pub fn Town.set_round(edit self, flavor: Flavor, ids: [StopId]) {
-  claim @van(flavor).round == open_stops_among(ids, @stops)
+  claim @van(flavor).round == existing_stops_among(ids, @stops)
   claim if has_no_repeats(ids) { @van(flavor).round == ids.filter(id => @stops.has(id)) }
   claim every id in ids { @van(flavor).round.has(id) == @stops.has(id) }
   claim @van(flavor).is_automatic == old @van(flavor).is_automatic
   claim changes_only_van(flavor, old self, self)
 
-  proof only_closed_stops_drop_out(ids, @stops)
+  proof only_removed_stops_drop_out(ids, @stops)
   var round = List<StopId>()
   for place, id in ids {
-    invariant round == open_stops_among(ids[..place], @stops)
+    invariant round == existing_stops_among(ids[..place], @stops)
 
     if @stops.has(id) and not round.has(id) { round.push(id) }
   }
@@ -414,7 +415,7 @@ pub fn Town.set_round(edit self, flavor: Flavor, ids: [StopId]) {
 
 // A round that's drawn is driven in full, even if it's the one that the van had.
 pub fn Town.draw_round(edit self, flavor: Flavor, ids: [StopId]) {
-  claim @van(flavor).round == open_stops_among(ids, @stops)
+  claim @van(flavor).round == existing_stops_among(ids, @stops)
   claim if has_no_repeats(ids) { @van(flavor).round == ids.filter(id => @stops.has(id)) }
   claim every id in @van(flavor).round { not @van(flavor).done.has(id) }
   claim @van(flavor).is_automatic == old @van(flavor).is_automatic

@@ -46,13 +46,13 @@ test "an island that's packed with parks has a name for each" {
   expect Set.of(town.stops.values().map(park => park.name)).size == town.stops.size
 }
 
-test "a round has each open stop once, and loses one that closes" {
+test "a round has each existing stop once, and loses one that's removed" {
   var town = Town()
   (first, second) = (town.place_stop(east), town.place_stop(west))
   town.set_round(:mint, [second, 99, first, second])
   expect town.van(:mint).round == [second, first]
 
-  town.close_stop(second)
+  town.remove_stop(second)
   expect town.van(:mint).round == [first]
 }
 
@@ -130,7 +130,7 @@ type Change =
   | rule(Slot, Rule)
   | round(Flavor, List<Slot>)
   | automatic(Flavor, Bool)
-  | close(Slot)
+  | remove(Slot)
 
 // Checks each sale against a plain list of when each stop's people came.
 fn run_against(edit town: Town, edit came: List<List<Int>>, seconds: Int) {
@@ -156,7 +156,7 @@ test "whatever is changed, everyone on a round is served in the end, in order" (
       :rule(id, rule) => town.set_rule(id, rule)
       :round(flavor, ids) => town.set_round(flavor, ids.map(id => Int(id)))
       :automatic(flavor, is_automatic) => town.set_automatic(flavor, is_automatic)
-      :close(id) => town.close_stop(id)
+      :remove(id) => town.remove_stop(id)
     }
   }
 

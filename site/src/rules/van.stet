@@ -167,7 +167,7 @@ pub fn Van.step(edit self, edit stops: Map<StopId, Stop>, taken: [StopId], now: 
   claim stops.values().sum(park => park.line.served)
     == (old stops).values().sum(park => park.line.served) + (if result is none { 0 } else { 1 })
 
-  // It opens and closes no stop, and changes nothing at one but its line and its rings.
+  // It places and removes no stop, and changes nothing at one but its line and its rings.
   claim every id: StopId { stops.has(id) == (old stops).has(id) }
   claim every id, before in old stops {
     stops.get(id) is some(after)
@@ -191,7 +191,7 @@ pub fn Van.step(edit self, edit stops: Map<StopId, Stop>, taken: [StopId], now: 
       })
   }
 
-  // A drive to an open stop that's still on its round ends in a visit that starts at once, and
+  // A drive to an existing stop that's still on its round ends in a visit that starts at once, and
   // knows who was there at that moment.
   claim if is_free and old @activity is :driving(trip) and trip.stop is some(id) {
     if @round.has(id) and stops.get(id) is some(here) {
@@ -233,7 +233,7 @@ pub fn Van.step(edit self, edit stops: Map<StopId, Stop>, taken: [StopId], now: 
     @activity is :driving(_) or (@activity is :loading and @busy_for == 0)
   }
 
-  // If its stop has closed or left its round while it was on the way, it drives on at once.
+  // If its stop was removed or has left its round while it was on the way, it drives on at once.
   claim if is_free and old @activity is :driving(trip) and trip.stop is some(id) {
     (@round.has(id) and stops.has(id)) or @activity is :driving(_)
   }
@@ -267,7 +267,7 @@ pub fn Van.step(edit self, edit stops: Map<StopId, Stop>, taken: [StopId], now: 
     }
   }
 
-  // A driver who isn't automatic passes over no open stop, even an empty one.
+  // A driver who isn't automatic passes over no existing stop, even an empty one.
   claim if is_free and not @is_automatic {
     if @is_going_home() or (old @activity is :loading and @activity is :loading) {
       every id in @round { @done.has(id) or not stops.has(id) }
@@ -321,7 +321,7 @@ fn Van.arrive(edit self, trip: Trip, stops: Map<StopId, Stop>, taken: [StopId], 
   @at = trip.to
   id = trip.stop else return @begin_lap()
 
-  // The stop may have been taken off the round, or closed, while the van was on its way.
+  // The stop may have been taken off the round, or removed, while the van was on its way.
   if not @round.has(id) { return @set_off(stops, taken, now) }
   here = stops.get(id) else return @set_off(stops, taken, now)
   @activity = :serving(Call { stop: id, visit: Visit(here.line), since: now })

@@ -94,7 +94,7 @@ test "the automatic driver stays at the dairy while nobody waits" {
   expect row.van.activity == :loading
 }
 
-test "a van drives on from a stop that closes, whether it's there or on its way" {
+test "a van drives on from a stop that's removed, whether it's there or on its way" {
   var row = street(:until_empty, [50, 50, 1])
   row.run(110)
   _ = row.stops.swap_remove(0)
@@ -152,7 +152,7 @@ test "each drive is timed from where the van is, and loading takes a minute" {
   ]
 }
 
-test "each visit closes one ring" {
+test "each visit adds one ring" {
   var row = street(:until_empty, [2])
   row.run(200)
   expect row.stops.get(0)?.rings == [stop.Ring { served: 2, total_wait: 103 + 118 }]

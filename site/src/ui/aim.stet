@@ -2,7 +2,7 @@
 // over from the other.
 import shading { Vec2 }
 import ../draw/paint { place_of, point_of }
-import ../plots { Way }
+import ../spots { Way }
 import ../rules/point { Point }
 import ./session
 
@@ -13,13 +13,13 @@ pub fn move_to(place: Vec2) { @aim = place }
 
 pub fn clear() { @aim = none }
 
-// Goes to the next of these plots, and brings it into view.
+// Goes to the next of these spots, and brings it into view.
 pub fn step(free: [Point], way: Way) {
-  from = plot_among(free) else session.middle_of_window()
-  plot = plots.next(free, from, way) else return
-  @aim = place_of(plot)
-  session.look_toward(plot)
+  from = spot_among(free) else session.middle_of_window()
+  spot = spots.next(free, from, way) else return
+  @aim = place_of(spot)
+  session.look_toward(spot)
 }
 
 // The one that's aimed at, if any is near enough.
-pub fn plot_among(free: [Point]) -> Point? { plots.nearest(free, point_of(try @aim)) }
+pub fn spot_among(free: [Point]) -> Point? { spots.nearest(free, point_of(try @aim)) }

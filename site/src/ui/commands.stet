@@ -1,7 +1,7 @@
 // The keyboard's shortcuts, and the dialogs that they open.
 import extra/gestures
 import widgets/shortcuts { Command }
-import ../plots { Way }
+import ../spots { Way }
 import ./aim
 import ./session
 import ./tools
@@ -43,10 +43,10 @@ pub fn press(event: KeyEvent) {
 }
 
 // On the island, the arrows pan, and + and - zoom. While a stop is being placed, the arrows go from
-// plot to plot instead, and Enter takes one.
+// spot to spot instead, and Enter takes one.
 pub fn steer(event: KeyEvent) {
   if tools.tool == :place and not (event.ctrl or event.alt or event.meta) {
-    if way_of(event.key) is some(way) { return aim.step(tools.free_plots, way) }
+    if way_of(event.key) is some(way) { return aim.step(tools.free_spots, way) }
 
     // A held Enter is the one that pressed "Place a stop".
     if event.key == "Enter" and not event.repeat { return place_at_aim() }
@@ -57,7 +57,7 @@ pub fn steer(event: KeyEvent) {
 }
 
 fn place_at_aim() {
-  if aim.plot_among(tools.free_plots) is some(plot) { tools.place_stop(plot) }
+  if aim.spot_among(tools.free_spots) is some(spot) { tools.place_stop(spot) }
 }
 
 table way_of(key: Str) -> Way? {

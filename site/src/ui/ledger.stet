@@ -8,7 +8,7 @@ import ../rules/visit { Rule, Visit }
 import ./session
 import ./words
 
-data Row { park: Text, rule: Text, waiting: Int, served: Int, walked_on: Int, minutes: Int }
+data Row { park: Text, rule: Text, waiting: Int, served: Int, found_full: Int, minutes: Int }
 Row is fields.Fields
 
 // The wait is the mean of everyone in the stop's rings, including the one that's still growing.
@@ -24,7 +24,7 @@ fn row_of(stop: Stop, visits: [Visit], now: Int) -> Row {
     rule: words.rule_in_brief(stop.rule),
     waiting: stop.line.waiting.size,
     served: stop.line.served,
-    walked_on: stop.walked_on,
+    found_full: stop.found_full,
     minutes: all.mean_wait() / 60,
   }
 }
@@ -42,7 +42,7 @@ pub view Ledger(on.close) {
   live columns = [
     column("park", "Park"),
     column("minutes", "Recent wait, min", numeric: true),
-    column("walked_on", "Found it full", numeric: true),
+    column("found_full", "Found it full", numeric: true),
     column("rule", "Rule"),
     column("waiting", "Waiting", numeric: true),
     column("served", "Served", numeric: true),

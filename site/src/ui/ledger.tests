@@ -21,7 +21,7 @@ test "those who find a lawn full are counted, but not in its wait" {
   run_until(edit town, 600)
   bring(edit town, 30)
   [row] = rows_of(town) else panic("there's one park")
-  expect (row.waiting, row.walked_on, row.minutes) == (100, 30, 10)
+  expect (row.waiting, row.found_full, row.minutes) == (100, 30, 10)
 }
 
 // ## On the page

@@ -35,7 +35,7 @@ fn use_plan(kept: Kept) {
 pub fn agree(question: Question) {
   @asked = none
   match question {
-    :remove_stop(id) => session.close_stop(id)
+    :remove_stop(id) => session.remove_stop(id)
     :start_over => start_again(World())
     :clear_island => start_again(World.empty())
     :use_plan(kept) => use_plan(kept)
@@ -51,7 +51,7 @@ fn start_again(take world: World) {
 fn wording_of(question: Question, town: Town, shelf: Shelf) -> Wording {
   match question {
     :remove_stop(id) => {
-      stop = town.stops.get(id) else panic("no stop can close while a question shows")
+      stop = town.stops.get(id) else panic("no stop can be removed while a question shows")
       waiting = stop.line.waiting.size.with_noun("person is", "people are")
       Wording {
         title: "Remove {stop.name}?",

@@ -71,7 +71,7 @@ pub fn start_again(take fresh: World) {
 }
 
 pub fn place_stop(at: Point) {
-  id = @world.town.place_stop(at) catch _ { panic("only a free plot is offered") }
+  id = @world.town.place_stop(at) catch _ { panic("only a free spot is offered") }
   routing.find_van_for(edit @world.town, id)
   @selection = :stop(id)
 }
@@ -98,8 +98,8 @@ pub fn use_plan(plan: Plan) { plan.apply_to(edit @world.town) }
 
 pub fn send_party(id: StopId) { @world.crowds.send_party(id) }
 
-pub fn close_stop(id: StopId) {
-  @world.town.close_stop(id)
+pub fn remove_stop(id: StopId) {
+  @world.town.remove_stop(id)
   @selection = :nothing
 }
 

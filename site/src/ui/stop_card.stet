@@ -19,7 +19,7 @@ pub view StopCard(id: StopId, stop: Stop) {
     <dl class="facts">
       <div><dt>"Waiting"</dt><dd>"{stop.line.waiting.size}"</dd></div>
       <div><dt>"Longest wait"</dt><dd>{duration_text(stop.line.longest_wait(@now))}</dd></div>
-      <div><dt>"Found it full"</dt><dd>{stop.walked_on.with_commas()}</dd></div>
+      <div><dt>"Found it full"</dt><dd>{stop.found_full.with_commas()}</dd></div>
     </dl>
     <Rules rule={stop.rule} on.choose={session.set_rule(id, value)}/>
     <label>

@@ -14,7 +14,7 @@ import ./tools
 pub fn to_show() -> List<Stroke> {
   match tools.tool {
     :look => selection_marks()
-    :place => plot_marks()
+    :place => spot_marks()
     :draw(flavor) => if pointer.gesture.drawing is some(drawing) {
       sketch_marks(drawing.sketch, flavor)
     } else {
@@ -39,10 +39,10 @@ fn selection_marks() -> List<Stroke> {
   }
 }
 
-fn plot_marks() -> List<Stroke> {
-  dots = tools.free_plots.map(plot => strokes.dot(place_of(plot), 4.5, cream))
-  plot = aim.plot_among(tools.free_plots) else return dots
-  dots + halo(place_of(plot), cocoa)
+fn spot_marks() -> List<Stroke> {
+  dots = tools.free_spots.map(spot => strokes.dot(place_of(spot), 4.5, cream))
+  spot = aim.spot_among(tools.free_spots) else return dots
+  dots + halo(place_of(spot), cocoa)
 }
 
 fn sketch_marks(drawn: Sketch, flavor: Flavor) -> List<Stroke> {

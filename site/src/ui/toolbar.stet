@@ -41,7 +41,7 @@ view Hint() {
   match tools.tool {
     :look => <News/>
     :place => <p class="panel hint">
-      if tools.free_plots.is_empty() {
+      if tools.free_spots.is_empty() {
         "The island is full. Remove a stop to make room."
       } else {
         "Choose a spot on the dotted grass."

@@ -1,7 +1,7 @@
 // The tool in hand, and what it does: look around, place a stop, or draw a round.
 import widgets/toasts
 import ../draw/paint { point_of }
-import ../plots
+import ../spots
 import ../rules/point { Point }
 import ../rules/town { Flavor }
 import ../sketch { Sketch }
@@ -11,12 +11,12 @@ import ./session
 pub type Tool = look | place | draw(Flavor)
 
 pub var tool = Tool.look
-pub var free_plots: List<Point> = []
+pub var free_spots: List<Point> = []
 
 pub fn pick_up(chosen: Tool) {
   @tool = chosen
   pointer.rub_out_sketch()
-  @free_plots = if chosen == :place { plots.free_plots(session.world.town) } else { [] }
+  @free_spots = if chosen == :place { spots.free_spots(session.world.town) } else { [] }
   if chosen != :look { session.select(:nothing) }
 }
 
@@ -35,9 +35,9 @@ pub fn act_on(ending: Ending) {
 }
 
 pub fn place_stop(near: Point) {
-  plot =
-    plots.nearest(@free_plots, near) else return toasts.show("There's no room for a park there.")
-  session.place_stop(plot)
+  spot =
+    spots.nearest(@free_spots, near) else return toasts.show("There's no room for a park there.")
+  session.place_stop(spot)
   pick_up(:look)
 }
 
