@@ -10,7 +10,7 @@ import ./ui/aim
 import ./ui/commands
 import ./ui/fleet { Fleet, VanCard }
 import ./ui/help { Help }
-import ./ui/ledger { Ledger }
+import ./ui/compare_parks { CompareParks }
 import ./ui/map { IslandMap }
 import ./ui/panels
 import ./ui/plans_sheet { PlansSheet }
@@ -80,7 +80,7 @@ view Page() {
       <panels.Controls/>
       <SelectedCard/>
     }
-    if commands.sheet == :ledger { <Ledger on.close={commands.show(none)}/> }
+    if commands.sheet == :compare_parks { <CompareParks on.close={commands.show(none)}/> }
     if commands.sheet == :plans { <PlansSheet on.close={commands.show(none)}/> }
     if commands.sheet == :help { <Help on.close={commands.show(none)}/> }
     if questions.asked is some(question) { <Asking question={question}/> }

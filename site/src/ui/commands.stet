@@ -6,13 +6,13 @@ import ./aim
 import ./session
 import ./tools
 
-pub type Action = draw | place | ledger | plans | pause | hurry | put_down | help
-pub type Sheet = ledger | plans | help
+pub type Action = draw | place | compare_parks | plans | pause | hurry | put_down | help
+pub type Sheet = compare_parks | plans | help
 
 pub const all: List<Command<Action>> = [
   Command { id: :draw, label: "Draw a round", keys: "d" },
   Command { id: :place, label: "Place a stop", keys: "s" },
-  Command { id: :ledger, label: "Compare parks", keys: "c" },
+  Command { id: :compare_parks, label: "Compare parks", keys: "c" },
   Command { id: :plans, label: "Plans, to try and compare", keys: "t" },
   Command { id: :pause, label: "Pause or play", keys: "p" },
   Command { id: :hurry, label: "Hurry", keys: "h" },
@@ -30,7 +30,7 @@ pub fn press(event: KeyEvent) {
   match chosen {
     :draw => tools.pick_up_pen()
     :place => tools.pick_up(:place)
-    :ledger => @sheet = :ledger
+    :compare_parks => @sheet = :compare_parks
     :plans => @sheet = :plans
     :pause => session.set_speed(if session.speed == 0 { 1 } else { 0 })
     :hurry => session.set_speed(if session.speed == session.hurry { 1 } else { session.hurry })

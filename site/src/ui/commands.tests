@@ -22,7 +22,7 @@ test "the keys pick up a tool, put it down and pause" {
   expect tab.attribute("Pause", "aria-pressed") == "true"
 }
 
-test "the keys hurry, zoom, pan, and open the ledger, the plans and the help" {
+test "the keys hurry, zoom, pan, and open “Compare parks”, “Plans” and Help" {
   set_time_limit(5m)
   tab = open_island()
   for speed in ["Hurry", "Play"] {

@@ -2,7 +2,7 @@
 import icons { Icon }
 import widgets/dialog { Dialog }
 import ../plans/shelf { Kept }
-import ./compare { Comparison }
+import ./compare_plans { ComparePlans }
 import ./plans { Outcome }
 import ./questions
 import ./results { Results }
@@ -53,7 +53,7 @@ pub view PlansSheet(on.close) {
         <p class="none">"No plan is kept. Try this one, change something, and try again."</p>
       }
     </div>
-    if not plans.shown.is_empty() { <Comparison/> }
+    if not plans.shown.is_empty() { <ComparePlans/> }
     for kept in plans.shown { <Results kept={kept}/> }
   </Dialog>
 }

@@ -91,7 +91,7 @@ fn island_at_five(does_try: Bool) -> List<Text> {
   tab.click("Pause")
   expect tab.texts(css(".clock")) == ["Day 2, 5:00 pm"]
 
-  // The ledger's waits come from the rings.
+  // The waits in this table come from the rings.
   tab.click("Compare parks")
   seen = tab.texts(css(".cones, .label, .van, tbody tr"))
   tab.close()

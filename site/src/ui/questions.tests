@@ -15,7 +15,7 @@ test "removing a stop asks first, and Escape or Cancel changes nothing" {
   tab = open_paused_island()
   tab.click("Bandstand")
   tab.click("Compare parks")
-  ledger = tab.texts(css("tbody tr"))
+  rows = tab.texts(css("tbody tr"))
   tab.click("Done")
   before = tab.screen()
   for key in ["escape", "enter"] {
@@ -29,9 +29,9 @@ test "removing a stop asks first, and Escape or Cancel changes nothing" {
     expect tab.screen() == before and tab.is_focused("Remove stop")
   }
 
-  // The ledger's waits come from the rings.
+  // The waits in this table come from the rings.
   tab.click("Compare parks")
-  expect ledger.size == 8 and tab.texts(css("tbody tr")) == ledger
+  expect rows.size == 8 and tab.texts(css("tbody tr")) == rows
   tab.click("Done")
 
   tab.click("Remove stop")

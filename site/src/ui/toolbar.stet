@@ -27,7 +27,7 @@ pub view Toolbar() {
       >
         <Icon name={icons.map_pin_plus}/>"Place a stop"
       </button>
-      <button class="ghost" aria-label="Compare parks" on.click={commands.show(:ledger)}>
+      <button class="ghost" aria-label="Compare parks" on.click={commands.show(:compare_parks)}>
         <Icon name={icons.table_2}/><span class="wide-only">"Compare parks"</span>
       </button>
       <button class="ghost" aria-label="Plans" on.click={commands.show(:plans)}>

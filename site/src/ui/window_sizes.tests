@@ -227,7 +227,7 @@ fn is_column_in_view(tab: BrowserTab, heading: Str) -> Bool {
 
 const main_columns: [Str; _] = ["Park", "Recent wait, min", "Found it full"]
 
-test "in any window, the ledger shows the waits that it's ranked by" {
+test "in any window, “Compare parks” shows the waits that it's ranked by" {
   set_time_limit(5m)
   tab = open_paused_island()
   tab.click("Compare parks")
@@ -237,7 +237,7 @@ test "in any window, the ledger shows the waits that it's ranked by" {
   }
 }
 
-test "in a window of any size, the ledger's main columns show, and the rest can be reached" {
+test "in any window, “Compare parks” shows its main columns, and the rest can be reached" {
   set_time_limit(20m)
   tab = open_paused_island()
   tab.click("Compare parks")

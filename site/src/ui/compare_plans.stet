@@ -7,7 +7,7 @@ import ./differences { Differences }
 import ./plans
 import ./words
 
-pub view Comparison() {
+pub view ComparePlans() {
   live in_order = plans.shown.sorted_by(kept => kept.number)
   live rows = comparison.rows_of(@in_order)
   live scale = comparison.scale_of(@rows)

@@ -35,7 +35,7 @@ fn rows_of(town: Town) -> List<Row> {
 
 const rules: [Rule; _] = [:until_empty, :those_present, :fixed(words.usual_quota)]
 
-pub view Ledger(on.close) {
+pub view CompareParks(on.close) {
   live rows = rows_of(session.world.town)
 
   // A phone has room for only the first three.
@@ -49,7 +49,7 @@ pub view Ledger(on.close) {
   ]
   live table = data_table.table(@rows, row => row.park, @columns, default_sort: "-minutes")
 
-  <Dialog class="ledger" aria-label="Who waits longest" on.close={on.close()}>
+  <Dialog class="compare-parks" aria-label="Who waits longest" on.close={on.close()}>
     <h2>"Who waits longest"</h2>
     <p class="scroll-hint">"Scroll sideways for more columns."</p>
     <data_table.Table table={@table} label="Parks" empty="There are no parks yet." cards={false}/>

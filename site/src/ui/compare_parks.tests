@@ -26,7 +26,7 @@ test "those who find a lawn full are counted, but not in its wait" {
 
 // ## On the page
 
-test "the ledger ranks the parks by their waits, and can give them all one rule" with test_tabs {
+test "the table ranks the parks by their waits, and can give them all one rule" with test_tabs {
   set_time_limit(5m)
   tab = open_island()
   tab.click("Compare parks")
@@ -44,13 +44,13 @@ test "the ledger ranks the parks by their waits, and can give them all one rule"
   expect tab.count(css(".label"), showing: "15 at a time") == 8
 }
 
-// What's in one of the ledger's columns, from the top down.
+// What's in one of the table's columns, from the top down.
 fn column_of(tab: BrowserTab, heading: Str) -> List<Text> {
   place = tab.texts(css("thead th")).find(heading) else panic("there's no such column")
   tab.texts(css("tbody tr > :nth-child({place + 1})"))
 }
 
-test "the ledger counts those who found each lawn full, as its card does, and can sort by that"
+test "the table counts those who found each lawn full, as its card does, and can sort by that"
     with test_tabs {
   set_time_limit(5m)
   tab = open_paused_island()
