@@ -20,13 +20,13 @@ fn stuck_van(town: Town) -> Headline? {
 // A long stay is no news unless it keeps others waiting.
 fn if_stuck(town: Town, flavor: Flavor) -> Headline? {
   van = town.van(flavor)
-  :serving(call) = van.activity else return none
-  stop = try town.stops.get(call.stop)
-  elsewhere = van.round.sum(id => if id == call.stop { 0 } else { people_at(town, id) })
-  if town.now - call.since < long_stay or elsewhere == 0 { return none }
+  :serving(visit) = van.activity else return none
+  stop = try town.stops.get(visit.stop)
+  elsewhere = van.round.sum(id => if id == visit.stop { 0 } else { people_at(town, id) })
+  if town.now - visit.since < long_stay or elsewhere == 0 { return none }
   Headline {
     text: "{flavor.title} can't get away from {stop.name}, and has {elsewhere} waiting elsewhere.",
-    about: call.stop,
+    about: visit.stop,
   }
 }
 

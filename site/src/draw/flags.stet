@@ -37,21 +37,21 @@ fn shares_spot(flag: Figure, flags: [Figure]) -> Bool {
 }
 
 fn flag_of(world: World, flavor: Flavor) -> Figure? {
-  :serving(call) = world.town.van(flavor).activity else return none
-  stop = try world.town.stops.get(call.stop)
-  flagged = call.visit.people_flagged(world.town.visits_at(call.stop), stop.rule, stop.line)
+  :serving(visit) = world.town.van(flavor).activity else return none
+  stop = try world.town.stops.get(visit.stop)
+  flagged = visit.people_flagged(world.town.visits_at(visit.stop), stop.rule, stop.line)
   if flagged == 0 { return none }
 
   // Someone who's still walking up counts only in part, so that the flag moves smoothly.
   var places: F32 = 0
   for customer in stop.line.waiting[..flagged] { places += spiral.arrival(world, customer) }
 
-  at = Spiral(world, call.stop, stop).at(max(places - 0.4, 0)) + vec2(0, 8)
+  at = Spiral(world, visit.stop, stop).at(max(places - 0.4, 0)) + vec2(0, 8)
   Figure {
     kind: :flag,
     at,
     color: color_of(flavor),
-    size: shading.smoothstep(0, 20, world.since(call.since)),
+    size: shading.smoothstep(0, 20, world.since(visit.since)),
   }
 }
 

@@ -217,7 +217,7 @@ fn errand_of(activity: Activity) -> Errand {
   match activity {
     :loading => :at_dairy
     :driving(trip) => if trip.stop is some(id) { :going_to(id) } else { :going_home }
-    :serving(call) => :serving(call.stop)
+    :serving(visit) => :serving(visit.stop)
   }
 }
 

@@ -69,7 +69,7 @@ spec fn is_in_right_place(van: Van, stops: Map<StopId, Stop>, next_id: StopId) -
   match van.activity {
     :loading => true
     :driving(trip) => if trip.stop is some(id) { is_at(id, trip.to, stops, next_id) }
-    :serving(call) => is_at(call.stop, van.at, stops, next_id)
+    :serving(visit) => is_at(visit.stop, van.at, stops, next_id)
   }
 }
 
@@ -148,8 +148,8 @@ pub fn Town.places_on(self, ids: [StopId]) -> List<Point> {
 
 // The visits that are going on at a stop.
 pub fn Town.visits_at(self, id: StopId) -> List<Visit> {
-  @vans.filter_map(van => if van.activity is :serving(call) and call.stop == id {
-    call.visit
+  @vans.filter_map(van => if van.activity is :serving(visit) and visit.stop == id {
+    visit
   } else {
     none
   })

@@ -65,7 +65,7 @@ fn halfway_town() -> Town {
   town
 }
 
-test "the visit that ends a van's drive counts as its call on a round that's drawn meanwhile" {
+test "the visit that ends a van's drive counts for a round that's drawn meanwhile" {
   var town = halfway_town()
   town.draw_round(:mint, [0, 1])
   while not town.van(:mint).is_going_home() { _ = town.tick() }

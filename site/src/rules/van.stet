@@ -16,8 +16,7 @@ const low_stock = 45
 
 // A trip with no stop is the drive home.
 pub data Trip { from: Point, to: Point, stop: StopId? }
-pub data Call { stop: StopId, visit: Visit, since: Int }
-pub type Activity = loading | driving(Trip) | serving(Call)
+pub type Activity = loading | driving(Trip) | serving(Visit)
 
 pub data Sale { stop: StopId, customer: Customer }
 
@@ -54,7 +53,7 @@ pub fn Van.new() -> Van {
 
 // The stop that it's serving.
 pub fn Van.stop(self) -> StopId? {
-  if @activity is :serving(call) { call.stop } else { none }
+  if @activity is :serving(visit) { visit.stop } else { none }
 }
 
 // Whether it's serving at this stop, or is driving to it and still has it on its round.
@@ -62,7 +61,7 @@ pub spec fn has_stop(van: Van, id: StopId) -> Bool {
   match van.activity {
     :loading => false
     :driving(trip) => trip.stop == id and van.round.has(id)
-    :serving(call) => call.stop == id
+    :serving(visit) => visit.stop == id
   }
 }
 
@@ -95,9 +94,9 @@ pub spec fn is_undisturbed(before: Van, after: Van) -> Bool {
 
 // Whether it's at a stop whose rule says that there's someone still to serve.
 pub spec fn is_held(van: Van, stops: Map<StopId, Stop>) -> Bool {
-  van.activity is :serving(call)
-    and stops.get(call.stop) is some(here)
-    and must_stay(call.visit, here.rule, here.line)
+  van.activity is :serving(visit)
+    and stops.get(visit.stop) is some(here)
+    and must_stay(visit, here.rule, here.line)
 }
 
 // `taken` has the stops that the other vans have.
@@ -124,28 +123,27 @@ pub fn Van.step(edit self, edit stops: Map<StopId, Stop>, taken: [StopId], now: 
   }
 
   // It neither leaves early nor lingers, and it keeps a true count of the visit.
-  claim if old @activity is :serving(call) {
+  claim if old @activity is :serving(visit) {
     if is_free and not was_held {
-      @activity is :driving(_) and @done == old @done + [call.stop]
+      @activity is :driving(_) and @done == old @done + [visit.stop]
     } else {
       @done == old @done
         and @activity is :serving(same)
-        and same.stop == call.stop
-        and same.since == call.since
-        and same.visit.first_latecomer == call.visit.first_latecomer
-        and same.visit.sold == call.visit.sold + (if result is none { 0 } else { 1 })
-        and same.visit.total_wait
-          == call.visit.total_wait
-            + (if result is some(sale) { now - sale.customer.came_at } else { 0 })
+        and same.stop == visit.stop
+        and same.since == visit.since
+        and same.first_latecomer == visit.first_latecomer
+        and same.sold == visit.sold + (if result is none { 0 } else { 1 })
+        and same.total_wait
+          == visit.total_wait + (if result is some(sale) { now - sale.customer.came_at } else { 0 })
     }
   }
 
   // Under "only those present" it serves no latecomer, and it never goes past a fixed number.
-  claim if result is some(sale) and @activity is :serving(call) {
+  claim if result is some(sale) and @activity is :serving(visit) {
     match stops.get(sale.stop)?.rule {
       some(:until_empty) => true
-      some(:those_present) => sale.customer.ticket < call.visit.first_latecomer
-      some(:fixed(quota)) => call.visit.sold <= quota
+      some(:those_present) => sale.customer.ticket < visit.first_latecomer
+      some(:fixed(quota)) => visit.sold <= quota
       none => false
     }
   }
@@ -179,11 +177,11 @@ pub fn Van.step(edit self, edit stops: Map<StopId, Stop>, taken: [StopId], now: 
   // other way, except that the oldest makes room.
   claim every id, before in old stops {
     stops.get(id) is some(after)
-      and (if is_free and not was_held and old @activity is :serving(call) and call.stop == id {
+      and (if is_free and not was_held and old @activity is :serving(visit) and visit.stop == id {
         after.last_left_at == now
           and after.rings.last() is some(ring)
-          and ring.served == call.visit.sold
-          and ring.total_wait == call.visit.total_wait
+          and ring.served == visit.sold
+          and ring.total_wait == visit.total_wait
           and after.rings[..after.rings.size - 1]
             == before.rings[if before.rings.size < 12 { 0 } else { 1 }..]
       } else {
@@ -195,19 +193,19 @@ pub fn Van.step(edit self, edit stops: Map<StopId, Stop>, taken: [StopId], now: 
   // knows who was there at that moment.
   claim if is_free and old @activity is :driving(trip) and trip.stop is some(id) {
     if @round.has(id) and stops.get(id) is some(here) {
-      @activity is :serving(call)
-        and call.stop == id
+      @activity is :serving(visit)
+        and visit.stop == id
         and @busy_for == 0
-        and call.since == now
-        and call.visit.sold == 0
-        and call.visit.total_wait == 0
-        and call.visit.first_latecomer == here.line.next_ticket()
+        and visit.since == now
+        and visit.sold == 0
+        and visit.total_wait == 0
+        and visit.first_latecomer == here.line.next_ticket()
     }
   }
 
   // It never begins a visit to a stop that isn't on its round.
-  claim if old @activity is not :serving(_) and @activity is :serving(call) {
-    @round.has(call.stop)
+  claim if old @activity is not :serving(_) and @activity is :serving(visit) {
+    @round.has(visit.stop)
   }
 
   // A drive starts where the van is and leads to its stop, or else to the dairy. It lasts as long
@@ -285,7 +283,7 @@ pub fn Van.step(edit self, edit stops: Map<StopId, Stop>, taken: [StopId], now: 
   match @activity {
     :loading => if @next_stop(stops, taken, now) is not none { @set_off(stops, taken, now) }
     :driving(trip) => @arrive(trip, stops, taken, now)
-    :serving(call) => return @serve_or_leave(call, edit stops, taken, now)
+    :serving(visit) => return @serve_or_leave(visit, edit stops, taken, now)
   }
 
   none
@@ -324,7 +322,7 @@ fn Van.arrive(edit self, trip: Trip, stops: Map<StopId, Stop>, taken: [StopId], 
   // The stop may have been taken off the round, or removed, while the van was on its way.
   if not @round.has(id) { return @set_off(stops, taken, now) }
   here = stops.get(id) else return @set_off(stops, taken, now)
-  @activity = :serving(Call { stop: id, visit: Visit(here.line), since: now })
+  @activity = :serving(Visit(id, here.line, now))
 }
 
 fn Van.begin_lap(edit self) {
@@ -338,28 +336,28 @@ fn Van.begin_lap(edit self) {
 // One more cone, or go?
 fn Van.serve_or_leave(
   edit self,
-  take call: Call,
+  take visit: Visit,
   edit stops: Map<StopId, Stop>,
   taken: [StopId],
   now: Int,
 ) -> Sale? {
   proved require @busy_for == 0 and @activity is :serving(_)
 
-  if edit stops.get(call.stop) is some(here) {
-    if call.visit.cones_owed(here.rule, here.line) > 0 {
+  if edit stops.get(visit.stop) is some(here) {
+    if visit.cones_owed(here.rule, here.line) > 0 {
       customer = here.line.serve()
-      call.visit.sold += 1
-      call.visit.total_wait += now - customer.came_at
-      @activity = :serving(call)
+      visit.sold += 1
+      visit.total_wait += now - customer.came_at
+      @activity = :serving(visit)
       @scoop()
-      return Sale { stop: call.stop, customer }
+      return Sale { stop: visit.stop, customer }
     }
 
-    here.add_ring(call.visit, now)
+    here.add_ring(visit, now)
   }
 
-  @trail.push(call.stop)
-  @done.push(call.stop)
+  @trail.push(visit.stop)
+  @done.push(visit.stop)
   @set_off(stops, taken, now)
   none
 }

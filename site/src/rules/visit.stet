@@ -1,5 +1,6 @@
-// One van's stay at one stop, and the three rules for when it's over.
+// One van's visit to one stop, and the three rules for when it's over.
 import ./queue { Queue }
+import ./stop { StopId }
 
 pub const largest_quota = 40
 
@@ -9,16 +10,23 @@ pub type Rule = until_empty | those_present | fixed(Quota)
 // `first_latecomer` is the ticket of the first person to come after the van did. The rule isn't
 // kept here, so that a stop's new rule applies at once to a van that's already there. `total_wait`
 // adds up the waits of the people who have been served on this visit.
-pub data Visit { first_latecomer: Int, sold: Int = 0, total_wait: Int = 0 }
+pub data Visit {
+  stop: StopId,
+  since: Int,
+  first_latecomer: Int,
+  sold: Int = 0,
+  total_wait: Int = 0,
+}
 
-pub fn Visit.new(line: Queue) -> Visit {
+pub fn Visit.new(stop: StopId, line: Queue, now: Int) -> Visit {
+  claim result.stop == stop and result.since == now
   claim result.sold == 0 and result.total_wait == 0 and result.first_latecomer == line.next_ticket()
   claim every customer in line.waiting { customer.ticket < result.first_latecomer }
 
   // No rule lets a van pull up at a line and go again with nobody served.
   claim every rule: Rule { must_stay(result, rule, line) == (line.waiting.size > 0) }
 
-  Visit { first_latecomer: line.next_ticket() }
+  Visit { stop, since: now, first_latecomer: line.next_ticket() }
 }
 
 // The rules as the spec words them. A van never waits at an empty stop to make up a number.

@@ -6,7 +6,7 @@ fn line_of(people: Int) -> Queue {
 
 test "only one of the rules makes room for latecomers without limit" {
   var line = line_of(5)
-  visit = Visit(line)
+  visit = Visit(0, line, 0)
   for _ in 0..4 { line.join(1) }
 
   expect visit.cones_owed(:until_empty, line) == 9
@@ -17,16 +17,17 @@ test "only one of the rules makes room for latecomers without limit" {
 
 test "someone who's served by another van is no longer owed a cone" {
   var line = line_of(2)
-  visit = Visit(line)
+  visit = Visit(0, line, 0)
   line.join(1)
   _ = line.serve()
   expect visit.cones_owed(:those_present, line) == 1
 }
 
 test "a van that has already passed a new quota owes nothing" {
-  expect Visit { first_latecomer: 0, sold: 9 }.cones_owed(:fixed(3), line_of(5)) == 0
+  visit = Visit { stop: 0, since: 0, first_latecomer: 0, sold: 9 }
+  expect visit.cones_owed(:fixed(3), line_of(5)) == 0
 }
 
 test "no rule keeps a van at an empty stop" (rule: Rule) {
-  expect Visit(Queue()).cones_owed(rule, Queue()) == 0
+  expect Visit(0, Queue(), 0).cones_owed(rule, Queue()) == 0
 }

@@ -50,7 +50,7 @@ pub fn van_status(town: Town, flavor: Flavor) -> Text {
     } else {
       "heading home"
     }
-    :serving(call) => "{duration_text(town.now - call.since)} at {stop_name(town, call.stop)}"
+    :serving(visit) => "{duration_text(town.now - visit.since)} at {stop_name(town, visit.stop)}"
   }
 }
 
