@@ -101,93 +101,20 @@ pub spec fn is_held(van: Van, stops: Map<StopId, Stop>) -> Bool {
 
 // `taken` has the stops that the other vans have.
 pub fn Van.step(edit self, edit stops: Map<StopId, Stop>, taken: [StopId], now: Int) -> Sale? {
-  // These claims spell out README.md's numbers, so that they don't follow a slip in a constant.
+  // The claims are grouped by README.md's rules. They spell out its numbers, so that they don't
+  // follow a slip in a constant.
   spec is_free = old @busy_for <= 1
   spec was_held = is_held(old self, old stops)
 
+  // ## A van follows each stop's rule exactly
+
   // It sells a cone exactly when its hands are free and the rule says to stay.
   claim (result is not none) == (is_free and was_held)
-  claim @cones.sold == old @cones.sold + (if result is none { 0 } else { 1 })
-  claim if not is_free { @busy_for == old @busy_for - 1 }
+
+  // A cone takes 15 seconds, and a van that's busy carries on.
   claim if result is not none { @busy_for == 15 }
-
-  // Cones are loaded only as it gets home, or as a balloon lands.
-  claim if old @balloon_in != 1 and not (is_free and old @is_going_home()) {
-    @cones.loaded == old @cones.loaded
-  }
-
-  // A balloon is sent only by the sale that leaves 45 cones or fewer, and takes ten minutes.
-  claim @balloon_in == match old @balloon_in {
-    some(seconds) if seconds > 1 => some(seconds - 1)
-    else => if result is not none and @cones.aboard <= 45 { some(600) } else { none }
-  }
-
-  // It neither leaves early nor lingers, and it keeps a true count of the visit.
-  claim if old @activity is :serving(visit) {
-    if is_free and not was_held {
-      @activity is :driving(_) and @done == old @done + [visit.stop]
-    } else {
-      @done == old @done
-        and @activity is :serving(same)
-        and same.stop == visit.stop
-        and same.since == visit.since
-        and same.first_latecomer == visit.first_latecomer
-        and same.sold == visit.sold + (if result is none { 0 } else { 1 })
-        and same.total_wait
-          == visit.total_wait + (if result is some(sale) { now - sale.customer.came_at } else { 0 })
-    }
-  }
-
-  // Under "only those present" it serves no latecomer, and it never goes past a fixed number.
-  claim if result is some(sale) and @activity is :serving(visit) {
-    match stops.get(sale.stop)?.rule {
-      some(:until_empty) => true
-      some(:those_present) => sale.customer.ticket < visit.first_latecomer
-      some(:fixed(quota)) => visit.sold <= quota
-      none => false
-    }
-  }
-
-  // The cone goes to the first person in that stop's line, and no line changes in any other way.
-  claim every id, before in old stops {
-    stops.get(id) is some(after)
-      and after.rule == before.rule
-      and (if result is some(sale) and sale.stop == id {
-        old @stop() == id
-          and sale.customer == before.line.waiting[0]
-          and after.line.waiting == before.line.waiting[1..]
-      } else {
-        after.line == before.line
-      })
-  }
-
-  // The people served, at all of the stops together, go up by just the one who got this cone.
-  claim stops.values().sum(park => park.line.served)
-    == (old stops).values().sum(park => park.line.served) + (if result is none { 0 } else { 1 })
-
-  // It places and removes no stop, and changes nothing at one but its line and its rings.
-  claim every id: StopId { stops.has(id) == (old stops).has(id) }
-  claim every id, before in old stops {
-    stops.get(id) is some(after)
-      and after
-        == Stop { ..before, line: after.line, rings: after.rings, last_left_at: after.last_left_at }
-  }
-
-  // Leaving a stop adds a ring there, of the people whom that visit served. No ring changes in any
-  // other way, except that the oldest makes room.
-  claim every id, before in old stops {
-    stops.get(id) is some(after)
-      and (if is_free and not was_held and old @activity is :serving(visit) and visit.stop == id {
-        after.last_left_at == now
-          and after.rings.last() is some(ring)
-          and ring.served == visit.sold
-          and ring.total_wait == visit.total_wait
-          and after.rings[..after.rings.size - 1]
-            == before.rings[if before.rings.size < 12 { 0 } else { 1 }..]
-      } else {
-        after.rings == before.rings and after.last_left_at == before.last_left_at
-      })
-  }
+  claim if not is_free { @busy_for == old @busy_for - 1 }
+  claim if not is_free { @activity == old @activity }
 
   // A drive to an existing stop that's still on its round ends in a visit that starts at once, and
   // knows who was there at that moment.
@@ -203,10 +130,100 @@ pub fn Van.step(edit self, edit stops: Map<StopId, Stop>, taken: [StopId], now: 
     }
   }
 
+  // It neither leaves early nor lingers.
+  claim if old @activity is :serving(visit) {
+    if is_free and not was_held {
+      @activity is :driving(_)
+    } else {
+      @activity is :serving(same)
+        and same.stop == visit.stop
+        and same.since == visit.since
+        and same.first_latecomer == visit.first_latecomer
+    }
+  }
+
+  // Under "only those present" it serves no latecomer, and it never goes past a fixed number.
+  claim if result is some(sale) and @activity is :serving(visit) {
+    match stops.get(sale.stop)?.rule {
+      some(:until_empty) => true
+      some(:those_present) => sale.customer.ticket < visit.first_latecomer
+      some(:fixed(quota)) => visit.sold <= quota
+      none => false
+    }
+  }
+
+  // ## Customers are served in the order they came
+
+  // The cone goes to the first person in that stop's line, and no line changes in any other way.
+  claim every id, before in old stops {
+    stops.get(id) is some(after)
+      and after.rule == before.rule
+      and (if result is some(sale) and sale.stop == id {
+        old @stop() == id
+          and sale.customer == before.line.waiting[0]
+          and after.line.waiting == before.line.waiting[1..]
+      } else {
+        after.line == before.line
+      })
+  }
+
+  // ## No driver leaves a waiting stop out of a round
+
+  // It never turns for home while someone waits at a stop that's still to do.
+  claim if @is_going_home() and not old @is_going_home() {
+    every id in @round { @done.has(id) or not has_people_waiting(id, stops) }
+  }
+
+  // Only finishing a visit makes a stop done, and each lap begins with none done.
+  claim if old @activity is :serving(visit) {
+    @done == (if is_free and not was_held { old @done + [visit.stop] } else { old @done })
+  }
+
+  claim if old @activity is not :serving(_) {
+    @done == (if is_free and old @is_going_home() { [] } else { old @done })
+  }
+
+  // Each drive is to a stop that's still to do, so a lap can't go in circles.
+  claim if is_free and @activity is :driving(trip) and trip.stop is some(id) {
+    @round.has(id) and not @done.has(id)
+  }
+
   // It never begins a visit to a stop that isn't on its round.
   claim if old @activity is not :serving(_) and @activity is :serving(visit) {
     @round.has(visit.stop)
   }
+
+  // If its stop was removed or has left its round while it was on the way, it drives on at once.
+  claim if is_free and old @activity is :driving(trip) and trip.stop is some(id) {
+    (@round.has(id) and stops.has(id)) or @activity is :driving(_)
+  }
+
+  // It doesn't idle at the dairy while someone waits, or leave it just to drive home again.
+  claim if is_free and old @activity is :loading and @activity is not :driving(_) {
+    every id in @round { not has_people_waiting(id, stops) }
+  }
+
+  claim if old @activity is :loading { not @is_going_home() }
+
+  // ## Each driver chooses its next stop by its own rule
+
+  // Each time that it sets off, its own driver chooses, from where the van is at that moment.
+  claim if is_free and @activity is :driving(trip) and trip.stop is some(id) {
+    if @is_automatic {
+      is_next_around_others(id, @round, @done, taken, stops, @at, now)
+    } else {
+      is_next_as_drawn(id, @round, @done, stops)
+    }
+  }
+
+  // A driver who isn't automatic passes over no existing stop, even an empty one.
+  claim if is_free and not @is_automatic {
+    if @is_going_home() or (old @activity is :loading and @activity is :loading) {
+      every id in @round { @done.has(id) or not stops.has(id) }
+    }
+  }
+
+  // ## Driving and loading take their exact time
 
   // A drive starts where the van is and leads to its stop, or else to the dairy. It lasts as long
   // as that distance takes, and nothing else moves the van.
@@ -231,52 +248,63 @@ pub fn Van.step(edit self, edit stops: Map<StopId, Stop>, taken: [StopId], now: 
     @activity is :driving(_) or (@activity is :loading and @busy_for == 0)
   }
 
-  // If its stop was removed or has left its round while it was on the way, it drives on at once.
-  claim if is_free and old @activity is :driving(trip) and trip.stop is some(id) {
-    (@round.has(id) and stops.has(id)) or @activity is :driving(_)
+  // ## Cones loaded equal cones sold plus those aboard
+
+  // Freezer keeps that sum. A sale counts once for the van, and once at all of the stops together.
+  claim @cones.sold == old @cones.sold + (if result is none { 0 } else { 1 })
+  claim stops.values().sum(park => park.line.served)
+    == (old stops).values().sum(park => park.line.served) + (if result is none { 0 } else { 1 })
+
+  // Cones are loaded only as it gets home, or as a balloon lands.
+  claim if old @balloon_in != 1 and not (is_free and old @is_going_home()) {
+    @cones.loaded == old @cones.loaded
   }
 
-  // Only serving a stop makes it done, and each lap begins with none done.
-  claim if old @activity is not :serving(_) {
-    @done == (if is_free and old @is_going_home() { [] } else { old @done })
+  // A balloon is sent only by the sale that leaves 45 cones or fewer, and takes ten minutes.
+  claim @balloon_in == match old @balloon_in {
+    some(seconds) if seconds > 1 => some(seconds - 1)
+    else => if result is not none and @cones.aboard <= 45 { some(600) } else { none }
   }
 
-  // It never turns for home while someone waits at a stop that's still to do.
-  claim if @is_going_home() and not old @is_going_home() {
-    every id in @round { @done.has(id) or not has_people_waiting(id, stops) }
+  // ## A ring records one visit
+
+  // A visit counts each person whom its van serves, and their wait.
+  claim if old @activity is :serving(visit) and @activity is :serving(same) {
+    same.sold == visit.sold + (if result is none { 0 } else { 1 })
+      and same.total_wait
+        == visit.total_wait + (if result is some(sale) { now - sale.customer.came_at } else { 0 })
   }
 
-  // Each drive is to a stop that's still to do, so a lap can't go in circles. Nor can the van idle
-  // at the dairy while someone waits.
-  claim if is_free and @activity is :driving(trip) and trip.stop is some(id) {
-    @round.has(id) and not @done.has(id)
+  // Leaving a stop adds a ring there, of the people whom that visit served. No ring changes in any
+  // other way, except that the oldest makes room.
+  claim every id, before in old stops {
+    stops.get(id) is some(after)
+      and (if is_free and not was_held and old @activity is :serving(visit) and visit.stop == id {
+        after.last_left_at == now
+          and after.rings.last() is some(ring)
+          and ring.served == visit.sold
+          and ring.total_wait == visit.total_wait
+          and after.rings[..after.rings.size - 1]
+            == before.rings[if before.rings.size < 12 { 0 } else { 1 }..]
+      } else {
+        after.rings == before.rings and after.last_left_at == before.last_left_at
+      })
   }
 
-  claim if is_free and old @activity is :loading and @activity is not :driving(_) {
-    every id in @round { not has_people_waiting(id, stops) }
+  // ## A step changes nothing else
+
+  // It places and removes no stop, and changes nothing at one but its line and its rings.
+  claim every id: StopId { stops.has(id) == (old stops).has(id) }
+  claim every id, before in old stops {
+    stops.get(id) is some(after)
+      and after
+        == Stop { ..before, line: after.line, rings: after.rings, last_left_at: after.last_left_at }
   }
 
-  // Each time that it sets off, its own driver chooses, from where the van is at that moment.
-  claim if is_free and @activity is :driving(trip) and trip.stop is some(id) {
-    if @is_automatic {
-      is_next_around_others(id, @round, @done, taken, stops, @at, now)
-    } else {
-      is_next_as_drawn(id, @round, @done, stops)
-    }
-  }
-
-  // A driver who isn't automatic passes over no existing stop, even an empty one.
-  claim if is_free and not @is_automatic {
-    if @is_going_home() or (old @activity is :loading and @activity is :loading) {
-      every id in @round { @done.has(id) or not stops.has(id) }
-    }
-  }
-
-  // No van leaves the dairy just to drive home again.
-  claim if old @activity is :loading { not @is_going_home() }
-
-  claim if not is_free { @activity == old @activity }
+  // The van's round and driver are for a person to choose.
   claim @round == old @round and @is_automatic == old @is_automatic
+
+  // ## The step itself
 
   @count_down()
   if @busy_for > 0 { return none }
