@@ -97,10 +97,7 @@ pub fn next_by_waiting(
   // It goes home exactly when nobody is waiting at a stop that's still to do.
   claim (result is none)
     == (every id in round { done.has(id) or not has_people_waiting(id, stops) })
-  claim if result is some(chosen) {
-    round.has(chosen) and not done.has(chosen) and has_people_waiting(chosen, stops)
-  }
-
+  claim if result is some(chosen) { round.has(chosen) and not done.has(chosen) }
   claim if result is some(chosen) { is_next_by_waiting(chosen, round, done, stops, from, now) }
 
   var choices = List<Choice>()

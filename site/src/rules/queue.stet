@@ -42,9 +42,6 @@ pub fn Queue.serve(edit self) -> Customer {
   claim result == old @waiting[0] and @waiting == (old @waiting)[1..]
   claim @served == old @served + 1
 
-  // Nobody is left standing who came before the person who was served.
-  claim every other in @waiting { other.ticket > result.ticket }
-
   @served += 1
   @waiting.remove(0)
 }

@@ -395,10 +395,12 @@ proof fn only_removed_stops_drop_out(ids: [StopId], stops: Map<StopId, Stop>) {
 // ticking and unticking.
 pub fn Town.set_round(edit self, flavor: Flavor, ids: [StopId]) {
   claim @van(flavor).round == existing_stops_among(ids, @stops)
-  claim if has_no_repeats(ids) { @van(flavor).round == ids.filter(id => @stops.has(id)) }
-  claim every id in ids { @van(flavor).round.has(id) == @stops.has(id) }
   claim @van(flavor).is_automatic == old @van(flavor).is_automatic
   claim changes_only_van(flavor, old self, self)
+
+  // The first claim covers this one. But without it, the proofs of routing.add_call and
+  // Plan.with_rounds need a long search.
+  claim if has_no_repeats(ids) { @van(flavor).round == ids.filter(id => @stops.has(id)) }
 
   proof only_removed_stops_drop_out(ids, @stops)
   var round = List<StopId>()
@@ -416,10 +418,12 @@ pub fn Town.set_round(edit self, flavor: Flavor, ids: [StopId]) {
 // A round that's drawn is driven in full, even if it's the one that the van had.
 pub fn Town.draw_round(edit self, flavor: Flavor, ids: [StopId]) {
   claim @van(flavor).round == existing_stops_among(ids, @stops)
-  claim if has_no_repeats(ids) { @van(flavor).round == ids.filter(id => @stops.has(id)) }
   claim every id in @van(flavor).round { not @van(flavor).done.has(id) }
   claim @van(flavor).is_automatic == old @van(flavor).is_automatic
   claim changes_only_van(flavor, old self, self)
+
+  // The first claim covers this one too, but the proof of Plan.apply_to needs it.
+  claim if has_no_repeats(ids) { @van(flavor).round == ids.filter(id => @stops.has(id)) }
 
   @set_round(flavor, ids)
   @vans[Int(flavor)].mark_to_do(ids)

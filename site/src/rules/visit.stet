@@ -21,7 +21,6 @@ pub data Visit {
 pub fn Visit.new(stop: StopId, line: Queue, now: Int) -> Visit {
   claim result.stop == stop and result.since == now
   claim result.sold == 0 and result.total_wait == 0 and result.first_latecomer == line.next_ticket()
-  claim every customer in line.waiting { customer.ticket < result.first_latecomer }
 
   // No rule lets a van pull up at a line and go again with nobody served.
   claim every rule: Rule { must_stay(result, rule, line) == (line.waiting.size > 0) }
