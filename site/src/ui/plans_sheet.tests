@@ -237,15 +237,22 @@ test "two plans' bars show who gained and who paid, on one scale and in the ring
   expect colors[0].contains("rgb(95, 74, 160)") and colors[1].contains("rgb(255, 190, 160)")
 }
 
+// This is the example in README.md.
 test "with “those present” and Mint at the Lido, the island's mean wait is 14.9 minutes shorter" {
   set_time_limit(5m)
-  tab = open_paused_island()
+  tab = open_island()
   try_plan(tab)
   tab.click("Done")
   use_card(tab, "The Lido", ["only those present on arrival", role(:checkbox, "Mint")])
   try_plan(tab)
   expect tab.texts(css(".island dd"))
     == ["39.1 → 24.2 min", "14.9 min shorter", "257 → 142", "115 fewer"]
+  expect tab.texts(css(".gained .pair")) == [
+    "Duck Pond 240.6 min shorter Plan 1 258.2 Plan 2 17.6",
+    "Bandstand 230.9 min shorter Plan 1 248.4 Plan 2 17.5",
+    "The Lido 0.3 min shorter Plan 1 18.2 Plan 2 17.9",
+  ]
+  expect tab.count(css(".same .pair")) == 5
 }
 
 test "a stop that was removed between two plans isn't compared, and counts only in the first" {
